@@ -1,0 +1,1 @@
+// Reads interlinear field notes, and rewraps them for printing.

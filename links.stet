@@ -1,0 +1,107 @@
+// Links the words, parts and meanings of one stack of lines by their columns.
+//
+// An item belongs to the nearest item on the line above that starts at or before it. Nothing is
+// linked by its position in a line, so a missing item can't shift the later ones.
+
+import unicode
+import ./columns { Token }
+import ./words { Flag, Part, Word, piece_count }
+
+// The items of a stack's three lines, each from left to right.
+pub data Grid { words: List<Token>, parts: List<Token>, meanings: List<Token> }
+
+pub fn Grid.is_glossed(self) -> Bool { not @parts.is_empty() or not @meanings.is_empty() }
+
+pub fn Grid.link(self) -> List<Word> {
+  parts = share_out(@parts, @words)
+  meanings = share_out(@meanings, @words)
+  var linked = List<Word>()
+  for at, word in @words {
+    cell = Cell { word, parts: parts[at], meanings: meanings[at], next: @words.get(at + 1)?.start }
+    linked.push(cell.link(@is_glossed()))
+  }
+
+  linked
+}
+
+// Returns the items that belong to each of `heads`. The first head also gets any that start before
+// it, so that none is lost.
+fn share_out(items: [Token], heads: [Token]) -> List<[Token]> {
+  var shares = List<[Token]>(), from = 0
+  for at in 0..heads.size {
+    to = if at + 1 < heads.size {
+      skip_before(items, from, heads[at + 1].start)
+    } else {
+      items.size
+    }
+
+    shares.push(items[from..to])
+    from = to
+  }
+
+  shares
+}
+
+// Returns the index of the first item from `from` on that doesn't start before `column`.
+fn skip_before(items: [Token], from: Int, column: Int) -> Int {
+  var at = from
+  while at < items.size and items[at].start < column { at += 1 }
+  at
+}
+
+// A word and all that stands under it. `next` is the column of the word after it.
+data Cell { word: Token, parts: [Token], meanings: [Token], next: Int? }
+
+fn Cell.link(self, expects_gloss: Bool) -> Word {
+  first_linked = if @parts.is_empty() {
+    @meanings.size
+  } else {
+    skip_before(@meanings, 0, @parts[0].start)
+  }
+
+  shares = share_out(@meanings[first_linked..], @parts)
+  var word = Word {
+    text: @word.text,
+    parts: List.filled_by(@parts.size, at => Part {
+      text: @parts[at].text,
+      meanings: texts(shares[at]),
+    }),
+    unlinked_meanings: texts(@meanings[..first_linked]),
+  }
+
+  word.flag = if word.part_count() != word.meaning_count() {
+    :counts_differ
+  } else {
+    @other_flag(expects_gloss)
+  }
+
+  word
+}
+
+fn texts(tokens: [Token]) -> List<Text> { tokens.map(token => copy token.text) }
+
+// The flag of a word that has as many meanings as parts.
+fn Cell.other_flag(self, expects_gloss: Bool) -> Flag? {
+  if @parts.is_empty() {
+    return if expects_gloss and not is_punctuation(@word.text) { :not_glossed } else { none }
+  }
+
+  if @is_in_line() { none } else { :out_of_line }
+}
+
+fn is_punctuation(text: Str) -> Bool { text.chars.all(unicode.is_punctuation_or_symbol) }
+
+fn Cell.is_in_line(self) -> Bool {
+  if @parts.size != @meanings.size or @parts[0].start != @word.start { return false }
+
+  for at, part in @parts {
+    meaning = @meanings[at]
+    if meaning.start != part.start { return false }
+    if piece_count(meaning.text) != piece_count(part.text) { return false }
+
+    // An item that reaches the next word may have been meant for that one.
+    if @next is some(next) and max(part.end, meaning.end) >= next { return false }
+  }
+
+  true
+}

@@ -1,0 +1,47 @@
+// A word of a story, with its parts and their meanings.
+
+// One part of a word, with the meanings that were written under it. It should have exactly one.
+pub data Part { text: Text, meanings: List<Text> }
+
+// Why a word needs to be looked at. A word gets the first of these that applies.
+pub type Flag =
+  // Its parts and meanings differ in number.
+  | counts_differ
+  // Its columns can't be known for sure, because of a tab, or because two ways of counting fit
+  // equally well and link it differently.
+  | unclear_columns
+  // It has neither parts nor meanings, though the lines under it aren't empty.
+  | not_glossed
+  // A part or a meaning doesn't start where it should, or runs under the next word.
+  | out_of_line
+
+pub data Word {
+  // Exactly as it was written, with its punctuation.
+  text: Text,
+  parts: List<Part> = [],
+  // Meanings that were written under this word, but before any of its parts.
+  unlinked_meanings: List<Text> = [],
+  flag: Flag? = none,
+}
+
+// How many parts the word has, where "mi-pela" counts as two.
+export fn Word.part_count(self) -> Int { @parts.sum(part => piece_count(part.text)) }
+
+// How many meanings the word has, where "1-PL" counts as two.
+export fn Word.meaning_count(self) -> Int {
+  @unlinked_meanings.sum(piece_count) + @parts.sum(part => part.meanings.sum(piece_count))
+}
+
+const joiners = ascii_set("-=")
+
+// Counts the parts or meanings that are joined in one item. A hyphen at either end, as in "-pela",
+// only marks an affix.
+pub fn piece_count(item: Str) -> Int {
+  var count = 1
+  inner = item.bytes.trim_chars(joiners)
+  for at in 1..inner.size {
+    if joiners.has(inner[at]) and not joiners.has(inner[at - 1]) { count += 1 }
+  }
+
+  count
+}

@@ -1,0 +1,47 @@
+// What the reader found wrong with the notes.
+
+import ./words { Flag }
+
+pub data FlaggedWord {
+  text: Text,
+  // Which word of its line it is, where the first is 1.
+  position: Int,
+  flag: Flag,
+  part_count: Int,
+  meaning_count: Int,
+}
+
+pub type Problem =
+  | flagged_word(FlaggedWord)
+  // A line of parts or meanings has no line of words to go under. It's kept as a field.
+  | stray_line
+  // A line has no label, and doesn't continue a title, a translation or a field. After a line of
+  // words it's read as more words, and otherwise it's kept as a field with an empty label.
+  | missing_label
+  // A sentence, or the whole of the notes, has no words.
+  | no_words
+
+// `line` is a line of the notes, where the first is 1.
+pub data Mismatch { line: Int, problem: Problem }
+
+// Says what's wrong in a sentence, without the line's number.
+export fn Mismatch.describe(self) -> Text {
+  match @problem {
+    :flagged_word(word) => "word {word.position}, \"{word.text}\", {word.complaint()}"
+    :stray_line => "these parts or meanings have no line of words above them"
+    :missing_label => "this line has no label"
+    :no_words => "no line of words follows"
+  }
+}
+
+fn FlaggedWord.complaint(self) -> Text {
+  match @flag {
+    :counts_differ => {
+      parts = @part_count.with_noun("part", "parts")
+      "has {parts} but {@meaning_count.with_noun("meaning", "meanings")}"
+    }
+    :unclear_columns => "has columns that can be read in more than one way"
+    :not_glossed => "has no parts or meanings"
+    :out_of_line => "isn't lined up with its parts and meanings"
+  }
+}

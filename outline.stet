@@ -1,0 +1,211 @@
+// Sorts labeled lines into stories, sentences and stacks, without looking at their columns.
+
+import ./lines { Line }
+import ./mismatches { Mismatch, Problem }
+
+// The label of each kind of line, without its backslash.
+pub data Labels {
+  // Begins a story, and gives its title.
+  story: Str = "id",
+  // Begins a sentence, and gives its number or name.
+  reference: Str = "ref",
+  words: Str = "tx",
+  parts: Str = "mb",
+  meanings: Str = "ge",
+  translation: Str = "ft",
+}
+
+// Returns true if each label could be written on a line, and means only one thing.
+pub fn Labels.are_usable(self) -> Bool {
+  all = [@story, @reference, @words, @parts, @meanings, @translation]
+  all.all(label => {
+    is_one_item = not label.is_empty() and label.bytes.all(byte => byte > ' ' and byte != '\\')
+    is_one_item and all.count(other => other == label) == 1
+  })
+}
+
+// A line that the reader keeps but doesn't interpret, such as a note or the speaker's name.
+pub data Field { line: Int, label: Text, text: Text }
+
+// A line of words, and the lines that are aligned under it.
+pub data Stack { words: Line, parts: Line? = none, meanings: Line? = none }
+
+pub data SentenceOutline {
+  line: Int,
+  reference: Text = "",
+  stacks: List<Stack> = [],
+  translation: Text = "",
+  fields: List<Field> = [],
+}
+
+pub data StoryOutline {
+  title: Text = "",
+  fields: List<Field> = [],
+  sentences: List<SentenceOutline> = [],
+}
+
+pub data Outline { header: List<Field>, stories: List<StoryOutline>, mismatches: List<Mismatch> }
+
+pub fn Outline.of(lines: [Line], labels: Labels) -> Outline {
+  var reader = Reader { outline: Outline { header: [], stories: [], mismatches: [] } }
+  for line in lines {
+    if line.label() is some(label) {
+      reader.add(line, label, labels.kind_of(label))
+    } else {
+      reader.add_unlabeled(line)
+    }
+  }
+
+  reader.report_missing_words(lines)
+  take reader.outline
+}
+
+type Kind = story | reference | words | parts | meanings | translation | other
+
+fn Labels.kind_of(self, label: Str) -> Kind {
+  if label == @words { return :words }
+  if label == @parts { return :parts }
+  if label == @meanings { return :meanings }
+  if label == @translation { return :translation }
+  if label == @reference { return :reference }
+  if label == @story { :story } else { :other }
+}
+
+type Reader {
+  outline: Outline,
+  // The kind of the last line that had a label.
+  previous: Kind? = none,
+  // Which stack of the last sentence can still take parts and meanings.
+  open_stack: Int? = none,
+  // Whether a translation has followed the last sentence's words, so that more words begin another.
+  is_translated: Bool = false,
+}
+
+fn Reader.add(edit self, line: Line, label: Str, kind: Kind) {
+  from line
+
+  @previous = kind
+  match kind {
+    :story => {
+      @outline.stories.push(StoryOutline { title: line.content() })
+      @open_stack = none
+    }
+    :reference => {
+      @begin_sentence(line)
+      @last_sentence().reference = line.content()
+    }
+    :words => @open_stack = @add_words(line)
+    :parts | :meanings => @add_under_words(line, label, kind)
+    :translation => {
+      if not @is_in_sentence() { @begin_sentence(line) }
+      append(edit @last_sentence().translation, line.content())
+      @is_translated = not @last_sentence().stacks.is_empty()
+    }
+    :other => @add_field(line, label)
+  }
+}
+
+// An editor may have broken a long line in two. That does no harm unless the line has columns.
+fn Reader.add_unlabeled(edit self, line: Line) {
+  from line
+
+  match @previous {
+    some(:story) => append(edit @last_story().title, line.content())
+    some(:translation) => append(edit @last_sentence().translation, line.content())
+    some(:other) => {
+      edit field = @fields().last() else panic("the line before was a field")
+      append(edit field.text, line.content())
+    }
+    some(:words) => {
+      _ = @add_words(line)
+      @report(line.number, :missing_label)
+    }
+    some(:reference | :parts | :meanings) | none => {
+      @add_field(line, "")
+      @report(line.number, :missing_label)
+    }
+  }
+}
+
+fn append(edit text: Text, more: Str) {
+  if not text.is_empty() and not more.is_empty() { text.add(" ") }
+  text.add(more)
+}
+
+// Begins a stack, and returns its index in the last sentence, unless the line is empty.
+fn Reader.add_words(edit self, line: Line) -> Int? {
+  from line
+
+  if line.content().is_empty() { return none }
+  if not @is_in_sentence() or @is_translated { @begin_sentence(line) }
+  edit stacks = @last_sentence().stacks
+  stacks.push(Stack { words: line })
+  stacks.size - 1
+}
+
+fn Reader.add_under_words(edit self, line: Line, label: Str, kind: Kind) {
+  from line
+
+  if line.content().is_empty() { return }
+  if @open_stack is some(index) {
+    edit stack = @last_sentence().stacks[index]
+    edit place = if kind is :parts { stack.parts } else { stack.meanings }
+    if place is none {
+      place = line
+      return
+    }
+  }
+
+  // The words that this line was under are missing, so the lines after it aren't the stack's
+  // either.
+  @open_stack = none
+  @add_field(line, label)
+  @report(line.number, :stray_line)
+}
+
+fn Reader.add_field(edit self, line: Line, label: Str) {
+  @fields().push(Field { line: line.number, label, text: line.content() })
+}
+
+fn Reader.begin_sentence(edit self, line: Line) {
+  if @outline.stories.is_empty() { @outline.stories.push(StoryOutline {}) }
+  @last_story().sentences.push(SentenceOutline { line: line.number })
+  (@open_stack, @is_translated) = (none, false)
+}
+
+fn Reader.is_in_sentence(self) -> Bool {
+  @outline.stories.last() is some(story) and not story.sentences.is_empty()
+}
+
+fn Reader.last_story(self) -> edit StoryOutline {
+  @outline.stories.last() else panic("a story has begun")
+}
+
+fn Reader.last_sentence(self) -> edit SentenceOutline {
+  @last_story().sentences.last() else panic("a sentence has begun")
+}
+
+// The fields of the innermost record that has begun.
+fn Reader.fields(self) -> edit List<Field> {
+  if @is_in_sentence() { return @last_sentence().fields }
+  if @outline.stories.is_empty() { @outline.header } else { @last_story().fields }
+}
+
+fn Reader.report(edit self, line: Int, problem: Problem) {
+  @outline.mismatches.push(Mismatch { line, problem })
+}
+
+// This is also how a caller finds out that the notes use other labels.
+fn Reader.report_missing_words(edit self, lines: [Line]) {
+  if lines.first() is some(first) and @outline.stories.all(story => story.sentences.is_empty()) {
+    @report(first.number, :no_words)
+  }
+
+  for story in @outline.stories {
+    for sentence in story.sentences {
+      if sentence.stacks.is_empty() {
+        @outline.mismatches.push(Mismatch { line: sentence.line, problem: :no_words })
+      }
+    }
+  }
+}

@@ -1,0 +1,73 @@
+import ./lines { split_lines }
+
+// Each test writes its lines on one, with "|" between them and "/" for a backslash.
+fn notes_of(text: Str) -> Text { text.replace("|", "\n").replace("/", "\\") }
+
+// The numbers of each stack's lines, by sentence, where 0 is a line that's missing.
+fn stack_lines(text: Str) -> List<List<(Int, Int, Int)>> {
+  notes = notes_of(text)
+  Outline.of(split_lines(notes), Labels {}).stories
+    .flat_map(story => story.sentences.map(sentence => {
+      sentence.stacks.map(
+        stack => (stack.words.number, stack.parts?.number else 0, stack.meanings?.number else 0)
+      )
+    }))
+}
+
+fn problems(text: Str) -> List<(Int, Problem)> {
+  notes = notes_of(text)
+  Outline.of(split_lines(notes), Labels {}).mismatches.map(found => (found.line, found.problem))
+}
+
+test "each line goes to the record that it's in" {
+  notes = notes_of("/_sh v3|/id Pis|/sp Ana|/ref 1|/tx a|/nt odd|/ft One.|/id Dok|/tx b")
+  outline = Outline.of(split_lines(notes), Labels {})
+  expect outline.header == [Field { line: 1, label: "_sh", text: "v3" }]
+  expect outline.stories.map(story => copy story.title) == ["Pis", "Dok"]
+  expect outline.stories[0].fields == [Field { line: 3, label: "sp", text: "Ana" }]
+
+  sentence = outline.stories[0].sentences[0]
+  expect sentence.line == 4 and sentence.reference == "1" and sentence.translation == "One."
+  expect sentence.fields == [Field { line: 6, label: "nt", text: "odd" }]
+  expect outline.stories[1].sentences.size == 1 and outline.mismatches.is_empty()
+}
+
+test "a sentence runs over several stacks, until its translation or the next reference" {
+  expect stack_lines("/tx a|/mb a|/ge A||/tx b|/ge B|/mb b|/ft x") == [[(1, 2, 3), (5, 7, 6)]]
+  expect stack_lines("/tx a|/ft x|/tx b|/ref 3|/tx c") == [[(1, 0, 0)], [(3, 0, 0)], [(5, 0, 0)]]
+}
+
+test "a translation may come before the words, or before the parts" {
+  expect stack_lines("/ref 1|/ft x|/tx a|/tx b") == [[(3, 0, 0), (4, 0, 0)]]
+  expect stack_lines("/tx a|/ft x|/mb a|/ge A") == [[(1, 3, 4)]]
+}
+
+test "lines whose words are missing never go under other words" {
+  text = "/tx a|/mb a||/mb b|/ge B"
+  expect stack_lines(text) == [[(1, 2, 0)]]
+  expect problems(text) == [(4, :stray_line), (5, :stray_line)]
+  expect problems("/tx a|{each("/tx", "/id Dok")}|/mb b") == [(3, :stray_line)]
+  expect problems("/tx a|/ref 2|/mb b") == [(3, :stray_line), (2, :no_words)]
+}
+
+test "a title, a translation or a field may go on without a label" {
+  notes = notes_of("/id A|title|/tx a|/ft One|two.|/ft Three.|/nt x|y")
+  outline = Outline.of(split_lines(notes), Labels {})
+  story = outline.stories[0]
+  expect story.title == "A title" and story.sentences[0].translation == "One two. Three."
+  expect story.sentences[0].fields == [Field { line: 7, label: "nt", text: "x y" }]
+  expect outline.mismatches.is_empty()
+}
+
+test "words without a label are kept and reported, and don't take the parts" {
+  text = "/tx a|b|/mb a|b|/ge A"
+  expect stack_lines(text) == [[(1, 3, 5), (2, 0, 0)]]
+  expect problems(text) == [(2, :missing_label), (4, :missing_label)]
+}
+
+expect problems("").is_empty()
+expect problems("/tx a|/mb|/ge|/mb").is_empty()
+expect problems("|/t a|/m a|/g A") == [(2, :no_words)]
+
+expect Labels {}.are_usable()
+expect not Labels { words: each("", "mb", "\\tx", "t x", "t\n") }.are_usable()

@@ -1,1 +1,3 @@
 // Reads interlinear field notes, and rewraps them for printing.
+
+import ./reading

@@ -6,13 +6,13 @@ import ./mismatches { Mismatch, Problem }
 // The label of each kind of line, without its backslash.
 pub data Labels {
   // Begins a story, and gives its title.
-  story: Str = "id",
+  story: Text = "id",
   // Begins a sentence, and gives its number or name.
-  reference: Str = "ref",
-  words: Str = "tx",
-  parts: Str = "mb",
-  meanings: Str = "ge",
-  translation: Str = "ft",
+  reference: Text = "ref",
+  words: Text = "tx",
+  parts: Text = "mb",
+  meanings: Text = "ge",
+  translation: Text = "ft",
 }
 
 // Returns true if each label could be written on a line, and means only one thing.

@@ -1,0 +1,32 @@
+// The records that notes are read into.
+
+import ./columns { Counting }
+import ./mismatches { Mismatch }
+import ./outline { Field }
+import ./words { Word }
+
+// How one line of words, and the lines under it, were aligned.
+pub data Alignment { line: Int, counting: Counting }
+
+// A reference or a translation that's missing is empty.
+pub data Sentence {
+  // The line of the notes that it begins on.
+  line: Int,
+  reference: Text = "",
+  words: List<Word> = [],
+  translation: Text = "",
+  fields: List<Field> = [],
+  // One for each line of words that it was written on.
+  alignments: List<Alignment> = [],
+}
+
+// Sentences that come before any title are in a story whose title is empty.
+pub data Story { title: Text = "", fields: List<Field> = [], sentences: List<Sentence> = [] }
+
+pub data Notes {
+  // The fields that come before the first story.
+  header: List<Field>,
+  stories: List<Story>,
+  // In the order of their lines. Each flagged word has one.
+  mismatches: List<Mismatch>,
+}

@@ -1,0 +1,87 @@
+// Reads the text of field notes into records.
+
+import ./columns { Counting }
+import ./lines { split_lines }
+import ./mismatches { FlaggedWord, Mismatch }
+import ./notes { Alignment, Notes, Sentence, Story }
+import ./outline { Labels, Outline, SentenceOutline }
+import ./rulers { Ruler }
+import ./words { Word }
+
+pub data ReadOptions {
+  labels: Labels = Labels {},
+  // What the alignment counted.
+  counting: Counting = :characters,
+}
+
+pub type ReadError =
+  // The line with this number isn't UTF-8.
+  | not_utf8(Int)
+  // A label is empty, has a blank or a backslash in it, or is the same as another.
+  | bad_labels
+
+export fn ReadError.describe(self) -> Text {
+  match self {
+    :not_utf8(line) => "line {line} isn't UTF-8"
+    :bad_labels => "the labels must differ, and can't be empty or have a blank or a backslash"
+  }
+}
+
+// The labels of SIL's Toolbox.
+export fn default_options() -> ReadOptions { ReadOptions {} }
+
+// Reads notes, which are UTF-8. What's wrong with their content is listed in the result's
+// mismatches, and doesn't make the call fail.
+export fn read_notes(text: [u8], options: ReadOptions = ReadOptions {}) -> Notes fails ReadError {
+  if not options.labels.are_usable() { fail :bad_labels }
+  lines = split_lines(text) catch e { fail ReadError.not_utf8(e.line) }
+  outline = Outline.of(lines, options.labels)
+  ruler = Ruler { counting: options.counting }
+
+  var mismatches = outline.mismatches
+  stories = outline.stories.map(story => Story {
+    title: story.title,
+    fields: story.fields,
+    sentences: story.sentences.map(sentence => link_sentence(sentence, ruler, edit mismatches)),
+  })
+
+  mismatches.sort_by_int(mismatch => mismatch.line)
+  Notes { header: outline.header, stories, mismatches }
+}
+
+fn link_sentence(
+  outline: SentenceOutline,
+  ruler: Ruler,
+  edit mismatches: List<Mismatch>,
+) -> Sentence {
+  var sentence = Sentence {
+    line: outline.line,
+    reference: outline.reference,
+    translation: outline.translation,
+    fields: outline.fields,
+  }
+
+  for stack in outline.stacks {
+    words = ruler.link(stack)
+    report_flags(words, stack.words.number, edit mismatches)
+    sentence.alignments.push(Alignment { line: stack.words.number, counting: ruler.counting })
+    sentence.words.append(words)
+  }
+
+  sentence
+}
+
+fn report_flags(words: [Word], line: Int, edit mismatches: List<Mismatch>) {
+  for at, word in words {
+    flag = word.flag else continue
+    flagged = FlaggedWord {
+      text: word.text,
+      position: at + 1,
+      flag,
+      part_count: word.part_count(),
+      meaning_count: word.meaning_count(),
+    }
+
+    mismatches.push(Mismatch { line, problem: :flagged_word(flagged) })
+  }
+}

@@ -12,16 +12,21 @@ pub data Grid { words: List<Token>, parts: List<Token>, meanings: List<Token> }
 
 pub fn Grid.is_glossed(self) -> Bool { not @parts.is_empty() or not @meanings.is_empty() }
 
-pub fn Grid.link(self) -> List<Word> {
+pub fn Grid.link(self) -> List<Word> { @cells().map(cell => cell.link(@is_glossed())) }
+
+// Counts the items that stand where no aligner would have put them. A missing meaning isn't one,
+// so it doesn't count against the way that the columns were numbered.
+pub fn Grid.misfit_count(self) -> Int { @cells().sum(cell => cell.misfit_count()) }
+
+fn Grid.cells(self) -> List<Cell> {
   parts = share_out(@parts, @words)
   meanings = share_out(@meanings, @words)
-  var linked = List<Word>()
-  for at, word in @words {
-    cell = Cell { word, parts: parts[at], meanings: meanings[at], next: @words.get(at + 1)?.start }
-    linked.push(cell.link(@is_glossed()))
-  }
-
-  linked
+  List.filled_by(@words.size, at => Cell {
+    word: @words[at],
+    parts: parts[at],
+    meanings: meanings[at],
+    next: @words.get(at + 1)?.start,
+  })
 }
 
 // Returns the items that belong to each of `heads`. The first head also gets any that start before
@@ -98,10 +103,23 @@ fn Cell.is_in_line(self) -> Bool {
     meaning = @meanings[at]
     if meaning.start != part.start { return false }
     if piece_count(meaning.text) != piece_count(part.text) { return false }
-
-    // An item that reaches the next word may have been meant for that one.
-    if @next is some(next) and max(part.end, meaning.end) >= next { return false }
   }
 
-  true
+  not @overruns(@parts) and not @overruns(@meanings)
+}
+
+// An item that reaches the next word may have been meant for that one.
+fn Cell.overruns(self, items: [Token]) -> Bool {
+  @next is some(next) and items.last() is some(last) and last.end >= next
+}
+
+fn Cell.misfit_count(self) -> Int {
+  starts_late = @parts.first() is some(first) and first.start != @word.start
+  adrift =
+    @meanings.count(meaning => meaning.start != @word.start and not @has_part_at(meaning.start))
+  adrift + [starts_late, @overruns(@parts), @overruns(@meanings)].count(is_misfit => is_misfit)
+}
+
+fn Cell.has_part_at(self, column: Int) -> Bool {
+  @parts.get(@parts.partition_point(part => part.start < column))?.start == column
 }

@@ -5,7 +5,8 @@ import ./mismatches { Mismatch }
 import ./outline { Field }
 import ./words { Word }
 
-// How one line of words, and the lines under it, were aligned.
+// How one line of words, and the lines under it, were aligned. Where the counting makes no
+// difference, as on plain ASCII, it's the one that the rest of the notes favor, or else characters.
 pub data Alignment { line: Int, counting: Counting }
 
 // A reference or a translation that's missing is empty.

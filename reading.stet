@@ -5,13 +5,13 @@ import ./lines { split_lines }
 import ./mismatches { FlaggedWord, Mismatch }
 import ./notes { Alignment, Notes, Sentence, Story }
 import ./outline { Labels, Outline, SentenceOutline }
-import ./rulers { Ruler }
+import ./rulers { Survey, candidate_rulers }
 import ./words { Word }
 
 pub data ReadOptions {
   labels: Labels = Labels {},
-  // What the alignment counted.
-  counting: Counting = :characters,
+  // What the alignment counted. If it's none, that's detected for each line of words.
+  counting: Counting? = none,
 }
 
 pub type ReadError =
@@ -27,7 +27,7 @@ export fn ReadError.describe(self) -> Text {
   }
 }
 
-// The labels of SIL's Toolbox.
+// The labels of SIL's Toolbox, with the counting detected.
 export fn default_options() -> ReadOptions { ReadOptions {} }
 
 // Reads notes, which are UTF-8. What's wrong with their content is listed in the result's
@@ -36,13 +36,13 @@ export fn read_notes(text: [u8], options: ReadOptions = ReadOptions {}) -> Notes
   if not options.labels.are_usable() { fail :bad_labels }
   lines = split_lines(text) catch e { fail ReadError.not_utf8(e.line) }
   outline = Outline.of(lines, options.labels)
-  ruler = Ruler { counting: options.counting }
+  survey = Survey.of(outline, candidate_rulers(options.labels, options.counting))
 
   var mismatches = outline.mismatches
   stories = outline.stories.map(story => Story {
     title: story.title,
     fields: story.fields,
-    sentences: story.sentences.map(sentence => link_sentence(sentence, ruler, edit mismatches)),
+    sentences: story.sentences.map(sentence => link_sentence(sentence, survey, edit mismatches)),
   })
 
   mismatches.sort_by_int(mismatch => mismatch.line)
@@ -51,7 +51,7 @@ export fn read_notes(text: [u8], options: ReadOptions = ReadOptions {}) -> Notes
 
 fn link_sentence(
   outline: SentenceOutline,
-  ruler: Ruler,
+  survey: Survey,
   edit mismatches: List<Mismatch>,
 ) -> Sentence {
   var sentence = Sentence {
@@ -62,9 +62,9 @@ fn link_sentence(
   }
 
   for stack in outline.stacks {
-    words = ruler.link(stack)
+    (words, counting) = survey.link(stack)
     report_flags(words, stack.words.number, edit mismatches)
-    sentence.alignments.push(Alignment { line: stack.words.number, counting: ruler.counting })
+    sentence.alignments.push(Alignment { line: stack.words.number, counting })
     sentence.words.append(words)
   }
 

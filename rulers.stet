@@ -1,13 +1,33 @@
 // Works out how the columns of each stack were counted.
+//
+// A file may have been aligned by several programs over the years, so each stack is judged by
+// itself, and the rest of the file only settles a tie.
 
-import ./columns { Counting, Token, measure }
+import ./columns { Counting, Token, blanks, measure }
 import ./lines { Line }
 import ./links { Grid }
-import ./outline { Stack }
+import ./outline { Labels, Outline, Stack }
 import ./words { Word }
 
-// One way of numbering columns.
-pub data Ruler { counting: Counting }
+// One way of numbering columns. Toolbox counts from the end of a line's label, and a person counts
+// from the edge of the screen.
+pub data Ruler { counting: Counting, counts_label: Bool }
+
+// Lists the rulers to try. A tie that nothing settles goes to the earliest.
+pub fn candidate_rulers(labels: Labels, counting: Counting?) -> List<Ruler> {
+  // Labels of one length move every line alike.
+  has_uneven_labels = not labels.words.size == labels.parts.size == labels.meanings.size
+  var rulers = List<Ruler>()
+  for candidate in Counting.all {
+    if counting is some(given) and given != candidate { continue }
+    rulers.push(Ruler { counting: candidate, counts_label: true })
+    if has_uneven_labels {
+      rulers.push(Ruler { counting: candidate, counts_label: false })
+    }
+  }
+
+  rulers
+}
 
 fn Ruler.grid(self, stack: Stack) -> Grid {
   Grid {
@@ -17,6 +37,70 @@ fn Ruler.grid(self, stack: Stack) -> Grid {
   }
 }
 
-fn Ruler.tokens(self, line: Line) -> List<Token> { measure(line.rest, 0, @counting) }
+fn Ruler.tokens(self, line: Line) -> List<Token> {
+  measure(line.rest, if @counts_label { @counting.width(line.prefix) } else { 0 }, @counting)
+}
 
-pub fn Ruler.link(self, stack: Stack) -> List<Word> { @grid(stack).link() }
+// What a whole file shows about its rulers.
+pub type Survey {
+  rulers: List<Ruler>,
+  // `wins[a][b]` is the number of stacks that ruler a fits better than ruler b.
+  wins: List<List<Int>>,
+}
+
+pub fn Survey.of(outline: Outline, rulers: [Ruler]) -> Survey {
+  var survey = Survey { rulers, wins: List.filled(rulers.size, List.filled(rulers.size, 0)) }
+  for story in outline.stories {
+    for sentence in story.sentences {
+      for stack in sentence.stacks { survey.add(stack) }
+    }
+  }
+
+  survey
+}
+
+fn Survey.add(edit self, stack: Stack) {
+  misfits = @rulers.map(ruler => ruler.grid(stack).misfit_count())
+  for a, own in misfits {
+    for b, other in misfits {
+      if own < other { @wins[a][b] += 1 }
+    }
+  }
+}
+
+// A file that has both kinds of stack settles nothing, however few there are of one.
+fn Survey.rules_out(self, chosen: Int, rival: Int) -> Bool {
+  @wins[chosen][rival] > 0 and @wins[rival][chosen] == 0
+}
+
+// Links a stack by the ruler that fits it best, and says what that one counts.
+pub fn Survey.link(self, stack: Stack) -> (List<Word>, Counting) {
+  grids = @rulers.map(ruler => ruler.grid(stack))
+  misfits = grids.map(grid => grid.misfit_count())
+  ranks = List.filled_by(grids.size, at => (misfits[at], -@wins[at].sum()))
+  chosen = ranks.find_min_by(rank => rank) else panic("there's always a ruler to try")
+
+  var words = grids[chosen].link()
+  for rival, grid in grids {
+    if misfits[rival] > misfits[chosen] or @rules_out(chosen, rival) { continue }
+    if grid == grids[chosen] { continue }
+    for at, other in grid.link() {
+      if not words[at].has_same_links(other) { words[at].doubt_columns() }
+    }
+  }
+
+  // Nothing says how wide a tab was.
+  if grids[chosen].is_glossed() and depends_on_tabs(stack) {
+    for edit word in words { word.doubt_columns() }
+  }
+
+  (words, @rulers[chosen].counting)
+}
+
+// A tab does no harm at the end of a line, or if every line begins with the same blanks.
+fn depends_on_tabs(stack: Stack) -> Bool {
+  present = [some(stack.words), stack.parts, stack.meanings].filter_map(line => line)
+  margins = present.map(line => line.rest.bytes[..line.rest.bytes.skip(0, blanks)])
+  if present.any(line => line.content().has('\t')) { return true }
+  margins.any(margin => margin.has('\t')) and margins.any(margin => margin != margins[0])
+}

@@ -32,6 +32,15 @@ export fn Word.meaning_count(self) -> Int {
   @unlinked_meanings.sum(piece_count) + @parts.sum(part => part.meanings.sum(piece_count))
 }
 
+pub fn Word.has_same_links(self, other: Word) -> Bool {
+  @parts == other.parts and @unlinked_meanings == other.unlinked_meanings
+}
+
+// Flags the word as having unclear columns, unless it has the more important flag.
+pub fn Word.doubt_columns(edit self) {
+  if @flag is not some(:counts_differ) { @flag = :unclear_columns }
+}
+
 const joiners = ascii_set("-=")
 
 // Counts the parts or meanings that are joined in one item. A hyphen at either end, as in "-pela",

@@ -1,0 +1,86 @@
+import ./helpers { brief }
+import ./reading { ReadOptions, read_notes }
+
+fn words_of(text: Str, options: ReadOptions = ReadOptions {}) -> List<Text> {
+  brief(read_notes(text, options).stories[0].sentences.flat_map(sentence => sentence.words))
+}
+
+fn countings_of(text: Str) -> List<Counting> {
+  read_notes(text).stories[0].sentences[0].alignments.map(alignment => alignment.counting)
+}
+
+const by_bytes = """
+  \\tx ŋɨŋa   a\u{303}p i
+  \\mb ŋɨŋ -a a\u{303}p i
+  \\ge dog    -S go   3
+  """
+
+const by_characters = """
+  \\tx ŋɨŋa   a\u{303}p i
+  \\mb ŋɨŋ -a a\u{303}p i
+  \\ge dog -S go  3
+  """
+
+const by_sight = """
+  \\tx ŋɨŋa   a\u{303}p i
+  \\mb ŋɨŋ -a a\u{303}p i
+  \\ge dog -S go 3
+  """
+
+const plain = "\\tx a\n\\mb a\n\\ge A"
+
+// In bytes the meaning is under the second word, and in characters it's under the third.
+const either_way = """
+  \\tx ŋŋ b c
+  \\mb ŋŋ b c
+  \\ge      X
+  """
+
+test "each way of counting gives the same links" {
+  text = each(by_bytes, by_characters, by_sight)
+  expect words_of(text) == ["ŋɨŋa: ŋɨŋ=dog -a=-S", "a\u{303}p: a\u{303}p=go", "i: i=3"]
+}
+
+test "one file can mix them" {
+  expect countings_of("{by_bytes}\n{by_sight}\n{by_characters}")
+    == [:bytes, :visible_characters, :characters]
+}
+
+test "plain lines are said to be counted like the rest" {
+  expect countings_of(plain) == [:characters]
+  expect countings_of("{plain}\n{by_bytes}") == [:bytes, :bytes]
+}
+
+test "a tie that nothing settles flags the words that it affects" {
+  expect words_of(either_way)[2] == "c: c=X !unclear_columns"
+  expect words_of("{either_way}\n{by_bytes}\n{by_bytes}\n{by_characters}")[1]
+    == "b: b=X !unclear_columns"
+}
+
+test "the rest of the file settles a tie" {
+  expect words_of("{either_way}\n{by_bytes}")[1] == "b: b=X"
+  expect words_of("{either_way}\n{by_characters}")[2] == "c: c=X"
+}
+
+test "the caller can settle it too" {
+  expect words_of(either_way, ReadOptions { counting: :bytes })[1] == "b: b=X"
+  expect words_of(either_way, ReadOptions { counting: :characters })[2] == "c: c=X"
+}
+
+test "labels of different lengths may or may not have been counted" {
+  options = ReadOptions { labels: Labels { words: "t", meanings: "gloss" } }
+  text = each("\\t a b\n\\mb a b\n\\gloss A B", "\\t     a b\n\\mb    a b\n\\gloss A B")
+  expect words_of(text, options) == ["a: a=A", "b: b=B"]
+}
+
+test "tabs between items make the columns unclear" {
+  expect words_of("\\tx a\tb\n\\mb a\tb\n\\ge A\tB")
+    == ["a: a=A !unclear_columns", "b: b=B !unclear_columns"]
+  expect words_of("\\tx\ta b\t\n\\mb\ta b\n\\ge\tA B") == ["a: a=A", "b: b=B"]
+  expect words_of("\\tx a\tb") == ["a:", "b:"]
+}
+
+test "so does a tab after only one of the labels" {
+  expect words_of("\\tx\taaa bbb\n\\mb aaa bbb ccc\n\\ge AAA BBB CCC")[1]
+    == "bbb: ccc=CCC !unclear_columns"
+}

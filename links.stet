@@ -14,8 +14,8 @@ pub fn Grid.is_glossed(self) -> Bool { not @parts.is_empty() or not @meanings.is
 
 pub fn Grid.link(self) -> List<Word> { @cells().map(cell => cell.link(@is_glossed())) }
 
-// Counts the items that stand where no aligner would have put them. A missing meaning isn't one,
-// so it doesn't count against the way that the columns were numbered.
+// Counts against the items that stand where no aligner would have put them. A missing meaning or
+// a skipped word isn't counted, since it says nothing about how the columns were numbered.
 pub fn Grid.misfit_count(self) -> Int { @cells().sum(cell => cell.misfit_count()) }
 
 fn Grid.cells(self) -> List<Cell> {
@@ -115,9 +115,15 @@ fn Cell.overruns(self, items: [Token]) -> Bool {
 
 fn Cell.misfit_count(self) -> Int {
   starts_late = @parts.first() is some(first) and first.start != @word.start
-  adrift =
-    @meanings.count(meaning => meaning.start != @word.start and not @has_part_at(meaning.start))
-  adrift + [starts_late, @overruns(@parts), @overruns(@meanings)].count(is_misfit => is_misfit)
+  var count = [starts_late, @overruns(@parts), @overruns(@meanings)].count(is_misfit => is_misfit)
+  for meaning in @meanings {
+    if @has_part_at(meaning.start) { continue }
+
+    // It's less odd to leave out a part than to put a meaning under nothing at all.
+    count += if meaning.start == @word.start { 1 } else { 2 }
+  }
+
+  count
 }
 
 fn Cell.has_part_at(self, column: Int) -> Bool {

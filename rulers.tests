@@ -84,3 +84,13 @@ test "so does a tab after only one of the labels" {
   expect words_of("\\tx\taaa bbb\n\\mb aaa bbb ccc\n\\ge AAA BBB CCC")[1]
     == "bbb: ccc=CCC !unclear_columns"
 }
+
+test "a counting that leaves a meaning without its part loses" {
+  text = "\\tx wanpela ŋa\n\\mb ɨŋɨ  i\n\\ge wanpela wanpela"
+  expect words_of(text) == ["wanpela: ɨŋɨ=wanpela", "ŋa: i=wanpela"]
+}
+
+test "a stack can be perfect in two ways, and is then flagged" {
+  text = "\\tx ŋŋŋ b\n\\mb aaa cc b\n\\ge AAA CC B"
+  expect words_of(text) == ["ŋŋŋ: aaa=AAA !unclear_columns", "b: cc=CC b=B !unclear_columns"]
+}

@@ -1,0 +1,109 @@
+// Whatever was aligned, by whichever counting, the reader gets it back or flags it.
+
+import /columns { Counting }
+import /reading { ReadOptions, read_notes }
+import /words { Word }
+import ./samples { SamplePart, SampleWord, aligned }
+
+fn words_of(text: Str, counting: Counting? = none) -> List<Word> {
+  notes = read_notes(text, ReadOptions { counting })
+  notes.stories.flat_map(story => story.sentences.flat_map(sentence => sentence.words))
+}
+
+test "with the counting given, every link is recovered" (sample: [SampleWord], counting: Counting) {
+  expect words_of(aligned(sample, counting), counting) == sample.map(word => word.expected())
+}
+
+test "with the counting detected, a word is right or else flagged" (
+  stacks: [List<SampleWord>],
+  counting: Counting,
+) {
+  text = stacks.map(sample => aligned(sample, counting)).join("\n")
+  expected = stacks.flat_map(sample => sample.map(word => word.expected()))
+  found = words_of(text)
+  expect found.size == expected.size
+  for at, word in found {
+    expect word.text == expected[at].text
+    if word.flag is none { expect word == expected[at] }
+  }
+
+  reported = read_notes(text).mismatches.count(mismatch => mismatch.problem is :flagged_word(_))
+  expect reported == found.count(word => word.flag is not none)
+}
+
+// This only lines up by the counting that it was aligned with.
+fn telling_sample() -> List<SampleWord> {
+  stem = SamplePart { spelling: :nasal, meaning: :long }
+  List.filled(2, SampleWord { spelling: :nasal, stem, affixes: [] })
+}
+
+test "one telling stack is enough to recover a whole file exactly" (
+  stacks: [List<SampleWord>],
+  counting: Counting,
+) {
+  all = stacks + [telling_sample()]
+  text = all.map(sample => aligned(sample, counting)).join("\n")
+  expect words_of(text) == all.flat_map(sample => sample.map(word => word.expected()))
+}
+
+test "in a file that mixes countings, a word is right or else flagged" (
+  stacks: [(List<SampleWord>, Counting)],
+) {
+  all = stacks + Counting.all.map(counting => (telling_sample(), counting))
+  found = words_of(all.map(((sample, counting)) => aligned(sample, counting)).join(""))
+  expected = all.flat_map(((sample, _)) => sample.map(word => word.expected()))
+  expect found.size == expected.size
+  for at, word in found {
+    if word.flag is none { expect word == expected[at] }
+  }
+}
+
+type Scrap =
+  | words
+  | parts
+  | meanings
+  | reference
+  | story
+  | translation
+  | note
+  | line_end
+  | space
+  | tab
+  | letter
+  | eng
+
+table scrap_text(scrap: Scrap) -> Str {
+  :words       => "\n\\tx "
+  :parts       => "\n\\mb "
+  :meanings    => "\n\\ge "
+  :reference   => "\n\\ref "
+  :story       => "\n\\id "
+  :translation => "\n\\ft "
+  :note        => "\n\\nt "
+  :line_end    => "\n"
+  :space       => " "
+  :tab         => "\t"
+  :letter      => "q"
+  :eng         => "ŋ"
+}
+
+test "however jumbled the lines are, none of their text is lost" (scraps: [Scrap]) {
+  text = scraps.map(scrap_text).join("")
+  notes = read_notes(text)
+  var kept = notes.header.map(field => copy field.text)
+  for story in notes.stories {
+    kept.push(story.title)
+    for field in story.fields { kept.push(field.text) }
+    for sentence in story.sentences {
+      kept.push(sentence.reference + sentence.translation)
+      for field in sentence.fields { kept.push(field.text) }
+      for word in sentence.words {
+        kept.push(word.text + word.unlinked_meanings.join(""))
+        for part in word.parts { kept.push(part.text + part.meanings.join("")) }
+      }
+    }
+  }
+
+  letter = each("q", "ŋ")
+  expect kept.join("").count(letter) == text.count(letter)
+}

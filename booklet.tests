@@ -1,0 +1,87 @@
+import ./columns { Counting }
+import ./reading { read_notes }
+import ./tests/samples { SampleWord, aligned }
+
+fn booklet_of(text: Str, layout: Layout) -> Booklet {
+  write_booklet(read_notes(text).stories, layout)
+}
+
+const stories = """
+  \\id Pis
+  \\sp Ana
+  \\ref 1
+  \\tx Mipela   kisim
+  \\mb mi -pela kis -im
+  \\ge 1  -PL   get
+  \\tx pis.
+  \\mb pis
+  \\ge fish
+  \\ft We caught some fish there.
+  \\nt private
+  \\id Dok bilong mi i ranawe
+  \\tx Em tasol.
+  """
+
+test "a booklet has titles, references, blocks and translations" {
+  expected = """
+    Pis
+    ===
+
+    (1)
+    Mipela    kisim
+    mi -pela  kis -im
+    1  -PL    get
+
+    pis.
+    pis
+    fish
+    ‘We caught some fish
+    there.’
+
+    Dok bilong mi i
+    ranawe
+    ===============
+
+    Em  tasol.
+
+    """
+  expect booklet_of(stories, Layout { width: 20 }) == Booklet { text: expected, long_lines: [] }
+}
+
+test "a wider page joins what the notes had on separate lines, and a proof marks flagged words" {
+  expect booklet_of(stories, Layout { marks_flags: true }).text.lines()[4..8] == [
+    "Mipela    kisim    pis.",
+    "mi -pela  kis -im  pis",
+    "1  -PL    get      fish",
+    "          ^^^^^^^",
+  ]
+}
+
+test "a line that can't fit is reported" {
+  expect booklet_of(stories, Layout { width: 7 }).long_lines == [6]
+}
+
+expect write_booklet([]) == Booklet { text: "", long_lines: [] }
+
+type SmallPage = Int where 1 <= it <= 60
+
+test "exactly the lines that are too wide are reported" (
+  sample: [SampleWord],
+  counting: Counting,
+  width: SmallPage,
+  marks_flags: Bool,
+) {
+  text = "\\id A long title\n\\ref 1 a\n{aligned(sample, counting)}\\ft So ŋa they say."
+  booklet = booklet_of(text, Layout { width, marks_flags })
+  for at, line in booklet.text.lines() {
+    expect (unicode.display_width(line) > width) == booklet.long_lines.has(at + 1)
+  }
+}
+
+test "any words are printed as they were written" (words: [Text], width: SmallPage) {
+  written = words.join(" ").replace("\n", " ").replace("\r", " ")
+  printed = booklet_of("\\tx {written}", Layout { width }).text
+  expect items(printed.replace("\n", " ")) == items(written)
+}
+
+fn items(line: Str) -> List<Str> { line.split_in(ascii_set(" \t")).filter(item => item != "") }

@@ -1,0 +1,111 @@
+// Checks that records, failures and text cross between C++ and the library intact.
+#include <cstdlib>
+#include <iostream>
+#include <vector>
+
+#include "interlinear.hpp"
+
+using namespace interlinear;
+using namespace std::string_literals;
+
+#define EXPECT(condition) expect(condition, #condition, __LINE__)
+
+static void expect(bool is_true, const char *condition, int line) {
+  if (is_true) return;
+  std::cerr << "tests.cpp:" << line << ": failed: " << condition << "\n";
+  std::exit(1);
+}
+
+template <typename Call> static std::string error_of(Call call) {
+  try {
+    call();
+  } catch (const Error &error) {
+    return error.what();
+  }
+  return "";
+}
+
+// This is aligned by bytes, and "-a" has no meaning.
+static const std::string by_bytes =
+    "\\id Dok\n"
+    "\\ref 1\n"
+    "\\tx ŋɨŋam     i\n"
+    "\\mb ŋɨŋ -a -m i\n"
+    "\\ge dog       PL 3\n"
+    "\\ft Dogs.\n";
+
+static const interlinear_Sentence &first_sentence(const Notes &notes) {
+  return notes->stories.data[0].sentences.data[0];
+}
+
+static void records_are_nested() {
+  Notes notes{std::string(by_bytes)};  // The text is gone after this line.
+  EXPECT(notes->stories.size == 1 && view(notes->stories.data[0].title) == "Dok");
+  const auto &sentence = first_sentence(notes);
+  EXPECT(view(sentence.reference) == "1" && view(sentence.translation) == "Dogs.");
+  EXPECT(sentence.alignments.data[0].counting == interlinear_Counting_bytes);
+
+  std::vector<std::string> links;
+  for (const auto &word : items(sentence.words)) {
+    for (const auto &part : items(word.parts)) {
+      links.emplace_back(view(part.text));
+      for (const auto &meaning : items(part.meanings)) links.back().append("=").append(view(meaning));
+    }
+  }
+  EXPECT((links == std::vector<std::string>{"ŋɨŋ=dog", "-a", "-m=PL", "i=3"}));
+}
+
+static void mismatches_are_reported() {
+  Notes notes(by_bytes);
+  const auto *words = first_sentence(notes).words.data;
+  EXPECT(words[0].flag.is_some && words[0].flag.value == interlinear_Flag_counts_differ);
+  EXPECT(!words[1].flag.is_some);
+  EXPECT(notes->mismatches.size == 1 && notes->mismatches.data[0].line == 3);
+  EXPECT(describe(notes->mismatches.data[0]) == "word 1, \"ŋɨŋam\", has 3 parts but 2 meanings");
+}
+
+static void words_wrap_whole() {
+  Notes notes(by_bytes);
+  auto blocks = wrap_words(first_sentence(notes).words, 10);
+  EXPECT(blocks->size == 2 && blocks->data[1].first_word == 1);
+  EXPECT(view(blocks->data[0].parts) == "ŋɨŋ -a -m" && view(blocks->data[0].meanings) == "dog    PL");
+
+  auto booklet = write_booklet(notes->stories, 8);
+  EXPECT(view(booklet->text) == "Dok\n===\n\n(1)\nŋɨŋam\nŋɨŋ -a -m\ndog    PL\n\ni\ni\n3\n‘Dogs.’\n");
+  EXPECT(booklet->long_lines.size == 2 && booklet->long_lines.data[0] == 6);
+}
+
+static void options_are_used() {
+  auto options = default_options();
+  options.labels.words = lend("t");
+  options.counting = {true, interlinear_Counting_bytes};
+  Notes notes("\\t a\0b"s, options);
+  EXPECT(view(first_sentence(notes).words.data[0].text) == "a\0b"s);
+  EXPECT(first_sentence(notes).alignments.data[0].counting == interlinear_Counting_bytes);
+}
+
+static void bad_input_throws_and_harms_nothing_else() {
+  Notes notes(by_bytes);
+  EXPECT(error_of([] { Notes("\\ref 1\n\\tx caf\xe9"); }) == "line 2 isn't UTF-8");
+
+  auto options = default_options();
+  options.labels.parts = lend("tx");
+  EXPECT(error_of([&] { Notes("", options); }).rfind("the labels must differ", 0) == 0);
+
+  EXPECT(!error_of([&] { write_booklet(notes->stories, 0); }).empty());
+  EXPECT(write_booklet(notes->stories, 72)->long_lines.size == 0);
+}
+
+static void empty_notes_are_fine() {
+  Notes notes{std::string_view()};
+  EXPECT(notes->stories.size == 0 && view(write_booklet(notes->stories, 72)->text).empty());
+}
+
+int main() {
+  records_are_nested();
+  mismatches_are_reported();
+  words_wrap_whole();
+  options_are_used();
+  bad_input_throws_and_harms_nothing_else();
+  empty_notes_are_fine();
+}

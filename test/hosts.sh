@@ -14,3 +14,31 @@ compile() {
 
 compile tests
 $out/tests
+
+compile notebook
+
+# Runs the notebook with the arguments after the first, and expects the first as its exit code.
+notebook() {
+  expected=$1
+  shift
+  code=0
+  $out/notebook "$@" >$out/printed 2>$out/reported || code=$?
+  [ $code = "$expected" ] || { echo "notebook $*: exited with $code"; cat $out/reported; exit 1; }
+}
+
+notebook 1 --width 40 --proof examples/cassowary.txt
+diff examples/cassowary.booklet.txt $out/printed
+echo 'examples/cassowary.txt:15: word 2, "pɨŋdaŋak", has 3 parts but 2 meanings' | diff - $out/reported
+
+head -n 12 examples/cassowary.txt >$out/complete.txt
+notebook 0 $out/complete.txt
+notebook 1 --width 5 $out/complete.txt
+grep -q 'of the booklet is wider than the page' $out/reported
+
+printf '\\tx caf\351\n' >$out/latin-1.txt
+notebook 2 $out/latin-1.txt
+echo "$out/latin-1.txt: line 1 isn't UTF-8" | diff - $out/reported
+notebook 2 $out/missing.txt
+notebook 2 examples
+notebook 2 --width 0 examples/cassowary.txt
+notebook 2

@@ -1,0 +1,77 @@
+// A small caller: prints a file of field notes as a booklet, and lists what needs checking.
+#include <charconv>
+#include <fstream>
+#include <iostream>
+#include <optional>
+
+#include "interlinear.hpp"
+
+using namespace interlinear;
+
+enum ExitCode { all_well = 0, needs_checking = 1, failed = 2 };
+
+struct Request {
+  std::string path;
+  int64_t width = 72;
+  bool is_proof = false;
+};
+
+static std::optional<Request> parse_arguments(int count, char **arguments) {
+  Request request;
+  for (int at = 1; at < count; at++) {
+    std::string_view argument = arguments[at];
+    if (argument == "--proof") {
+      request.is_proof = true;
+    } else if (argument == "--width" && at + 1 < count) {
+      std::string_view number = arguments[++at];
+      auto [end, error] = std::from_chars(number.data(), number.data() + number.size(), request.width);
+      if (error != std::errc() || end != number.data() + number.size() || request.width < 1) return {};
+    } else if (request.path.empty() && argument.substr(0, 1) != "-") {
+      request.path = argument;
+    } else {
+      return {};
+    }
+  }
+  if (request.path.empty()) return {};
+  return request;
+}
+
+static std::string read_file(const std::string &path) {
+  std::ifstream file(path, std::ios::binary);
+  std::string text;
+  char chunk[1 << 16];
+  while (file.read(chunk, sizeof chunk) || file.gcount() > 0) text.append(chunk, file.gcount());
+  if (!file.eof()) throw Error("can't be read");
+  return text;
+}
+
+static ExitCode print_booklet(const Request &request) {
+  Notes notes(read_file(request.path));
+  auto booklet = write_booklet(notes->stories, request.width, request.is_proof);
+  if (!(std::cout << view(booklet->text) << std::flush)) throw Error("the booklet couldn't be written");
+
+  std::string report;
+  for (const auto &mismatch : items(notes->mismatches)) {
+    report += request.path + ":" + std::to_string(mismatch.line) + ": " + describe(mismatch) + "\n";
+  }
+  for (auto line : items(booklet->long_lines)) {
+    report += "line " + std::to_string(line) + " of the booklet is wider than the page\n";
+  }
+  std::cerr << report;
+  return report.empty() ? all_well : needs_checking;
+}
+
+int main(int count, char **arguments) {
+  auto request = parse_arguments(count, arguments);
+  if (!request) {
+    std::cerr << "usage: notebook [--width COLUMNS] [--proof] FILE\n";
+    return failed;
+  }
+
+  try {
+    return print_booklet(*request);
+  } catch (const std::exception &error) {
+    std::cerr << request->path << ": " << error.what() << "\n";
+    return failed;
+  }
+}

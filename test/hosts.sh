@@ -42,3 +42,16 @@ notebook 2 $out/missing.txt
 notebook 2 examples
 notebook 2 --width 0 examples/cassowary.txt
 notebook 2
+
+# A large collection, and then one very long line, of which every word has to be printed.
+awk '{ story = story $0 "\n" } END { for (n = 0; n < 20000; n++) printf "%s", story }' \
+  examples/cassowary.txt >$out/large.txt
+notebook 1 $out/large.txt
+[ "$(grep -c '^dog  -ERG  cassowary  see  -SS -3SG  river -to  go -PST$' $out/printed)" = 20000 ]
+[ "$(wc -l <$out/reported)" -eq 20000 ]
+
+repeated() { printf '%s ' "$1"; yes "$2" | head -n 200000 | tr -d '\n'; echo; }
+{ repeated '\tx' 'Ŋa '; repeated '\mb' 'ŋa '; repeated '\ge' 'A   '; } >$out/large.txt
+notebook 0 $out/large.txt
+[ "$(grep -o 'Ŋa' $out/printed | wc -l)" -eq 200000 ]
+rm $out/large.txt

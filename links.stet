@@ -4,7 +4,7 @@
 // linked by its position in a line, so a missing item can't shift the later ones.
 
 import unicode
-import ./columns { Token }
+import ./columns { Token, is_left_to_right }
 import ./words { Flag, Part, Word, piece_count }
 
 // The items of a stack's three lines, each from left to right.
@@ -12,13 +12,74 @@ pub data Grid { words: List<Token>, parts: List<Token>, meanings: List<Token> }
 
 pub fn Grid.is_glossed(self) -> Bool { not @parts.is_empty() or not @meanings.is_empty() }
 
-pub fn Grid.link(self) -> List<Word> { @cells().map(cell => cell.link(@is_glossed())) }
+pub fn Grid.link(self) -> List<Word> {
+  claim result.size == @words.size
+  claim every at, word in result { word.text == @words[at].text and word.is_flagged_by_count() }
+  claim if @is_left_to_right() { @is_linked_as(result) }
+
+  @cells().map(cell => cell.link(@is_glossed()))
+}
+
+pub spec fn Grid.is_left_to_right(self) -> Bool {
+  is_left_to_right(@words) and is_left_to_right(@parts) and is_left_to_right(@meanings)
+}
+
+// Each word has just the parts and meanings in its own columns, whatever is in the others.
+pub spec fn Grid.is_linked_as(self, words: [Word]) -> Bool {
+  words.size == @words.size and every at, word in words {
+    is_made_of(word, share_of(@parts, @words, at), share_of(@meanings, @words, at))
+  }
+}
+
+// The word has these parts, and each part has just the meanings in its own columns.
+spec fn is_made_of(word: Word, parts: [Token], meanings: [Token]) -> Bool {
+  word.parts.size == parts.size
+    and are_texts_of(
+      word.unlinked_meanings,
+      meanings.filter(meaning => is_before(meaning, parts, 0)),
+    )
+    and every at, part in word.parts {
+      part.text == parts[at].text and are_texts_of(part.meanings, under(meanings, parts, at))
+    }
+}
+
+spec fn are_texts_of(texts: [Text], tokens: [Token]) -> Bool {
+  texts.size == tokens.size and every at, text in texts { text == tokens[at].text }
+}
+
+// The items that start from `heads[at]` up to the next head.
+spec fn under(items: [Token], heads: [Token], at: Int) -> [Token] {
+  items.filter(item => not is_before(item, heads, at) and is_before(item, heads, at + 1))
+}
+
+// The same, except that the first head also has the items before it.
+spec fn share_of(items: [Token], heads: [Token], at: Int) -> [Token] {
+  items.filter(
+    item => (at == 0 or not is_before(item, heads, at)) and is_before(item, heads, at + 1)
+  )
+}
+
+// Every item is before a head that's past the end of the line.
+spec fn is_before(item: Token, heads: [Token], at: Int) -> Bool {
+  not 0 <= at < heads.size or item.start < heads[at].start
+}
 
 // Counts against the items that stand where no aligner would have put them. A missing meaning or
 // a skipped word isn't counted, since it says nothing about how the columns were numbered.
 pub fn Grid.misfit_count(self) -> Int { @cells().sum(cell => cell.misfit_count()) }
 
 fn Grid.cells(self) -> List<Cell> {
+  claim result.size == @words.size
+  claim every at, cell in result { cell.word == @words[at] }
+  claim if @is_left_to_right() {
+    every at, cell in result {
+      cell.parts == share_of(@parts, @words, at)
+        and cell.meanings == share_of(@meanings, @words, at)
+        and is_left_to_right(cell.parts)
+        and is_left_to_right(cell.meanings)
+    }
+  }
+
   parts = share_out(@parts, @words)
   meanings = share_out(@meanings, @words)
   List.filled_by(@words.size, at => Cell {
@@ -32,12 +93,40 @@ fn Grid.cells(self) -> List<Cell> {
 // Returns the items that belong to each of `heads`. The first head also gets any that start before
 // it, so that none is lost.
 fn share_out(items: [Token], heads: [Token]) -> List<[Token]> {
+  spec is_ordered = is_left_to_right(items) and is_left_to_right(heads)
+  claim result.size == heads.size
+  claim if is_ordered {
+    every at, share in result {
+      share == share_of(items, heads, at) and is_left_to_right(share)
+    }
+  }
+
   var shares = List<[Token]>(), from = 0
   for at in 0..heads.size {
+    invariant shares.size == at and 0 <= from <= items.size
+    invariant if at == 0 { from == 0 }
+    invariant if is_ordered and at > 0 {
+      every i, item in items { (i < from) == is_before(item, heads, at) }
+    }
+
+    invariant if is_ordered {
+      every i, share in shares {
+        share == share_of(items, heads, i) and is_left_to_right(share)
+      }
+    }
+
     to = if at + 1 < heads.size {
       skip_before(items, from, heads[at + 1].start)
     } else {
       items.size
+    }
+
+    prove if is_ordered {
+      every i, item in items { (i < to) == is_before(item, heads, at + 1) }
+    }
+
+    prove if is_ordered { items[from..to] == share_of(items, heads, at) } by {
+      share_is_run(items, heads, at, from, to)
     }
 
     shares.push(items[from..to])
@@ -49,6 +138,11 @@ fn share_out(items: [Token], heads: [Token]) -> List<[Token]> {
 
 // Returns the index of the first item from `from` on that doesn't start before `column`.
 fn skip_before(items: [Token], from: Int, column: Int) -> Int {
+  require 0 <= from <= items.size
+  claim from <= result <= items.size
+  claim every at in from..result { items[at].start < column }
+  claim result == items.size or items[result].start >= column
+
   var at = from
   while at < items.size and items[at].start < column { at += 1 }
   at
@@ -58,6 +152,11 @@ fn skip_before(items: [Token], from: Int, column: Int) -> Int {
 data Cell { word: Token, parts: [Token], meanings: [Token], next: Int? }
 
 fn Cell.link(self, expects_gloss: Bool) -> Word {
+  claim result.text == @word.text and result.is_flagged_by_count()
+  claim if is_left_to_right(@parts) and is_left_to_right(@meanings) {
+    is_made_of(result, @parts, @meanings)
+  }
+
   first_linked = if @parts.is_empty() {
     @meanings.size
   } else {
@@ -128,4 +227,18 @@ fn Cell.misfit_count(self) -> Int {
 
 fn Cell.has_part_at(self, column: Int) -> Bool {
   @parts.get(@parts.partition_point(part => part.start < column))?.start == column
+}
+
+proof fn share_is_run(items: [Token], heads: [Token], at: Int, from: Int, to: Int) {
+  require 0 <= from <= to <= items.size
+  require every i, item in items {
+    (from <= i < to)
+      == ((at == 0 or not is_before(item, heads, at)) and is_before(item, heads, at + 1))
+  }
+
+  claim share_of(items, heads, at) == items[from..to]
+  prove items == items[..from] + items[from..to] + items[to..]
+  prove share_of(items[..from], heads, at) == []
+  prove share_of(items[from..to], heads, at) == items[from..to]
+  prove share_of(items[to..], heads, at) == []
 }

@@ -32,6 +32,11 @@ export fn Word.meaning_count(self) -> Int {
   @unlinked_meanings.sum(piece_count) + @parts.sum(part => part.meanings.sum(piece_count))
 }
 
+// The word is flagged for its counts exactly when they differ.
+pub spec fn Word.is_flagged_by_count(self) -> Bool {
+  (@flag == :counts_differ) == (@part_count() != @meaning_count())
+}
+
 pub fn Word.has_same_links(self, other: Word) -> Bool {
   @parts == other.parts and @unlinked_meanings == other.unlinked_meanings
 }

@@ -1,6 +1,6 @@
 // Reads the text of field notes into records.
 
-import ./columns { Counting }
+import ./columns { Counting, without_blanks }
 import ./lines { split_lines }
 import ./mismatches { FlaggedWord, Mismatch }
 import ./notes { Alignment, Notes, Sentence, Story }
@@ -33,6 +33,14 @@ export fn default_options() -> ReadOptions { ReadOptions {} }
 // Reads notes, which are UTF-8. What's wrong with their content is listed in the result's
 // mismatches, and doesn't make the call fail.
 export fn read_notes(text: [u8], options: ReadOptions = ReadOptions {}) -> Notes fails ReadError {
+  claim if succeeds {
+    every story in result.stories {
+      every sentence in story.sentences {
+        every word in sentence.words { word.is_flagged_by_count() }
+      }
+    }
+  }
+
   if not options.labels.are_usable() { fail :bad_labels }
   lines = split_lines(text) catch e { fail ReadError.not_utf8(e.line) }
   outline = Outline.of(lines, options.labels)
@@ -54,6 +62,10 @@ fn link_sentence(
   survey: Survey,
   edit mismatches: List<Mismatch>,
 ) -> Sentence {
+  claim every word in result.words { word.is_flagged_by_count() }
+  claim result.words.flat_map(word => word.text.bytes)
+    == outline.stacks.flat_map(stack => without_blanks(stack.words.rest.bytes))
+
   var sentence = Sentence {
     line: outline.line,
     reference: outline.reference,
@@ -61,7 +73,11 @@ fn link_sentence(
     fields: outline.fields,
   }
 
-  for stack in outline.stacks {
+  for at, stack in outline.stacks {
+    invariant every word in sentence.words { word.is_flagged_by_count() }
+    invariant sentence.words.flat_map(word => word.text.bytes)
+      == outline.stacks[..at].flat_map(done => without_blanks(done.words.rest.bytes))
+
     (words, counting) = survey.link(stack)
     report_flags(words, stack.words.number, edit mismatches)
     sentence.alignments.push(Alignment { line: stack.words.number, counting })

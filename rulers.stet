@@ -3,7 +3,7 @@
 // A file may have been aligned by several programs over the years, so each stack is judged by
 // itself, and the rest of the file only settles a tie.
 
-import ./columns { Counting, Token, blanks, measure }
+import ./columns { Counting, Token, blanks, is_left_to_right, measure, without_blanks }
 import ./lines { Line }
 import ./links { Grid }
 import ./outline { Labels, Outline, Stack }
@@ -30,6 +30,9 @@ pub fn candidate_rulers(labels: Labels, counting: Counting?) -> List<Ruler> {
 }
 
 fn Ruler.grid(self, stack: Stack) -> Grid {
+  claim result.is_left_to_right()
+  claim result.words.flat_map(token => token.text.bytes) == without_blanks(stack.words.rest.bytes)
+
   Grid {
     words: @tokens(stack.words),
     parts: stack.parts.map(line => @tokens(line)) else [],
@@ -75,24 +78,43 @@ fn Survey.rules_out(self, chosen: Int, rival: Int) -> Bool {
 
 // Links a stack by the ruler that fits it best, and says what that one counts.
 pub fn Survey.link(self, stack: Stack) -> (List<Word>, Counting) {
+  claim result.0.flat_map(word => word.text.bytes) == without_blanks(stack.words.rest.bytes)
+  claim every word in result.0 { word.is_flagged_by_count() }
+  claim any ruler in @rulers {
+    ruler.counting == result.1 and ruler.grid(stack).is_linked_as(result.0)
+  }
+
   grids = @rulers.map(ruler => ruler.grid(stack))
   misfits = grids.map(grid => grid.misfit_count())
   ranks = List.filled_by(grids.size, at => (misfits[at], -@wins[at].sum()))
   chosen = ranks.find_min_by(rank => rank) else panic("there's always a ruler to try")
 
   var words = grids[chosen].link()
+  spec linked = words
   for rival, grid in grids {
+    invariant differ_only_in_doubt(words, linked)
+
     if misfits[rival] > misfits[chosen] or @rules_out(chosen, rival) { continue }
     if grid == grids[chosen] { continue }
     for at, other in grid.link() {
+      invariant differ_only_in_doubt(words, linked)
+
       if not words[at].has_same_links(other) { words[at].doubt_columns() }
     }
   }
 
   // Nothing says how wide a tab was.
   if grids[chosen].is_glossed() and depends_on_tabs(stack) {
-    for edit word in words { word.doubt_columns() }
+    for at in 0..words.size {
+      invariant differ_only_in_doubt(words, linked)
+
+      words[at].doubt_columns()
+    }
   }
+
+  prove grids[chosen] == @rulers[chosen].grid(stack)
+  prove grids[chosen].is_linked_as(words)
+  proof same_texts(words, grids[chosen].words)
 
   (words, @rulers[chosen].counting)
 }
@@ -103,4 +125,22 @@ fn depends_on_tabs(stack: Stack) -> Bool {
   margins = present.map(line => line.rest.bytes[..line.rest.bytes.skip(0, blanks)])
   if present.any(line => line.content().has('\t')) { return true }
   margins.any(margin => margin.has('\t')) and margins.any(margin => margin != margins[0])
+}
+
+spec fn differ_only_in_doubt(words: [Word], linked: [Word]) -> Bool {
+  words.size == linked.size and every at, word in words {
+    word.text == linked[at].text
+      and word.parts == linked[at].parts
+      and word.unlinked_meanings == linked[at].unlinked_meanings
+      and (word.flag == :counts_differ) == (linked[at].flag == :counts_differ)
+  }
+}
+
+proof fn same_texts(words: [Word], tokens: [Token]) {
+  require words.size == tokens.size, every at, word in words { word.text == tokens[at].text }
+  claim words.flat_map(word => word.text.bytes) == tokens.flat_map(token => token.text.bytes)
+
+  if words.size > 0 {
+    same_texts(words[..words.size - 1], tokens[..tokens.size - 1])
+  }
 }

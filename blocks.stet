@@ -1,8 +1,9 @@
 // Lays words out in blocks of aligned lines, for a fixed-width font.
 
 import unicode
-import ./words { Word }
-import ./wrapping { PageWidth, break_into_runs }
+import ./columns { without_blanks }
+import ./words { Part, Word }
+import ./wrapping { PageWidth, Run, break_into_runs, covers }
 
 // Some whole words, each over its parts and their meanings. No line ends with a space, and one
 // that has nothing on it is empty.
@@ -24,23 +25,57 @@ const part_gap = 1
 // Wraps words into blocks that are at most `page` columns wide. A word that's wider than that, with
 // its parts and meanings, gets a block to itself and isn't cut.
 export fn wrap_words(words: [Word], page: PageWidth) -> List<Block> {
-  widths = words.map(word => word_width(word))
-  break_into_runs(widths, word_gap, page).map(run => {
-    var lines = Lines {}, column = 0
-    for at in run.from..run.to {
-      lines.add(words[at], column, widths[at])
-      column += widths[at] + word_gap
-    }
+  claim covers(result.map(block => Run { from: block.first_word, to: block.end_word }), words.size)
+  claim every block in result { block.shows_own_share(words) }
 
-    Block {
-      first_word: run.from,
-      end_word: run.to,
-      words: lines.words.text,
-      parts: lines.parts.text,
-      meanings: lines.meanings.text,
-      marks: lines.marks.text,
-    }
-  })
+  widths = words.map(word => word_width(word))
+  break_into_runs(widths, word_gap, page).map(run => Block.of(words, widths, run))
+}
+
+// Apart from blanks, the block's lines hold its own words, parts and meanings, and nothing else.
+spec fn Block.shows_own_share(self, words: [Word]) -> Bool {
+  if not @first_word <= @end_word <= words.size { return false }
+  own = words[@first_word..@end_word]
+  without_blanks(@words.bytes) == own.flat_map(word => without_blanks(word.text.bytes))
+    and without_blanks(@parts.bytes) == own.flat_map(word => ink_of_parts(word.parts))
+    and without_blanks(@meanings.bytes) == own.flat_map(word => ink_of_meanings(word))
+}
+
+// A text's ink is all of it but the blanks.
+spec fn ink_of(texts: [Text]) -> [u8] { texts.flat_map(text => without_blanks(text.bytes)) }
+
+spec fn ink_of_parts(parts: [Part]) -> [u8] {
+  parts.flat_map(part => without_blanks(part.text.bytes))
+}
+
+spec fn ink_of_meanings(word: Word) -> [u8] {
+  ink_of(word.unlinked_meanings) + word.parts.flat_map(part => ink_of(part.meanings))
+}
+
+fn Block.of(words: [Word], widths: [Size], run: Run) -> Block {
+  require run.from <= run.to <= words.size, widths.size == words.size
+  claim result.first_word == run.from and result.end_word == run.to
+  claim result.shows_own_share(words)
+
+  var lines = Lines {}, column = 0
+  for at in run.from..run.to {
+    invariant lines.words.ink()
+      == words[run.from..at].flat_map(word => without_blanks(word.text.bytes))
+    invariant lines.parts.ink() == words[run.from..at].flat_map(word => ink_of_parts(word.parts))
+    invariant lines.meanings.ink() == words[run.from..at].flat_map(word => ink_of_meanings(word))
+
+    lines.add(words[at], column, widths[at])
+    column += widths[at] + word_gap
+  }
+
+  Block {
+    first_word: run.from,
+    end_word: run.to,
+    words: lines.words.text,
+    parts: lines.parts.text,
+    meanings: lines.meanings.text,
+    marks: lines.marks.text,
+  }
 }
 
 // A part over its meanings.
@@ -52,16 +87,30 @@ fn Pair.width(self) -> Size {
 
 // Meanings that have no part come first, under a gap.
 fn pairs_of(word: Word) -> List<Pair> {
+  claim result.flat_map(pair => without_blanks(pair.part.bytes)) == ink_of_parts(word.parts)
+  claim result.flat_map(pair => without_blanks(pair.meanings.bytes)) == ink_of_meanings(word)
+
   var pairs = List<Pair>()
   if not word.unlinked_meanings.is_empty() {
-    pairs.push(Pair { part: "", meanings: word.unlinked_meanings.join(" ") })
+    pairs.push(Pair { part: "", meanings: spaced(word.unlinked_meanings) })
   }
 
-  for part in word.parts {
-    pairs.push(Pair { part: part.text, meanings: part.meanings.join(" ") })
+  for at, part in word.parts {
+    invariant pairs.flat_map(pair => without_blanks(pair.part.bytes))
+      == ink_of_parts(word.parts[..at])
+    invariant pairs.flat_map(pair => without_blanks(pair.meanings.bytes))
+      == ink_of(word.unlinked_meanings) + word.parts[..at].flat_map(done => ink_of(done.meanings))
+
+    pairs.push(Pair { part: part.text, meanings: spaced(part.meanings) })
   }
 
   pairs
+}
+
+fn spaced(texts: [Text]) -> Text {
+  claim without_blanks(result.bytes) == ink_of(texts)
+
+  texts.join(" ")
 }
 
 fn word_width(word: Word) -> Size {
@@ -74,11 +123,21 @@ fn word_width(word: Word) -> Size {
 type Lines { words: Row = Row {}, parts: Row = Row {}, meanings: Row = Row {}, marks: Row = Row {} }
 
 fn Lines.add(edit self, word: Word, first_column: Int, width: Int) {
+  claim @words.ink() == (old @words).ink() + without_blanks(word.text.bytes)
+  claim @parts.ink() == (old @parts).ink() + ink_of_parts(word.parts)
+  claim @meanings.ink() == (old @meanings).ink() + ink_of_meanings(word)
+
   @words.put(first_column, word.text)
   if word.flag is not none { @marks.put(first_column, "^".repeat(width)) }
 
   var column = first_column
-  for pair in pairs_of(word) {
+  pairs = pairs_of(word)
+  for at, pair in pairs {
+    invariant @parts.ink()
+      == (old @parts).ink() + pairs[..at].flat_map(done => without_blanks(done.part.bytes))
+    invariant @meanings.ink()
+      == (old @meanings).ink() + pairs[..at].flat_map(done => without_blanks(done.meanings.bytes))
+
     @parts.put(column, pair.part)
     @meanings.put(column, pair.meanings)
     column += pair.width() + part_gap
@@ -87,7 +146,11 @@ fn Lines.add(edit self, word: Word, first_column: Int, width: Int) {
 
 type Row { text: Text = "", width: Int = 0 }
 
+spec fn Row.ink(self) -> [u8] { without_blanks(@text.bytes) }
+
 fn Row.put(edit self, column: Int, item: Str) {
+  claim @ink() == (old self).ink() + without_blanks(item.bytes)
+
   if item.is_empty() { return }
   @text.add(" ".repeat(column - @width))
   @text.add(item)

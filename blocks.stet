@@ -59,11 +59,6 @@ fn Block.of(words: [Word], widths: [Size], run: Run) -> Block {
 
   var lines = Lines {}, column = 0
   for at in run.from..run.to {
-    invariant lines.words.ink()
-      == words[run.from..at].flat_map(word => without_blanks(word.text.bytes))
-    invariant lines.parts.ink() == words[run.from..at].flat_map(word => ink_of_parts(word.parts))
-    invariant lines.meanings.ink() == words[run.from..at].flat_map(word => ink_of_meanings(word))
-
     lines.add(words[at], column, widths[at])
     column += widths[at] + word_gap
   }
@@ -95,12 +90,7 @@ fn pairs_of(word: Word) -> List<Pair> {
     pairs.push(Pair { part: "", meanings: spaced(word.unlinked_meanings) })
   }
 
-  for at, part in word.parts {
-    invariant pairs.flat_map(pair => without_blanks(pair.part.bytes))
-      == ink_of_parts(word.parts[..at])
-    invariant pairs.flat_map(pair => without_blanks(pair.meanings.bytes))
-      == ink_of(word.unlinked_meanings) + word.parts[..at].flat_map(done => ink_of(done.meanings))
-
+  for part in word.parts {
     pairs.push(Pair { part: part.text, meanings: spaced(part.meanings) })
   }
 

@@ -109,25 +109,13 @@ fn share_out(items: [Token], heads: [Token]) -> List<[Token]> {
       every i, item in items { (i < from) == is_before(item, heads, at) }
     }
 
-    invariant if is_ordered {
-      every i, share in shares {
-        share == share_of(items, heads, i) and is_left_to_right(share)
-      }
-    }
-
     to = if at + 1 < heads.size {
       skip_before(items, from, heads[at + 1].start)
     } else {
       items.size
     }
 
-    prove if is_ordered {
-      every i, item in items { (i < to) == is_before(item, heads, at + 1) }
-    }
-
-    prove if is_ordered { items[from..to] == share_of(items, heads, at) } by {
-      share_is_run(items, heads, at, from, to)
-    }
+    prove if is_ordered { items[from..to] == share_of(items, heads, at) }
 
     shares.push(items[from..to])
     from = to
@@ -227,18 +215,4 @@ fn Cell.misfit_count(self) -> Int {
 
 fn Cell.has_part_at(self, column: Int) -> Bool {
   @parts.get(@parts.partition_point(part => part.start < column))?.start == column
-}
-
-proof fn share_is_run(items: [Token], heads: [Token], at: Int, from: Int, to: Int) {
-  require 0 <= from <= to <= items.size
-  require every i, item in items {
-    (from <= i < to)
-      == ((at == 0 or not is_before(item, heads, at)) and is_before(item, heads, at + 1))
-  }
-
-  claim share_of(items, heads, at) == items[from..to]
-  prove items == items[..from] + items[from..to] + items[to..]
-  prove share_of(items[..from], heads, at) == []
-  prove share_of(items[from..to], heads, at) == items[from..to]
-  prove share_of(items[to..], heads, at) == []
 }

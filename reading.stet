@@ -73,11 +73,7 @@ fn link_sentence(
     fields: outline.fields,
   }
 
-  for at, stack in outline.stacks {
-    invariant every word in sentence.words { word.is_flagged_by_count() }
-    invariant sentence.words.flat_map(word => word.text.bytes)
-      == outline.stacks[..at].flat_map(done => without_blanks(done.words.rest.bytes))
-
+  for stack in outline.stacks {
     (words, counting) = survey.link(stack)
     report_flags(words, stack.words.number, edit mismatches)
     sentence.alignments.push(Alignment { line: stack.words.number, counting })

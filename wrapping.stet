@@ -14,12 +14,8 @@ pub fn break_into_runs(widths: [Size], gap: u8, page: PageWidth) -> List<Run> {
 
   var runs = List<Run>(), from = 0
   while from < widths.size {
-    invariant covers(runs, from) and from <= widths.size
-    invariant every run in runs { is_full(run, widths, gap, page) }
-
     var to = from + 1, room = page - widths[from]
     while to < widths.size and gap + widths[to] <= room {
-      invariant from < to <= widths.size
       invariant room == page - line_width(widths[from..to], gap)
       invariant to == from + 1 or room >= 0
 

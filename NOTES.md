@@ -20,3 +20,25 @@
    can't be told apart and it matters, the word is flagged.
 7. The booklet stays within the page, except for a word that's too wide by itself, which is
    reported and never cut.
+
+## Other rules
+- If two countings fit a stack equally well, the file settles it only when some stack favors one of
+  them and none favors the other. Otherwise the words that they'd link differently are flagged.
+- When the three aligned labels differ in length, columns are tried both from the edge of the screen
+  and from the end of the label.
+- Only spaces and tabs separate items. A tab is read as moving to the next multiple of 8 columns.
+  It flags every word of a glossed stack, unless it's at the end of its line, or straight after the
+  label in the same way on each line.
+- A `-` or `=` inside a part or a meaning is counted as joining two, but the item isn't split.
+- A word that's all punctuation needs no parts. Nor does any word of a stack that has neither parts
+  nor meanings yet.
+- Whatever starts to the left of a line's first word goes to that word.
+- A sentence ends at the next `\ref` or `\id`, or at a `\tx` that follows its words and their
+  translation. So sentences with neither `\ref` nor `\ft` between them are read as one.
+- Several `\ft` lines in a sentence are joined by a space, and so is a line with no label that
+  follows a title, a translation or a field. Any other line with no label is kept and reported.
+- A line of parts or meanings with no words to go under is kept as a field, and reported.
+- A sentence with no words is reported, and so are notes with no sentences, unless they're blank.
+- Lines may end with LF, CR LF or CR. Blank lines, and a byte order mark at the start, are ignored.
+- The booklet has two spaces between words and one between parts. It leaves a gap for a missing
+  meaning, leaves out a line that would be empty, and puts a translation in single quotes.

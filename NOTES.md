@@ -8,6 +8,9 @@
 - **Does a hyphen inside a meaning join two meanings?** It does here, as in the Leipzig glossing
   rules. So `mi-pela` over `1PL` is flagged, but so is `tambu` over `in-law`, unless she writes
   `in.law`.
+- **Is each of her files aligned in just one way?** The reader doesn't suppose so. A stack that fits
+  two countings equally well is flagged, even if all the others fit only one. For a file that she
+  knows, the caller can give the counting, and those flags go.
 
 ## Rules that must always hold
 1. The speaker's words come back, and are printed, character for character and in order.
@@ -22,8 +25,8 @@
    reported and never cut.
 
 ## Other rules
-- If two countings fit a stack equally well, the file settles it only when some stack favors one of
-  them and none favors the other. Otherwise the words that they'd link differently are flagged.
+- If two countings fit a stack equally well, it's linked by the one that the rest of the file
+  favors, and the words that they'd link differently are flagged all the same.
 - When the three aligned labels differ in length, columns are tried both from the edge of the screen
   and from the end of the label.
 - Only spaces and tabs separate items. A tab is read as moving to the next multiple of 8 columns.

@@ -1,7 +1,8 @@
 // Works out how the columns of each stack were counted.
 //
 // A file may have been aligned by several programs over the years, so each stack is judged by
-// itself, and the rest of the file only settles a tie.
+// itself. In a tie the rest of the file picks the likelier reading, but it can't vouch for that, so
+// the words that depend on it are flagged.
 
 import ./columns { Counting, Token, blanks, is_left_to_right, measure, without_blanks }
 import ./lines { Line }
@@ -13,7 +14,7 @@ import ./words { Word }
 // from the edge of the screen.
 pub data Ruler { counting: Counting, counts_label: Bool }
 
-// Lists the rulers to try. A tie that nothing settles goes to the earliest.
+// Lists the rulers to try. Of two that the file favors equally, the earlier is preferred.
 pub fn candidate_rulers(labels: Labels, counting: Counting?) -> List<Ruler> {
   // Labels of one length move every line alike.
   has_uneven_labels = not labels.words.size == labels.parts.size == labels.meanings.size
@@ -47,12 +48,12 @@ fn Ruler.tokens(self, line: Line) -> List<Token> {
 // What a whole file shows about its rulers.
 pub type Survey {
   rulers: List<Ruler>,
-  // `wins[a][b]` is the number of stacks that ruler a fits better than ruler b.
-  wins: List<List<Int>>,
+  // How often each ruler fits a stack better than another ruler does.
+  wins: List<Int>,
 }
 
 pub fn Survey.of(outline: Outline, rulers: [Ruler]) -> Survey {
-  var survey = Survey { rulers, wins: List.filled(rulers.size, List.filled(rulers.size, 0)) }
+  var survey = Survey { rulers, wins: List.filled(rulers.size, 0) }
   for story in outline.stories {
     for sentence in story.sentences {
       for stack in sentence.stacks { survey.add(stack) }
@@ -64,16 +65,7 @@ pub fn Survey.of(outline: Outline, rulers: [Ruler]) -> Survey {
 
 fn Survey.add(edit self, stack: Stack) {
   misfits = @rulers.map(ruler => ruler.grid(stack).misfit_count())
-  for a, own in misfits {
-    for b, other in misfits {
-      if own < other { @wins[a][b] += 1 }
-    }
-  }
-}
-
-// A file that has both kinds of stack settles nothing, however few there are of one.
-fn Survey.rules_out(self, chosen: Int, rival: Int) -> Bool {
-  @wins[chosen][rival] > 0 and @wins[rival][chosen] == 0
+  for at, own in misfits { @wins[at] += misfits.count(other => own < other) }
 }
 
 // Links a stack by the ruler that fits it best, and says what that one counts.
@@ -86,7 +78,7 @@ pub fn Survey.link(self, stack: Stack) -> (List<Word>, Counting) {
 
   grids = @rulers.map(ruler => ruler.grid(stack))
   misfits = grids.map(grid => grid.misfit_count())
-  ranks = List.filled_by(grids.size, at => (misfits[at], -@wins[at].sum()))
+  ranks = List.filled_by(grids.size, at => (misfits[at], -@wins[at]))
   chosen = ranks.find_min_by(rank => rank) else panic("there's always a ruler to try")
 
   var words = grids[chosen].link()
@@ -94,8 +86,7 @@ pub fn Survey.link(self, stack: Stack) -> (List<Word>, Counting) {
   for rival, grid in grids {
     invariant differ_only_in_doubt(words, linked)
 
-    if misfits[rival] > misfits[chosen] or @rules_out(chosen, rival) { continue }
-    if grid == grids[chosen] { continue }
+    if misfits[rival] > misfits[chosen] or grid == grids[chosen] { continue }
     for at, other in grid.link() {
       invariant differ_only_in_doubt(words, linked)
 

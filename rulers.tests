@@ -51,18 +51,18 @@ test "plain lines are said to be counted like the rest" {
   expect countings_of("{plain}\n{by_bytes}") == [:bytes, :bytes]
 }
 
-test "a tie that nothing settles flags the words that it affects" {
+test "a tie flags the words that it affects" {
   expect words_of(either_way)[2] == "c: c=X !unclear_columns"
   expect words_of("{either_way}\n{by_bytes}\n{by_bytes}\n{by_characters}")[1]
     == "b: b=X !unclear_columns"
 }
 
-test "the rest of the file settles a tie" {
-  expect words_of("{either_way}\n{by_bytes}")[1] == "b: b=X"
-  expect words_of("{either_way}\n{by_characters}")[2] == "c: c=X"
+test "the rest of the file picks the links in a tie, and the flag stays" {
+  expect words_of("{either_way}\n{by_bytes}")[1] == "b: b=X !unclear_columns"
+  expect words_of("{either_way}\n{by_characters}")[2] == "c: c=X !unclear_columns"
 }
 
-test "the caller can settle it too" {
+test "the caller can settle a tie" {
   expect words_of(either_way, ReadOptions { counting: :bytes })[1] == "b: b=X"
   expect words_of(either_way, ReadOptions { counting: :characters })[2] == "c: c=X"
 }
@@ -93,4 +93,12 @@ test "a counting that leaves a meaning without its part loses" {
 test "a stack can be perfect in two ways, and is then flagged" {
   text = "\\tx ŋŋŋ b\n\\mb aaa cc b\n\\ge AAA CC B"
   expect words_of(text) == ["ŋŋŋ: aaa=AAA !unclear_columns", "b: cc=CC b=B !unclear_columns"]
+}
+
+test "a stack elsewhere never moves a meaning to another word without a flag" {
+  // This was aligned by bytes, so "cc" belongs to the first word.
+  text = "\\tx ŋŋŋ b\n\\mb aaa cc b\n\\ge AAA CC B"
+  others = "\n{by_characters}".repeat(each(1, 20))
+  expect words_of(text + others)[..2]
+    == ["ŋŋŋ: aaa=AAA !unclear_columns", "b: cc=CC b=B !unclear_columns"]
 }

@@ -37,19 +37,31 @@ fn telling_sample() -> List<SampleWord> {
   List.filled(2, SampleWord { spelling: :nasal, stem, affixes: [] })
 }
 
-test "one telling stack is enough to recover a whole file exactly" (
+test "one telling stack is enough to recover a whole file's links, and only ties are doubted" (
   stacks: [List<SampleWord>],
   counting: Counting,
 ) {
   all = stacks + [telling_sample()]
   text = all.map(sample => aligned(sample, counting)).join("\n")
-  expect words_of(text) == all.flat_map(sample => sample.map(word => word.expected()))
+  var expected = List<Word>()
+  for sample in all {
+    alone = words_of(aligned(sample, counting))
+    for at, written in sample {
+      var word = written.expected()
+      if word.flag is none and alone[at].flag is not none { word.flag = :unclear_columns }
+      expected.push(word)
+    }
+  }
+
+  expect words_of(text) == expected
 }
 
 test "in a file that mixes countings, a word is right or else flagged" (
   stacks: [(List<SampleWord>, Counting)],
+  favored: Counting?,
 ) {
-  all = stacks + Counting.all.map(counting => (telling_sample(), counting))
+  told = Counting.all.filter(counting => favored is none or favored == counting)
+  all = stacks + told.map(counting => (telling_sample(), counting))
   found = words_of(all.map(((sample, counting)) => aligned(sample, counting)).join(""))
   expected = all.flat_map(((sample, _)) => sample.map(word => word.expected()))
   expect found.size == expected.size

@@ -16,18 +16,22 @@ pub data Ruler { counting: Counting, counts_label: Bool }
 
 // Lists the rulers to try. Of two that the file favors equally, the earlier is preferred.
 pub fn candidate_rulers(labels: Labels, counting: Counting?) -> List<Ruler> {
-  // Labels of one length move every line alike.
-  has_uneven_labels = not labels.words.size == labels.parts.size == labels.meanings.size
   var rulers = List<Ruler>()
   for candidate in Counting.all {
     if counting is some(given) and given != candidate { continue }
     rulers.push(Ruler { counting: candidate, counts_label: true })
-    if has_uneven_labels {
+    if are_uneven(labels, candidate) {
       rulers.push(Ruler { counting: candidate, counts_label: false })
     }
   }
 
   rulers
+}
+
+// Labels of one length move every line alike.
+fn are_uneven(labels: Labels, counting: Counting) -> Bool {
+  width = counting.width(labels.words)
+  counting.width(labels.parts) != width or counting.width(labels.meanings) != width
 }
 
 fn Ruler.grid(self, stack: Stack) -> Grid {

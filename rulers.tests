@@ -73,6 +73,11 @@ test "labels of different lengths may or may not have been counted" {
   expect words_of(text, options) == ["a: a=A", "b: b=B"]
 }
 
+test "labels may differ in length by one counting alone" {
+  options = ReadOptions { labels: Labels { meanings: "ŋ" } }
+  expect words_of("\\tx ŋ b\n\\mb ŋ b\n\\ŋ A B", options) == ["ŋ: ŋ=A", "b: b=B"]
+}
+
 test "tabs between items make the columns unclear" {
   expect words_of("\\tx a\tb\n\\mb a\tb\n\\ge A\tB")
     == ["a: a=A !unclear_columns", "b: b=B !unclear_columns"]

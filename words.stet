@@ -1,5 +1,7 @@
 // A word of a story, with its parts and their meanings.
 
+import ./pieces { count_with_next_byte, pieces, pieces_of_trimmed }
+
 // One part of a word, with the meanings that were written under it. It should have exactly one.
 pub data Part { text: Text, meanings: List<Text> }
 
@@ -51,9 +53,20 @@ const joiners = ascii_set("-=")
 // Counts the parts or meanings that are joined in one item. A hyphen at either end, as in "-pela",
 // only marks an affix.
 pub fn piece_count(item: Str) -> Int {
+  claim result == max(1, pieces(item.bytes, joiners).size)
+
   var count = 1
   inner = item.bytes.trim_chars(joiners)
+  proof pieces_of_trimmed(item.bytes, joiners)
+  proof if inner.size > 0 { count_with_next_byte(inner, 0, joiners) }
   for at in 1..inner.size {
+    invariant if inner.size == 0 {
+      count == 1
+    } else {
+      count == pieces(inner[..at], joiners).size + Int(joiners.has(inner[at - 1]))
+    }
+
+    proof count_with_next_byte(inner, at, joiners)
     if joiners.has(inner[at]) and not joiners.has(inner[at - 1]) { count += 1 }
   }
 

@@ -1,6 +1,7 @@
 // Finds the items on a line of notes, and the columns that they stand in.
 
 import unicode
+import ./pieces { at_most_one_piece, has_none, pieces, pieces_around }
 
 // What was counted when the lines were aligned.
 pub type Counting =
@@ -20,6 +21,8 @@ pub const blanks = ascii_set(" \t")
 const tab_stop = 8
 
 pub fn Counting.width(self, text: Str) -> Size {
+  claim result == @columns_of(text.bytes)
+
   match self {
     :characters => text.char_count()
     :bytes => text.size
@@ -31,12 +34,15 @@ pub fn Counting.width(self, text: Str) -> Size {
 pub fn measure(text: Str, first_column: Size, counting: Counting) -> List<Token> {
   claim result.flat_map(token => token.text.bytes) == without_blanks(text.bytes)
   claim is_left_to_right(result)
+  claim as_items(result) == items_on(text.bytes, first_column, counting)
 
   var tokens = List<Token>(), at = 0, column = first_column
   while at < text.size {
     invariant at <= text.size
     invariant tokens.flat_map(token => token.text.bytes) == without_blanks(text.bytes[..at])
     invariant is_left_to_right(tokens) and every token in tokens { token.start <= column }
+    invariant as_items(tokens) + items_on(text.bytes[at..], column, counting)
+      == items_on(text.bytes, first_column, counting)
 
     if blanks.has(text[at]) {
       column += if text[at] == '\t' { tab_stop - column % tab_stop } else { 1 }
@@ -54,6 +60,10 @@ pub fn measure(text: Str, first_column: Size, counting: Counting) -> List<Token>
 
     item = text.slice(at, after) else panic("a blank is never inside a character")
     end = column + counting.width(item)
+    prove text.bytes[at..].find_in_or_end(blanks) == after - at
+    prove items_on(text.bytes[at..], column, counting)
+      == [Item { text: item.bytes, start: column, end }]
+        + items_on(text.bytes[after..], end, counting)
     tokens.push(Token { text: item, start: column, end })
     (at, column) = (after, end)
   }
@@ -66,5 +76,58 @@ pub spec fn without_blanks(text: [u8]) -> [u8] { text.filter(byte => byte != ' '
 pub spec fn is_left_to_right(tokens: [Token]) -> Bool {
   every a in 0..tokens.size {
     every b in a..tokens.size { tokens[a].start <= tokens[b].start }
+  }
+}
+
+// A token, as the claims see it. Its text needn't be UTF-8, and its columns have no limit.
+pub spec data Item { text: List<u8>, start: Int, end: Int }
+
+pub spec fn Token.item(self) -> Item { Item { text: @text.bytes, start: @start, end: @end } }
+
+pub spec fn as_items(tokens: [Token]) -> [Item] { tokens.map(token => token.item()) }
+
+// What's written on a line that begins in `column`, and where.
+pub spec fn items_on(line: [u8], column: Int, counting: Counting) -> [Item] {
+  decreases line.size
+
+  if line.size == 0 { return [] }
+  if line[0] == ' ' { return items_on(line[1..], column + 1, counting) }
+  if line[0] == '\t' { return items_on(line[1..], (column / 8 + 1) * 8, counting) }
+
+  size = line.find_in_or_end(blanks)
+  end = column + counting.columns_of(line[..size])
+  [Item { text: line[..size], start: column, end }] + items_on(line[size..], end, counting)
+}
+
+pub spec fn Counting.columns_of(self, text: [u8]) -> Int {
+  match self {
+    :characters => text.char_count()
+    :bytes => text.size
+    :visible_characters => if text.utf8() is some(valid) {
+      max(0, unicode.display_width(valid))
+    } else {
+      0
+    }
+  }
+}
+
+// However the columns are counted, the items are what lies between the blanks.
+pub proof fn items_are_pieces(line: [u8], column: Int, counting: Counting) {
+  claim items_on(line, column, counting).map(item => item.text) == pieces(line, blanks)
+  decreases line.size
+
+  spec size = line.find_in_or_end(blanks)
+  at_most_one_piece(line[..size], blanks)
+  at_most_one_piece([], blanks)
+  if size < line.size {
+    pieces_around(line, size, blanks)
+    pieces_around(line[size..], 0, blanks)
+  }
+
+  if size > 0 {
+    items_are_pieces(line[size..], column + counting.columns_of(line[..size]), counting)
+  } else if line.size > 0 {
+    items_are_pieces(line[1..], column + 1, counting)
+    items_are_pieces(line[1..], (column / 8 + 1) * 8, counting)
   }
 }

@@ -4,7 +4,11 @@
 // linked by its position in a line, so a missing item can't shift the later ones.
 
 import unicode
-import ./columns { Token, is_left_to_right }
+import ./columns { Token, as_items, is_left_to_right }
+import ./placement {
+  Placement, are_texts_of, before_all, is_before, is_made_of, share_of, under,
+  under_is_share_of_rest,
+}
 import ./words { Flag, Part, Word, piece_count }
 
 // The items of a stack's three lines, each from left to right.
@@ -15,7 +19,7 @@ pub fn Grid.is_glossed(self) -> Bool { not @parts.is_empty() or not @meanings.is
 pub fn Grid.link(self) -> List<Word> {
   claim result.size == @words.size
   claim every at, word in result { word.text == @words[at].text and word.is_flagged_by_count() }
-  claim if @is_left_to_right() { @is_linked_as(result) }
+  claim if @is_left_to_right() { @placement().is_linked_as(result) }
 
   @cells().map(cell => cell.link(@is_glossed()))
 }
@@ -24,44 +28,8 @@ pub spec fn Grid.is_left_to_right(self) -> Bool {
   is_left_to_right(@words) and is_left_to_right(@parts) and is_left_to_right(@meanings)
 }
 
-// Each word has just the parts and meanings in its own columns, whatever is in the others.
-pub spec fn Grid.is_linked_as(self, words: [Word]) -> Bool {
-  words.size == @words.size and every at, word in words {
-    is_made_of(word, share_of(@parts, @words, at), share_of(@meanings, @words, at))
-  }
-}
-
-// The word has these parts, and each part has just the meanings in its own columns.
-spec fn is_made_of(word: Word, parts: [Token], meanings: [Token]) -> Bool {
-  word.parts.size == parts.size
-    and are_texts_of(
-      word.unlinked_meanings,
-      meanings.filter(meaning => is_before(meaning, parts, 0)),
-    )
-    and every at, part in word.parts {
-      part.text == parts[at].text and are_texts_of(part.meanings, under(meanings, parts, at))
-    }
-}
-
-spec fn are_texts_of(texts: [Text], tokens: [Token]) -> Bool {
-  texts.size == tokens.size and every at, text in texts { text == tokens[at].text }
-}
-
-// The items that start from `heads[at]` up to the next head.
-spec fn under(items: [Token], heads: [Token], at: Int) -> [Token] {
-  items.filter(item => not is_before(item, heads, at) and is_before(item, heads, at + 1))
-}
-
-// The same, except that the first head also has the items before it.
-spec fn share_of(items: [Token], heads: [Token], at: Int) -> [Token] {
-  items.filter(
-    item => (at == 0 or not is_before(item, heads, at)) and is_before(item, heads, at + 1)
-  )
-}
-
-// Every item is before a head that's past the end of the line.
-spec fn is_before(item: Token, heads: [Token], at: Int) -> Bool {
-  not 0 <= at < heads.size or item.start < heads[at].start
+pub spec fn Grid.placement(self) -> Placement {
+  Placement { words: as_items(@words), parts: as_items(@parts), meanings: as_items(@meanings) }
 }
 
 // Counts against the items that stand where no aligner would have put them. A missing meaning or
@@ -73,8 +41,8 @@ fn Grid.cells(self) -> List<Cell> {
   claim every at, cell in result { cell.word == @words[at] }
   claim if @is_left_to_right() {
     every at, cell in result {
-      cell.parts == share_of(@parts, @words, at)
-        and cell.meanings == share_of(@meanings, @words, at)
+      as_items(cell.parts) == share_of(as_items(@parts), as_items(@words), at)
+        and as_items(cell.meanings) == share_of(as_items(@meanings), as_items(@words), at)
         and is_left_to_right(cell.parts)
         and is_left_to_right(cell.meanings)
     }
@@ -97,7 +65,7 @@ fn share_out(items: [Token], heads: [Token]) -> List<[Token]> {
   claim result.size == heads.size
   claim if is_ordered {
     every at, share in result {
-      share == share_of(items, heads, at) and is_left_to_right(share)
+      as_items(share) == share_of(as_items(items), as_items(heads), at) and is_left_to_right(share)
     }
   }
 
@@ -106,7 +74,7 @@ fn share_out(items: [Token], heads: [Token]) -> List<[Token]> {
     invariant shares.size == at and 0 <= from <= items.size
     invariant if at == 0 { from == 0 }
     invariant if is_ordered and at > 0 {
-      every i, item in items { (i < from) == is_before(item, heads, at) }
+      every i, item in as_items(items) { (i < from) == is_before(item, as_items(heads), at) }
     }
 
     to = if at + 1 < heads.size {
@@ -115,7 +83,14 @@ fn share_out(items: [Token], heads: [Token]) -> List<[Token]> {
       items.size
     }
 
-    prove if is_ordered { items[from..to] == share_of(items, heads, at) }
+    prove as_items(items[from..to]) == as_items(items)[from..to]
+    prove if is_ordered {
+      every i, item in as_items(items) { (i < to) == is_before(item, as_items(heads), at + 1) }
+    }
+
+    prove if is_ordered {
+      as_items(items)[from..to] == share_of(as_items(items), as_items(heads), at)
+    }
 
     shares.push(items[from..to])
     from = to
@@ -142,7 +117,7 @@ data Cell { word: Token, parts: [Token], meanings: [Token], next: Int? }
 fn Cell.link(self, expects_gloss: Bool) -> Word {
   claim result.text == @word.text and result.is_flagged_by_count()
   claim if is_left_to_right(@parts) and is_left_to_right(@meanings) {
-    is_made_of(result, @parts, @meanings)
+    is_made_of(result, as_items(@parts), as_items(@meanings))
   }
 
   first_linked = if @parts.is_empty() {
@@ -152,6 +127,20 @@ fn Cell.link(self, expects_gloss: Bool) -> Word {
   }
 
   shares = share_out(@meanings[first_linked..], @parts)
+  spec parts = as_items(@parts)
+  spec meanings = as_items(@meanings)
+  proof if is_left_to_right(@parts) and is_left_to_right(@meanings) {
+    prove every at, meaning in meanings { (at < first_linked) == is_before(meaning, parts, 0) }
+    prove before_all(meanings, parts) == meanings[..first_linked]
+    prove as_items(@meanings[first_linked..]) == meanings[first_linked..]
+    prove is_left_to_right(@meanings[first_linked..])
+    prove every at in 0..parts.size {
+      under(meanings, parts, at) == share_of(meanings[first_linked..], parts, at)
+    } by {
+      under_is_share_of_rest(meanings, first_linked, parts, at)
+    }
+  }
+
   var word = Word {
     text: @word.text,
     parts: List.filled_by(@parts.size, at => Part {
@@ -170,7 +159,11 @@ fn Cell.link(self, expects_gloss: Bool) -> Word {
   word
 }
 
-fn texts(tokens: [Token]) -> List<Text> { tokens.map(token => copy token.text) }
+fn texts(tokens: [Token]) -> List<Text> {
+  claim are_texts_of(result, as_items(tokens))
+
+  tokens.map(token => copy token.text)
+}
 
 // The flag of a word that has as many meanings as parts.
 fn Cell.other_flag(self, expects_gloss: Bool) -> Flag? {

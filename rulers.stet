@@ -77,7 +77,7 @@ pub fn Survey.link(self, stack: Stack) -> (List<Word>, Counting) {
   claim result.0.flat_map(word => word.text.bytes) == without_blanks(stack.words.rest.bytes)
   claim every word in result.0 { word.is_flagged_by_count() }
   claim any ruler in @rulers {
-    ruler.counting == result.1 and ruler.grid(stack).is_linked_as(result.0)
+    ruler.counting == result.1 and ruler.grid(stack).placement().is_linked_as(result.0)
   }
 
   grids = @rulers.map(ruler => ruler.grid(stack))
@@ -108,7 +108,7 @@ pub fn Survey.link(self, stack: Stack) -> (List<Word>, Counting) {
   }
 
   prove grids[chosen] == @rulers[chosen].grid(stack)
-  prove grids[chosen].is_linked_as(words)
+  prove grids[chosen].placement().is_linked_as(words)
   proof same_texts(words, grids[chosen].words)
 
   (words, @rulers[chosen].counting)

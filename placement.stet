@@ -1,0 +1,65 @@
+// What the claims mean by a part standing under a word, and a meaning under a part.
+
+import ./columns { Item }
+import ./words { Word }
+
+// What's written on three stacked lines, and where.
+pub spec data Placement { words: List<Item>, parts: List<Item>, meanings: List<Item> }
+
+// These are its words, and each has just the parts and meanings in its own columns, whatever is in
+// the others.
+pub spec fn Placement.is_linked_as(self, words: [Word]) -> Bool {
+  words.size == @words.size and every at, word in words { @has_word(at, word) }
+}
+
+pub spec fn Placement.has_word(self, at: Int, word: Word) -> Bool {
+  0 <= at < @words.size
+    and word.text.bytes == @words[at].text
+    and is_made_of(word, share_of(@parts, @words, at), share_of(@meanings, @words, at))
+}
+
+// The word has these parts, and each part has just the meanings in its own columns.
+pub spec fn is_made_of(word: Word, parts: [Item], meanings: [Item]) -> Bool {
+  word.parts.size == parts.size
+    and are_texts_of(word.unlinked_meanings, before_all(meanings, parts))
+    and every at, part in word.parts {
+      part.text.bytes == parts[at].text and are_texts_of(part.meanings, under(meanings, parts, at))
+    }
+}
+
+pub spec fn are_texts_of(texts: [Text], items: [Item]) -> Bool {
+  texts.size == items.size and every at, text in texts { text.bytes == items[at].text }
+}
+
+// The items that start before the first head.
+pub spec fn before_all(items: [Item], heads: [Item]) -> [Item] {
+  items.filter(item => is_before(item, heads, 0))
+}
+
+// The items that start from `heads[at]` up to the next head.
+pub spec fn under(items: [Item], heads: [Item], at: Int) -> [Item] {
+  items.filter(item => not is_before(item, heads, at) and is_before(item, heads, at + 1))
+}
+
+// The same, except that the first head also has the items before it.
+pub spec fn share_of(items: [Item], heads: [Item], at: Int) -> [Item] {
+  items.filter(
+    item => (at == 0 or not is_before(item, heads, at)) and is_before(item, heads, at + 1)
+  )
+}
+
+// Every item is before a head that's past the end of the line.
+pub spec fn is_before(item: Item, heads: [Item], at: Int) -> Bool {
+  not 0 <= at < heads.size or item.start < heads[at].start
+}
+
+// The two agree once the items before the first head are taken off.
+pub proof fn under_is_share_of_rest(items: [Item], from: Int, heads: [Item], at: Int) {
+  require 0 <= from <= items.size, 0 <= at < heads.size, heads[0].start <= heads[at].start
+  require every i, item in items { (i < from) == is_before(item, heads, 0) }
+  claim under(items, heads, at) == share_of(items[from..], heads, at)
+
+  prove items == items[..from] + items[from..]
+  prove under(items[..from], heads, at) == []
+  prove under(items[from..], heads, at) == share_of(items[from..], heads, at)
+}

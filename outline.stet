@@ -1,7 +1,10 @@
 // Sorts labeled lines into stories, sentences and stacks, without looking at their columns.
 
-import ./lines { Line }
+part proofs/outline
+
+import ./lines { Line, as_written, is_blank }
 import ./mismatches { Mismatch, Problem }
+import ./stacking { Stacking, WrittenStack, ends_in_words }
 
 // The label of each kind of line, without its backslash.
 pub data Labels {
@@ -17,6 +20,8 @@ pub data Labels {
 
 // Returns true if each label could be written on a line, and means only one thing.
 pub fn Labels.are_usable(self) -> Bool {
+  claim if result { @translation != @story and @translation != @reference }
+
   all = [@story, @reference, @words, @parts, @meanings, @translation]
   all.all(label => {
     is_one_item = not label.is_empty() and label.bytes.all(byte => byte > ' ' and byte != '\\')
@@ -46,16 +51,46 @@ pub data StoryOutline {
 
 pub data Outline { header: List<Field>, stories: List<StoryOutline>, mismatches: List<Mismatch> }
 
+pub spec fn Stack.written(self) -> WrittenStack {
+  WrittenStack {
+    words: @words.written(),
+    parts: if @parts is some(line) { line.written() } else { none },
+    meanings: if @meanings is some(line) { line.written() } else { none },
+  }
+}
+
+pub spec fn SentenceOutline.written_stacks(self) -> [WrittenStack] {
+  @stacks.map(stack => stack.written())
+}
+
+pub spec fn stacks_of_sentences(sentences: [SentenceOutline]) -> [WrittenStack] {
+  sentences.flat_map(sentence => sentence.written_stacks())
+}
+
+pub spec fn stacks_of_stories(stories: [StoryOutline]) -> [WrittenStack] {
+  stories.flat_map(story => stacks_of_sentences(story.sentences))
+}
+
 pub fn Outline.of(lines: [Line], labels: Labels) -> Outline {
+  proved require labels.are_usable()
+  claim stacks_of_stories(result.stories) == Stacking.of(as_written(lines), labels).stacks
+
   var reader = Reader { outline: Outline { header: [], stories: [], mismatches: [] } }
-  for line in lines {
+  spec written = as_written(lines)
+  for at, line in lines {
+    invariant reader.is_valid()
+    invariant reader.stacking() == Stacking.of(written[..at], labels)
+    invariant (reader.previous == :words) == ends_in_words(written[..at], labels)
+
+    prove written[..at + 1][..at] == written[..at] and written[..at + 1].last() == line.written()
     if line.label() is some(label) {
-      reader.add(line, label, labels.kind_of(label))
+      reader.add(line, label, labels)
     } else {
       reader.add_unlabeled(line)
     }
   }
 
+  proof all_stacks(reader.outline.stories)
   reader.report_missing_words(lines)
   take reader.outline
 }
@@ -81,12 +116,17 @@ type Reader {
   is_translated: Bool = false,
 }
 
-fn Reader.add(edit self, line: Line, label: Str, kind: Kind) {
+fn Reader.add(edit self, line: Line, label: Str, labels: Labels) {
   from line
+  proved require @is_valid(), labels.are_usable()
+  claim @is_valid() and (@previous == :words) == (label == labels.words)
+  claim @stacking() == (old self).stacking().with_labeled(line.written(), label.bytes, labels)
 
+  kind = labels.kind_of(label)
   @previous = kind
   match kind {
     :story => {
+      proof all_stacks(@outline.stories)
       @outline.stories.push(StoryOutline { title: line.content() })
       @open_stack = none
     }
@@ -108,6 +148,11 @@ fn Reader.add(edit self, line: Line, label: Str, kind: Kind) {
 // An editor may have broken a long line in two. That does no harm unless the line has columns.
 fn Reader.add_unlabeled(edit self, line: Line) {
   from line
+  proved require @is_valid()
+  spec earlier = (old self).stacking()
+  claim @is_valid() and @previous == old @previous
+  claim @stacking()
+    == if @previous == :words { earlier.with_words(line.written()) } else { earlier }
 
   match @previous {
     some(:story) => append(edit @last_story().title, line.content())
@@ -135,6 +180,17 @@ fn append(edit text: Text, more: Str) {
 // Begins a stack, and returns its index in the last sentence, unless the line is empty.
 fn Reader.add_words(edit self, line: Line) -> Int? {
   from line
+  spec earlier = (old self).stacking()
+  claim @stacking().stacks == earlier.with_words(line.written()).stacks
+  claim @previous == old @previous
+  claim (result is none) == is_blank(line.rest.bytes)
+  claim if result is some(index) {
+    0 <= index == last_stacks(@outline.stories).size - 1 and not @is_translated
+  }
+
+  claim if (old self).is_valid() and @previous == :words {
+    @is_valid() and @stacking().open == earlier.open
+  }
 
   if line.content().is_empty() { return none }
   if not @is_in_sentence() or @is_translated { @begin_sentence(line) }
@@ -145,6 +201,9 @@ fn Reader.add_words(edit self, line: Line) -> Int? {
 
 fn Reader.add_under_words(edit self, line: Line, label: Str, kind: Kind) {
   from line
+  proved require @is_valid()
+  claim @is_valid() and @previous == old @previous
+  claim @stacking() == (old self).stacking().with_line_under(line.written(), kind is :parts)
 
   if line.content().is_empty() { return }
   if @open_stack is some(index) {
@@ -164,10 +223,16 @@ fn Reader.add_under_words(edit self, line: Line, label: Str, kind: Kind) {
 }
 
 fn Reader.add_field(edit self, line: Line, label: Str) {
+  claim @stacks_like(old self)
+
   @fields().push(Field { line: line.number, label, text: line.content() })
 }
 
 fn Reader.begin_sentence(edit self, line: Line) {
+  claim @stacking() == (old self).stacking().closed()
+  claim @previous == old @previous and not @is_translated
+
+  proof all_stacks(@outline.stories)
   if @outline.stories.is_empty() { @outline.stories.push(StoryOutline {}) }
   @last_story().sentences.push(SentenceOutline { line: line.number })
   (@open_stack, @is_translated) = (none, false)

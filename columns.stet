@@ -32,14 +32,12 @@ pub fn Counting.width(self, text: Str) -> Size {
 
 // Splits `text`, which begins in `first_column`, at its blanks.
 pub fn measure(text: Str, first_column: Size, counting: Counting) -> List<Token> {
-  claim result.flat_map(token => token.text.bytes) == without_blanks(text.bytes)
   claim is_left_to_right(result)
   claim as_items(result) == items_on(text.bytes, first_column, counting)
 
   var tokens = List<Token>(), at = 0, column = first_column
   while at < text.size {
     invariant at <= text.size
-    invariant tokens.flat_map(token => token.text.bytes) == without_blanks(text.bytes[..at])
     invariant is_left_to_right(tokens) and every token in tokens { token.start <= column }
     invariant as_items(tokens) + items_on(text.bytes[at..], column, counting)
       == items_on(text.bytes, first_column, counting)
@@ -103,7 +101,7 @@ pub spec fn Counting.columns_of(self, text: [u8]) -> Int {
   match self {
     :characters => text.char_count()
     :bytes => text.size
-    :visible_characters => if text.utf8() is some(valid) {
+    :visible_characters => if text.utf8() is some(valid) and valid.size <= Size.max_items() {
       max(0, unicode.display_width(valid))
     } else {
       0

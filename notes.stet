@@ -31,3 +31,15 @@ pub data Notes {
   // In the order of their lines. Each flagged word has one.
   mismatches: List<Mismatch>,
 }
+
+pub spec fn all_sentences(stories: [Story]) -> [Sentence] {
+  stories.flat_map(story => story.sentences)
+}
+
+pub spec fn all_words(stories: [Story]) -> [Word] {
+  all_sentences(stories).flat_map(sentence => sentence.words)
+}
+
+pub spec fn all_alignments(stories: [Story]) -> [Alignment] {
+  all_sentences(stories).flat_map(sentence => sentence.alignments)
+}

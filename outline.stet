@@ -20,6 +20,13 @@ pub data Labels {
 
 // Returns true if each label could be written on a line, and means only one thing.
 pub fn Labels.are_usable(self) -> Bool {
+  spec labels = [@story, @reference, @words, @parts, @meanings, @translation]
+  claim result == every label in labels {
+    label.size > 0
+      and (every byte in label.bytes { byte > ' ' and byte != '\\' })
+      and labels.count(other => other == label) == 1
+  }
+
   claim if result { @translation != @story and @translation != @reference }
 
   all = [@story, @reference, @words, @parts, @meanings, @translation]

@@ -1,11 +1,16 @@
 // Reads the text of field notes into records.
 
-import ./columns { Counting, without_blanks }
-import ./lines { split_lines }
+part proofs/reading
+
+import ./columns { Counting, items_are_pieces }
+import ./lines { split_lines, written_lines }
 import ./mismatches { FlaggedWord, Mismatch }
-import ./notes { Alignment, Notes, Sentence, Story }
-import ./outline { Labels, Outline, SentenceOutline }
-import ./rulers { Survey, candidate_rulers }
+import ./notes { Alignment, Notes, Sentence, Story, all_alignments, all_sentences, all_words }
+import ./outline {
+  Labels, Outline, SentenceOutline, StoryOutline, stacks_of_sentences, stacks_of_stories,
+}
+import ./rulers { Ruler, Survey, candidate_rulers, is_read_as }
+import ./stacking { Stacking, WrittenStack, spoken_words, stacks_hold_the_spoken_words }
 import ./words { Word }
 
 pub data ReadOptions {
@@ -33,6 +38,24 @@ export fn default_options() -> ReadOptions { ReadOptions {} }
 // Reads notes, which are UTF-8. What's wrong with their content is listed in the result's
 // mismatches, and doesn't make the call fail.
 export fn read_notes(text: [u8], options: ReadOptions = ReadOptions {}) -> Notes fails ReadError {
+  spec written = written_lines(text)
+  claim succeeds == (options.labels.are_usable() and is_utf8(text))
+
+  // The speaker's words come back whole, character for character, and in order.
+  claim if succeeds {
+    all_words(result.stories).map(word => word.text.bytes) == spoken_words(written, options.labels)
+  }
+
+  // Each part and meaning is with what it was written under, so none shifts over.
+  claim if succeeds {
+    are_read_as(
+      Stacking.of(written, options.labels).stacks,
+      all_words(result.stories),
+      all_alignments(result.stories),
+      candidate_rulers(options.labels, options.counting),
+    )
+  }
+
   claim if succeeds {
     every story in result.stories {
       every sentence in story.sentences {
@@ -46,6 +69,7 @@ export fn read_notes(text: [u8], options: ReadOptions = ReadOptions {}) -> Notes
   outline = Outline.of(lines, options.labels)
   survey = Survey.of(outline, candidate_rulers(options.labels, options.counting))
 
+  spec outlines = outline.stories
   var mismatches = outline.mismatches
   stories = outline.stories.map(story => Story {
     title: story.title,
@@ -53,8 +77,37 @@ export fn read_notes(text: [u8], options: ReadOptions = ReadOptions {}) -> Notes
     sentences: story.sentences.map(sentence => link_sentence(sentence, survey, edit mismatches)),
   })
 
+  proof stories_are_read(outlines, stories, survey.rulers)
+  proof words_are_spoken(
+    stacks_of_stories(outlines),
+    all_words(stories),
+    all_alignments(stories),
+    survey.rulers,
+  )
+  proof stacks_hold_the_spoken_words(written, options.labels)
+
   mismatches.sort_by_int(mismatch => mismatch.line)
   Notes { header: outline.header, stories, mismatches }
+}
+
+// The words are those of each stack in turn, in the counting that its alignment reports.
+spec fn are_read_as(
+  stacks: [WrittenStack],
+  words: [Word],
+  alignments: [Alignment],
+  rulers: [Ruler],
+) -> Bool {
+  stack = stacks.last() else return words.size == 0 and alignments.size == 0
+  alignment = alignments.last() else return false
+  first = words.size - stack.spoken().size
+  first >= 0
+    and is_read_as(stack, words[first..], alignment.counting, rulers)
+    and are_read_as(
+      stacks[..stacks.size - 1],
+      words[..first],
+      alignments[..alignments.size - 1],
+      rulers,
+    )
 }
 
 fn link_sentence(
@@ -63,8 +116,7 @@ fn link_sentence(
   edit mismatches: List<Mismatch>,
 ) -> Sentence {
   claim every word in result.words { word.is_flagged_by_count() }
-  claim result.words.flat_map(word => word.text.bytes)
-    == outline.stacks.flat_map(stack => without_blanks(stack.words.rest.bytes))
+  claim are_read_as(outline.written_stacks(), result.words, result.alignments, survey.rulers)
 
   var sentence = Sentence {
     line: outline.line,
@@ -73,8 +125,16 @@ fn link_sentence(
     fields: outline.fields,
   }
 
-  for stack in outline.stacks {
+  for at, stack in outline.stacks {
+    invariant are_read_as(
+      outline.written_stacks()[..at],
+      sentence.words,
+      sentence.alignments,
+      survey.rulers,
+    )
+
     (words, counting) = survey.link(stack)
+    proof stack_is_spoken(stack.written(), words, counting, survey.rulers)
     report_flags(words, stack.words.number, edit mismatches)
     sentence.alignments.push(Alignment { line: stack.words.number, counting })
     sentence.words.append(words)

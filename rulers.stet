@@ -4,10 +4,12 @@
 // itself. In a tie the rest of the file picks the likelier reading, but it can't vouch for that, so
 // the words that depend on it are flagged.
 
-import ./columns { Counting, Token, blanks, is_left_to_right, measure, without_blanks }
-import ./lines { Line }
+import ./columns { Counting, Item, Token, blanks, items_on, measure }
+import ./lines { Line, WrittenLine }
 import ./links { Grid }
 import ./outline { Labels, Outline, Stack }
+import ./placement { Placement }
+import ./stacking { WrittenStack }
 import ./words { Word }
 
 // One way of numbering columns. Toolbox counts from the end of a line's label, and a person counts
@@ -16,6 +18,12 @@ pub data Ruler { counting: Counting, counts_label: Bool }
 
 // Lists the rulers to try. Of two that the file favors equally, the earlier is preferred.
 pub fn candidate_rulers(labels: Labels, counting: Counting?) -> List<Ruler> {
+  claim every ruler: Ruler {
+    result.has(ruler)
+      == ((counting is none or counting == ruler.counting)
+        and (ruler.counts_label or are_uneven(labels, ruler.counting)))
+  }
+
   var rulers = List<Ruler>()
   for candidate in Counting.all {
     if counting is some(given) and given != candidate { continue }
@@ -30,13 +38,36 @@ pub fn candidate_rulers(labels: Labels, counting: Counting?) -> List<Ruler> {
 
 // Labels of one length move every line alike.
 fn are_uneven(labels: Labels, counting: Counting) -> Bool {
+  claim result
+    == not (counting.columns_of(labels.words.bytes)
+      == counting.columns_of(labels.parts.bytes)
+      == counting.columns_of(labels.meanings.bytes))
+
   width = counting.width(labels.words)
   counting.width(labels.parts) != width or counting.width(labels.meanings) != width
 }
 
+// Where the stack's items are, by this ruler.
+pub spec fn Ruler.place(self, stack: WrittenStack) -> Placement {
+  Placement {
+    words: @items(stack.words),
+    parts: @items(stack.parts),
+    meanings: @items(stack.meanings),
+  }
+}
+
+pub spec fn Ruler.items(self, line: WrittenLine?) -> [Item] {
+  present = line else return []
+  items_on(present.rest, @first_column(present), @counting)
+}
+
+pub spec fn Ruler.first_column(self, line: WrittenLine) -> Int {
+  if @counts_label { @counting.columns_of(line.prefix) } else { 0 }
+}
+
 fn Ruler.grid(self, stack: Stack) -> Grid {
   claim result.is_left_to_right()
-  claim result.words.flat_map(token => token.text.bytes) == without_blanks(stack.words.rest.bytes)
+  claim result.placement() == @place(stack.written())
 
   Grid {
     words: @tokens(stack.words),
@@ -51,12 +82,14 @@ fn Ruler.tokens(self, line: Line) -> List<Token> {
 
 // What a whole file shows about its rulers.
 pub type Survey {
-  rulers: List<Ruler>,
+  pub readonly rulers: List<Ruler>,
   // How often each ruler fits a stack better than another ruler does.
   wins: List<Int>,
 }
 
 pub fn Survey.of(outline: Outline, rulers: [Ruler]) -> Survey {
+  claim result.rulers == rulers
+
   var survey = Survey { rulers, wins: List.filled(rulers.size, 0) }
   for story in outline.stories {
     for sentence in story.sentences {
@@ -72,13 +105,22 @@ fn Survey.add(edit self, stack: Stack) {
   for at, own in misfits { @wins[at] += misfits.count(other => own < other) }
 }
 
+// These are the stack's words, linked by their columns in this counting.
+pub spec fn is_read_as(
+  stack: WrittenStack,
+  words: [Word],
+  counting: Counting,
+  rulers: [Ruler],
+) -> Bool {
+  any ruler in rulers {
+    ruler.counting == counting and ruler.place(stack).is_linked_as(words)
+  }
+}
+
 // Links a stack by the ruler that fits it best, and says what that one counts.
 pub fn Survey.link(self, stack: Stack) -> (List<Word>, Counting) {
-  claim result.0.flat_map(word => word.text.bytes) == without_blanks(stack.words.rest.bytes)
   claim every word in result.0 { word.is_flagged_by_count() }
-  claim any ruler in @rulers {
-    ruler.counting == result.1 and ruler.grid(stack).placement().is_linked_as(result.0)
-  }
+  claim is_read_as(stack.written(), result.0, result.1, @rulers)
 
   grids = @rulers.map(ruler => ruler.grid(stack))
   misfits = grids.map(grid => grid.misfit_count())
@@ -107,9 +149,8 @@ pub fn Survey.link(self, stack: Stack) -> (List<Word>, Counting) {
     }
   }
 
-  prove grids[chosen] == @rulers[chosen].grid(stack)
+  prove every at, grid in grids { grid.placement() == @rulers[at].place(stack.written()) }
   prove grids[chosen].placement().is_linked_as(words)
-  proof same_texts(words, grids[chosen].words)
 
   (words, @rulers[chosen].counting)
 }
@@ -128,14 +169,5 @@ spec fn differ_only_in_doubt(words: [Word], linked: [Word]) -> Bool {
       and word.parts == linked[at].parts
       and word.unlinked_meanings == linked[at].unlinked_meanings
       and (word.flag == :counts_differ) == (linked[at].flag == :counts_differ)
-  }
-}
-
-proof fn same_texts(words: [Word], tokens: [Token]) {
-  require words.size == tokens.size, every at, word in words { word.text == tokens[at].text }
-  claim words.flat_map(word => word.text.bytes) == tokens.flat_map(token => token.text.bytes)
-
-  if words.size > 0 {
-    same_texts(words[..words.size - 1], tokens[..tokens.size - 1])
   }
 }

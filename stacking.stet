@@ -22,6 +22,8 @@ pub spec fn ends_in_words(lines: [WrittenLine], labels: Labels) -> Bool {
 
 pub spec data WrittenStack { words: WrittenLine, parts: WrittenLine?, meanings: WrittenLine? }
 
+pub spec fn WrittenStack.spoken(self) -> [[u8]] { pieces(@words.rest, blanks) }
+
 // The stacks so far, and the index of the one that can still take parts and meanings.
 pub spec data Stacking { stacks: List<WrittenStack>, open: Int? }
 
@@ -72,3 +74,19 @@ pub spec fn Stacking.with_line_under(self, line: WrittenLine, is_parts: Bool) ->
 }
 
 pub spec fn Stacking.closed(self) -> Stacking { Stacking { ..self, open: none } }
+
+pub proof fn stacks_hold_the_spoken_words(lines: [WrittenLine], labels: Labels) {
+  claim Stacking.of(lines, labels).stacks.flat_map(stack => stack.spoken())
+    == spoken_words(lines, labels)
+
+  if lines.last() is some(line) {
+    stacks_hold_the_spoken_words(lines[..lines.size - 1], labels)
+    pieces_of_trimmed(line.rest, blanks)
+    at_most_one_piece([], blanks)
+    spec earlier = Stacking.of(lines[..lines.size - 1], labels)
+    prove every is_parts: Bool {
+      earlier.with_line_under(line, is_parts).stacks.flat_map(stack => stack.spoken())
+        == earlier.stacks.flat_map(stack => stack.spoken())
+    }
+  }
+}

@@ -6,7 +6,7 @@
 import unicode
 import ./columns { Token, as_items, is_left_to_right }
 import ./placement {
-  Placement, are_texts_of, before_all, is_before, is_made_of, share_of, under,
+  Placement, are_texts_of, before_all, is_before, is_made_of, lines_up, share_of, under,
   under_is_share_of_rest,
 }
 import ./words { Flag, Part, Word, piece_count }
@@ -34,11 +34,19 @@ pub spec fn Grid.placement(self) -> Placement {
 
 // Counts against the items that stand where no aligner would have put them. A missing meaning or
 // a skipped word isn't counted, since it says nothing about how the columns were numbered.
-pub fn Grid.misfit_count(self) -> Int { @cells().sum(cell => cell.misfit_count()) }
+pub fn Grid.misfit_count(self) -> Int {
+  claim result >= 0
+  claim if @is_left_to_right() and @placement().is_lined_up() { result == 0 }
+
+  @cells().sum(cell => cell.misfit_count())
+}
 
 fn Grid.cells(self) -> List<Cell> {
   claim result.size == @words.size
-  claim every at, cell in result { cell.word == @words[at] }
+  claim every at, cell in result {
+    cell.word == @words[at] and cell.next == @words.get(at + 1)?.start
+  }
+
   claim if @is_left_to_right() {
     every at, cell in result {
       as_items(cell.parts) == share_of(as_items(@parts), as_items(@words), at)
@@ -194,6 +202,11 @@ fn Cell.overruns(self, items: [Token]) -> Bool {
 }
 
 fn Cell.misfit_count(self) -> Int {
+  spec is_lined_up = is_left_to_right(@parts)
+    and lines_up(@word.item(), as_items(@parts), as_items(@meanings), @next)
+  claim result >= 0
+  claim if is_lined_up { result == 0 }
+
   starts_late = @parts.first() is some(first) and first.start != @word.start
   var count = [starts_late, @overruns(@parts), @overruns(@meanings)].count(is_misfit => is_misfit)
   for meaning in @meanings {
@@ -207,5 +220,9 @@ fn Cell.misfit_count(self) -> Int {
 }
 
 fn Cell.has_part_at(self, column: Int) -> Bool {
+  claim if is_left_to_right(@parts) {
+    result == any part in as_items(@parts) { part.start == column }
+  }
+
   @parts.get(@parts.partition_point(part => part.start < column))?.start == column
 }

@@ -18,6 +18,34 @@ pub spec fn Placement.has_word(self, at: Int, word: Word) -> Bool {
     and is_made_of(word, share_of(@parts, @words, at), share_of(@meanings, @words, at))
 }
 
+// This is how an aligner leaves a stack, even if some of its meanings or words were skipped.
+pub spec fn Placement.is_lined_up(self) -> Bool {
+  every at, word in @words {
+    lines_up(
+      word,
+      share_of(@parts, @words, at),
+      share_of(@meanings, @words, at),
+      @words.get(at + 1)?.start,
+    )
+  }
+}
+
+// The first part starts where the word does, each meaning starts where a part does, and they all
+// end before the next word.
+pub spec fn lines_up(word: Item, parts: [Item], meanings: [Item], next: Int?) -> Bool {
+  (parts.size == 0 or parts[0].start == word.start)
+    and (every meaning in meanings {
+      any part in parts { part.start == meaning.start }
+    })
+    and end_before(parts, next)
+    and end_before(meanings, next)
+}
+
+spec fn end_before(items: [Item], next: Int?) -> Bool {
+  column = next else return true
+  every item in items { item.end < column }
+}
+
 // The word has these parts, and each part has just the meanings in its own columns.
 pub spec fn is_made_of(word: Word, parts: [Item], meanings: [Item]) -> Bool {
   word.parts.size == parts.size

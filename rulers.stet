@@ -4,7 +4,7 @@
 // itself. In a tie the rest of the file picks the likelier reading, but it can't vouch for that, so
 // the words that depend on it are flagged.
 
-import ./columns { Counting, Item, Token, blanks, items_on, measure }
+import ./columns { Counting, Item, Token, blanks, items_are_pieces, items_on, measure }
 import ./lines { Line, WrittenLine }
 import ./links { Grid }
 import ./outline { Labels, Outline, Stack }
@@ -105,22 +105,38 @@ fn Survey.add(edit self, stack: Stack) {
   for at, own in misfits { @wins[at] += misfits.count(other => own < other) }
 }
 
-// These are the stack's words, linked by their columns in this counting.
+// These are the stack's words, linked by their columns in this counting. The stack may really have
+// been aligned by any ruler that it lines up in, so a word has that one's links too, or a flag.
 pub spec fn is_read_as(
   stack: WrittenStack,
   words: [Word],
   counting: Counting,
   rulers: [Ruler],
 ) -> Bool {
-  any ruler in rulers {
+  (any ruler in rulers {
     ruler.counting == counting and ruler.place(stack).is_linked_as(words)
-  }
+  })
+    and every ruler in rulers {
+      if ruler.place(stack).is_lined_up() { agree_or_are_flagged(words, ruler.place(stack)) }
+    }
+}
+
+spec fn agree_or_are_flagged(words: [Word], placement: Placement) -> Bool {
+  every at, word in words { placement.has_word(at, word) or word.flag is not none }
 }
 
 // Links a stack by the ruler that fits it best, and says what that one counts.
 pub fn Survey.link(self, stack: Stack) -> (List<Word>, Counting) {
   claim every word in result.0 { word.is_flagged_by_count() }
   claim is_read_as(stack.written(), result.0, result.1, @rulers)
+
+  // A tie is flagged even if the stack lines up badly.
+  spec scores = @rulers.map(ruler => ruler.grid(stack).misfit_count())
+  claim every at, ruler in @rulers {
+    if scores.all(score => scores[at] <= score) {
+      agree_or_are_flagged(result.0, ruler.place(stack.written()))
+    }
+  }
 
   grids = @rulers.map(ruler => ruler.grid(stack))
   misfits = grids.map(grid => grid.misfit_count())
@@ -129,30 +145,60 @@ pub fn Survey.link(self, stack: Stack) -> (List<Word>, Counting) {
 
   var words = grids[chosen].link()
   spec linked = words
+  prove every at, grid in grids {
+    grid.placement().words.map(item => item.text) == stack.written().spoken()
+  } by {
+    items_are_pieces(
+      stack.words.rest.bytes,
+      @rulers[at].first_column(stack.words.written()),
+      @rulers[at].counting,
+    )
+  }
+
   for rival, grid in grids {
     invariant differ_only_in_doubt(words, linked)
+    invariant every at in 0..rival {
+      if misfits[at] <= misfits[chosen] { agree_or_are_flagged(words, grids[at].placement()) }
+    }
 
     if misfits[rival] > misfits[chosen] or grid == grids[chosen] { continue }
-    for at, other in grid.link() {
-      invariant differ_only_in_doubt(words, linked)
-
-      if not words[at].has_same_links(other) { words[at].doubt_columns() }
-    }
+    doubt_differences(edit words, grid)
   }
 
   // Nothing says how wide a tab was.
-  if grids[chosen].is_glossed() and depends_on_tabs(stack) {
-    for at in 0..words.size {
-      invariant differ_only_in_doubt(words, linked)
+  if grids[chosen].is_glossed() and depends_on_tabs(stack) { doubt_all(edit words) }
 
-      words[at].doubt_columns()
-    }
-  }
-
+  prove every misfit in misfits { misfits[chosen] <= misfit and misfit >= 0 }
   prove every at, grid in grids { grid.placement() == @rulers[at].place(stack.written()) }
   prove grids[chosen].placement().is_linked_as(words)
 
   (words, @rulers[chosen].counting)
+}
+
+// Flags the words that `rival` would link differently.
+fn doubt_differences(edit words: List<Word>, rival: Grid) {
+  proved require rival.is_left_to_right()
+  proved require words.map(word => word.text.bytes)
+    == rival.placement().words.map(item => item.text)
+  claim differ_only_in_doubt(words, old words)
+  claim agree_or_are_flagged(words, rival.placement())
+
+  for at, other in rival.link() {
+    invariant differ_only_in_doubt(words, old words)
+    invariant agree_or_are_flagged(words[..at], rival.placement())
+
+    if not words[at].has_same_links(other) { words[at].doubt_columns() }
+  }
+}
+
+fn doubt_all(edit words: List<Word>) {
+  claim differ_only_in_doubt(words, old words)
+
+  for at in 0..words.size {
+    invariant differ_only_in_doubt(words, old words)
+
+    words[at].doubt_columns()
+  }
 }
 
 // A tab does no harm at the end of a line, or if every line begins with the same blanks.
@@ -169,5 +215,6 @@ spec fn differ_only_in_doubt(words: [Word], linked: [Word]) -> Bool {
       and word.parts == linked[at].parts
       and word.unlinked_meanings == linked[at].unlinked_meanings
       and (word.flag == :counts_differ) == (linked[at].flag == :counts_differ)
+      and (word.flag is not none or linked[at].flag is none)
   }
 }

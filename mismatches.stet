@@ -1,6 +1,6 @@
 // What the reader found wrong with the notes.
 
-import ./words { Flag }
+import ./words { Flag, Word }
 
 pub data FlaggedWord {
   text: Text,
@@ -23,6 +23,13 @@ pub type Problem =
 
 // `line` is a line of the notes, where the first is 1.
 pub data Mismatch { line: Int, problem: Problem }
+
+// If the word is flagged, a mismatch names it and its flag.
+pub spec fn is_reported(word: Word, mismatches: [Mismatch]) -> Bool {
+  word.flag is none or any mismatch in mismatches {
+    mismatch.problem is :flagged_word(named) and named.text == word.text and word.flag == named.flag
+  }
+}
 
 // Says what's wrong in a sentence, without the line's number.
 export fn Mismatch.describe(self) -> Text {

@@ -4,7 +4,7 @@ part proofs/reading
 
 import ./columns { Counting, items_are_pieces }
 import ./lines { split_lines, written_lines }
-import ./mismatches { FlaggedWord, Mismatch }
+import ./mismatches { FlaggedWord, Mismatch, is_reported }
 import ./notes { Alignment, Notes, Sentence, Story, all_alignments, all_sentences, all_words }
 import ./outline {
   Labels, Outline, SentenceOutline, StoryOutline, stacks_of_sentences, stacks_of_stories,
@@ -59,7 +59,9 @@ export fn read_notes(text: [u8], options: ReadOptions = ReadOptions {}) -> Notes
   claim if succeeds {
     every story in result.stories {
       every sentence in story.sentences {
-        every word in sentence.words { word.is_flagged_by_count() }
+        every word in sentence.words {
+          word.is_flagged_by_count() and is_reported(word, result.mismatches)
+        }
       }
     }
   }
@@ -86,7 +88,15 @@ export fn read_notes(text: [u8], options: ReadOptions = ReadOptions {}) -> Notes
   )
   proof stacks_hold_the_spoken_words(written, options.labels)
 
+  spec unsorted = mismatches
+  prove every story in stories {
+    every sentence in story.sentences {
+      every word in sentence.words { is_reported(word, unsorted) }
+    }
+  }
+
   mismatches.sort_by_int(mismatch => mismatch.line)
+  proof reports_are_kept(unsorted, mismatches)
   Notes { header: outline.header, stories, mismatches }
 }
 
@@ -115,7 +125,8 @@ fn link_sentence(
   survey: Survey,
   edit mismatches: List<Mismatch>,
 ) -> Sentence {
-  claim every word in result.words { word.is_flagged_by_count() }
+  claim every word in result.words { word.is_flagged_by_count() and is_reported(word, mismatches) }
+  claim (old mismatches).is_prefix_of(mismatches)
   claim are_read_as(outline.written_stacks(), result.words, result.alignments, survey.rulers)
 
   var sentence = Sentence {
@@ -144,6 +155,9 @@ fn link_sentence(
 }
 
 fn report_flags(words: [Word], line: Int, edit mismatches: List<Mismatch>) {
+  claim every word in words { is_reported(word, mismatches) }
+  claim (old mismatches).is_prefix_of(mismatches)
+
   for at, word in words {
     flag = word.flag else continue
     flagged = FlaggedWord {

@@ -1,7 +1,6 @@
 // Lays words out in blocks of aligned lines, for a fixed-width font.
 
-import unicode
-import ./columns { without_blanks }
+import ./columns { Counting, without_blanks }
 import ./words { Part, Word }
 import ./wrapping { PageWidth, Run, break_into_runs, covers }
 
@@ -73,40 +72,19 @@ fn Block.of(words: [Word], widths: [Size], run: Run) -> Block {
   }
 }
 
-// A part over its meanings.
-data Pair { part: Str, meanings: Text }
+fn width_of(text: Str) -> Size { Counting.visible_characters.width(text) }
 
-fn Pair.width(self) -> Size {
-  max(unicode.display_width(@part), unicode.display_width(@meanings))
-}
+// The columns that some meanings take, with the gap after each.
+fn meanings_span(meanings: [Text]) -> Int { meanings.sum(meaning => width_of(meaning) + part_gap) }
 
-// Meanings that have no part come first, under a gap.
-fn pairs_of(word: Word) -> List<Pair> {
-  claim result.flat_map(pair => without_blanks(pair.part.bytes)) == ink_of_parts(word.parts)
-  claim result.flat_map(pair => without_blanks(pair.meanings.bytes)) == ink_of_meanings(word)
-
-  var pairs = List<Pair>()
-  if not word.unlinked_meanings.is_empty() {
-    pairs.push(Pair { part: "", meanings: spaced(word.unlinked_meanings) })
-  }
-
-  for part in word.parts {
-    pairs.push(Pair { part: part.text, meanings: spaced(part.meanings) })
-  }
-
-  pairs
-}
-
-fn spaced(texts: [Text]) -> Text {
-  claim without_blanks(result.bytes) == ink_of(texts)
-
-  texts.join(" ")
+fn part_span(part: Part) -> Int {
+  max(width_of(part.text) + part_gap, meanings_span(part.meanings))
 }
 
 fn word_width(word: Word) -> Size {
   max(
-    unicode.display_width(word.text),
-    pairs_of(word).sum(pair => pair.width() + part_gap) - part_gap,
+    width_of(word.text),
+    meanings_span(word.unlinked_meanings) + word.parts.sum(part_span) - part_gap,
   )
 }
 
@@ -120,17 +98,13 @@ fn Lines.add(edit self, word: Word, first_column: Int, width: Int) {
   @words.put(first_column, word.text)
   if word.flag is not none { @marks.put(first_column, "^".repeat(width)) }
 
-  var column = first_column
-  pairs = pairs_of(word)
-  for at, pair in pairs {
-    invariant @parts.ink()
-      == (old @parts).ink() + pairs[..at].flat_map(done => without_blanks(done.part.bytes))
-    invariant @meanings.ink()
-      == (old @meanings).ink() + pairs[..at].flat_map(done => without_blanks(done.meanings.bytes))
-
-    @parts.put(column, pair.part)
-    @meanings.put(column, pair.meanings)
-    column += pair.width() + part_gap
+  // Meanings that have no part come first, under a gap.
+  @meanings.put_all(first_column, word.unlinked_meanings)
+  var column = first_column + meanings_span(word.unlinked_meanings)
+  for part in word.parts {
+    @parts.put(column, part.text)
+    @meanings.put_all(column, part.meanings)
+    column += part_span(part)
   }
 }
 
@@ -144,5 +118,15 @@ fn Row.put(edit self, column: Int, item: Str) {
   if item.is_empty() { return }
   @text.add(" ".repeat(column - @width))
   @text.add(item)
-  @width = column + unicode.display_width(item)
+  @width = column + width_of(item)
+}
+
+fn Row.put_all(edit self, first_column: Int, items: [Text]) {
+  claim @ink() == (old self).ink() + ink_of(items)
+
+  var column = first_column
+  for item in items {
+    @put(column, item)
+    column += width_of(item) + part_gap
+  }
 }

@@ -1,3 +1,4 @@
+import unicode
 import ./columns { Counting }
 import ./reading { ReadOptions, read_notes }
 import ./tests/samples { SampleWord }
@@ -50,6 +51,11 @@ test "what's missing leaves a gap, and its word is marked" {
     "A    -C  D -E  F",
     "^^^^^^^  ^^^^",
   ]
+}
+
+test "several meanings stay under their one part" {
+  expect lines_of("\\tx ab\n\\mb a        -b\n\\ge go   up  -B", 40)
+    == ["ab", "a     -b", "go up -B"]
 }
 
 type SmallPage = Int where 1 <= it <= 60

@@ -84,6 +84,8 @@ pub spec fn Token.item(self) -> Item { Item { text: @text.bytes, start: @start, 
 
 pub spec fn as_items(tokens: [Token]) -> [Item] { tokens.map(token => token.item()) }
 
+pub spec fn is_item(text: [u8]) -> Bool { text.size > 0 and has_none(text, blanks) }
+
 // What's written on a line that begins in `column`, and where.
 pub spec fn items_on(line: [u8], column: Int, counting: Counting) -> [Item] {
   decreases line.size

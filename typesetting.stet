@@ -1,0 +1,132 @@
+// What the claims mean by a block that's lined up, and why such a block is read rightly.
+
+part proofs/typesetting
+
+import ./columns { Counting, Item, is_item }
+import ./placement { Placement, are_texts_of, before_all, is_made_of, share_of, under }
+import ./words { Part, Word }
+
+// None of the word's texts is empty or has a blank. That's so of every word that the reader gives.
+pub spec fn is_well_formed(word: Word) -> Bool {
+  is_item(word.text.bytes)
+    and are_items(word.unlinked_meanings)
+    and every part in word.parts { is_item(part.text.bytes) and are_items(part.meanings) }
+}
+
+pub spec fn are_items(texts: [Text]) -> Bool {
+  every text in texts { is_item(text.bytes) }
+}
+
+// Each word starts two columns after all that belongs to the one before. Its parts start with it,
+// unless it has unlinked meanings, which come first.
+pub spec fn typeset(words: [Word]) -> Placement {
+  claim result.words.size == words.size and fits(result, room_for_words(words) - 2)
+
+  word = words.last() else return Placement { words: [], parts: [], meanings: [] }
+  earlier = typeset(words[..words.size - 1])
+  column = room_for_words(words[..words.size - 1])
+  Placement {
+    words: earlier.words + [item_at(word.text.bytes, column)],
+    parts: earlier.parts + parts_of_word(word, column),
+    meanings: earlier.meanings + meanings_of_word(word, column),
+  }
+}
+
+pub spec fn parts_of_word(word: Word, column: Int) -> [Item] {
+  parts_at(word.parts, column + room_for_texts(word.unlinked_meanings))
+}
+
+pub spec fn meanings_of_word(word: Word, column: Int) -> [Item] {
+  texts_at(word.unlinked_meanings, column)
+    + meanings_at(word.parts, column + room_for_texts(word.unlinked_meanings))
+}
+
+pub spec fn parts_at(parts: [Part], column: Int) -> [Item] {
+  claim result.size == parts.size and lie_within(result, column, column + room_for_parts(parts))
+  claim every at, part in parts { part.text.bytes == result[at].text }
+  claim parts.size == 0 or result[0].start == column
+
+  part = parts.last() else return []
+  earlier = parts[..parts.size - 1]
+  parts_at(earlier, column) + [item_at(part.text.bytes, column + room_for_parts(earlier))]
+}
+
+// A part's meanings start in the same column as it does.
+pub spec fn meanings_at(parts: [Part], column: Int) -> [Item] {
+  claim lie_within(result, column, column + room_for_parts(parts))
+
+  part = parts.last() else return []
+  earlier = parts[..parts.size - 1]
+  meanings_at(earlier, column) + texts_at(part.meanings, column + room_for_parts(earlier))
+}
+
+pub spec fn texts_at(texts: [Text], column: Int) -> [Item] {
+  claim are_texts_of(texts, result) and lie_within(result, column, column + room_for_texts(texts))
+
+  text = texts.last() else return []
+  earlier = texts[..texts.size - 1]
+  texts_at(earlier, column) + [item_at(text.bytes, column + room_for_texts(earlier))]
+}
+
+pub spec fn item_at(text: [u8], column: Int) -> Item {
+  Item { text, start: column, end: column + visible_width(text) }
+}
+
+pub spec fn visible_width(text: [u8]) -> Int {
+  claim result >= 0
+
+  Counting.visible_characters.columns_of(text)
+}
+
+// The room for a list of things includes the gap after each.
+pub spec fn room_for_texts(texts: [Text]) -> Int {
+  claim result >= 0
+
+  texts.sum(text => visible_width(text.bytes) + 1)
+}
+
+pub spec fn room_for_parts(parts: [Part]) -> Int {
+  claim result >= 0
+
+  parts.sum(part => max(visible_width(part.text.bytes) + 1, room_for_texts(part.meanings)))
+}
+
+pub spec fn room_for_words(words: [Word]) -> Int {
+  claim result >= 0
+
+  words.sum(word => full_width(word) + 2)
+}
+
+// The width of a word together with its parts and meanings.
+pub spec fn full_width(word: Word) -> Int {
+  max(
+    visible_width(word.text.bytes),
+    room_for_texts(word.unlinked_meanings) + room_for_parts(word.parts) - 1,
+  )
+}
+
+pub spec fn lie_within(items: [Item], from: Int, to: Int) -> Bool {
+  every item in items { from <= item.start <= item.end < to }
+}
+
+pub spec fn fits(placement: Placement, width: Int) -> Bool {
+  lie_within(placement.words, 0, width + 1)
+    and lie_within(placement.parts, 0, width + 1)
+    and lie_within(placement.meanings, 0, width + 1)
+}
+
+// Someone who reads such a block by its columns finds each part under its own word, and each
+// meaning under its own part.
+pub proof fn typeset_reads_back(words: [Word]) {
+  claim typeset(words).is_linked_as(words)
+
+  if words.last() is some(word) {
+    spec earlier = typeset(words[..words.size - 1])
+    spec column = room_for_words(words[..words.size - 1])
+    spec head = item_at(word.text.bytes, column)
+    typeset_reads_back(words[..words.size - 1])
+    word_reads_back(word, column)
+    one_more_head(earlier.parts, earlier.words, parts_of_word(word, column), head)
+    one_more_head(earlier.meanings, earlier.words, meanings_of_word(word, column), head)
+  }
+}

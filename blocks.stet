@@ -1,6 +1,14 @@
 // Lays words out in blocks of aligned lines, for a fixed-width font.
 
-import ./columns { Counting, without_blanks }
+part proofs/blocks
+
+import ./columns { Counting, Item, end_column, is_item, items_on, one_more_item, without_blanks }
+import ./placement { Placement }
+import ./typesetting {
+  are_items, fits, full_width, is_well_formed, item_at, meanings_at, meanings_of_word, parts_at,
+  parts_of_word, room_for_parts, room_for_texts, room_for_words, texts_at, typeset,
+  typeset_reads_back, visible_width,
+}
 import ./words { Part, Word }
 import ./wrapping { PageWidth, Run, break_into_runs, covers }
 
@@ -26,9 +34,44 @@ const part_gap = 1
 export fn wrap_words(words: [Word], page: PageWidth) -> List<Block> {
   claim covers(result.map(block => Run { from: block.first_word, to: block.end_word }), words.size)
   claim every block in result { block.shows_own_share(words) }
+  claim if words.all(word => is_well_formed(word)) {
+    every block in result {
+      block.is_lined_up(words) and block.fits_or_has_one_word(page)
+    }
+  }
 
   widths = words.map(word => word_width(word))
-  break_into_runs(widths, word_gap, page).map(run => Block.of(words, widths, run))
+  runs = break_into_runs(widths, word_gap, page)
+  prove every run in runs {
+    run.to == run.from + 1 or room_for_words(words[run.from..run.to]) - 2 <= page
+  } by {
+    room_is_sum_of_widths(words[run.from..run.to], widths[run.from..run.to])
+  }
+
+  runs.map(run => Block.of(words, widths, run))
+}
+
+spec fn visible_items(line: [u8]) -> [Item] { items_on(line, 0, :visible_characters) }
+
+// What someone sees on the block's lines, and where.
+spec fn Block.placement(self) -> Placement {
+  Placement {
+    words: visible_items(@words.bytes),
+    parts: visible_items(@parts.bytes),
+    meanings: visible_items(@meanings.bytes),
+  }
+}
+
+// Each item is whole and in its proper column, so that read by columns, the block gives its own
+// words back, with each meaning under its own part.
+spec fn Block.is_lined_up(self, words: [Word]) -> Bool {
+  if not @first_word <= @end_word <= words.size { return false }
+  own = words[@first_word..@end_word]
+  @placement() == typeset(own) and @placement().is_linked_as(own)
+}
+
+spec fn Block.fits_or_has_one_word(self, page: Int) -> Bool {
+  fits(@placement(), page) or @end_word == @first_word + 1
 }
 
 // Apart from blanks, the block's lines hold its own words, parts and meanings, and nothing else.
@@ -53,14 +96,25 @@ spec fn ink_of_meanings(word: Word) -> [u8] {
 
 fn Block.of(words: [Word], widths: [Size], run: Run) -> Block {
   require run.from <= run.to <= words.size, widths.size == words.size
+  proved require every at, word in words { widths[at] == full_width(word) }
+  spec are_well_formed = words.all(word => is_well_formed(word))
   claim result.first_word == run.from and result.end_word == run.to
   claim result.shows_own_share(words)
+  claim if are_well_formed { result.is_lined_up(words) }
 
   var lines = Lines {}, column = 0
   for at in run.from..run.to {
+    invariant column == room_for_words(words[run.from..at])
+    invariant if are_well_formed {
+      lines.is_clear_at(column) and lines.placement() == typeset(words[run.from..at])
+    }
+
+    prove words[run.from..at + 1][..at - run.from] == words[run.from..at]
     lines.add(words[at], column, widths[at])
     column += widths[at] + word_gap
   }
+
+  proof typeset_reads_back(words[run.from..run.to])
 
   Block {
     first_word: run.from,
@@ -72,16 +126,28 @@ fn Block.of(words: [Word], widths: [Size], run: Run) -> Block {
   }
 }
 
-fn width_of(text: Str) -> Size { Counting.visible_characters.width(text) }
+fn width_of(text: Str) -> Size {
+  claim result == visible_width(text.bytes)
+
+  Counting.visible_characters.width(text)
+}
 
 // The columns that some meanings take, with the gap after each.
-fn meanings_span(meanings: [Text]) -> Int { meanings.sum(meaning => width_of(meaning) + part_gap) }
+fn meanings_span(meanings: [Text]) -> Int {
+  claim result == room_for_texts(meanings)
+
+  meanings.sum(meaning => width_of(meaning) + part_gap)
+}
 
 fn part_span(part: Part) -> Int {
+  claim result == max(visible_width(part.text.bytes) + 1, room_for_texts(part.meanings))
+
   max(width_of(part.text) + part_gap, meanings_span(part.meanings))
 }
 
 fn word_width(word: Word) -> Size {
+  claim result == full_width(word)
+
   max(
     width_of(word.text),
     meanings_span(word.unlinked_meanings) + word.parts.sum(part_span) - part_gap,
@@ -95,13 +161,30 @@ fn Lines.add(edit self, word: Word, first_column: Int, width: Int) {
   claim @parts.ink() == (old @parts).ink() + ink_of_parts(word.parts)
   claim @meanings.ink() == (old @meanings).ink() + ink_of_meanings(word)
 
+  spec is_ready = (old self).is_clear_at(first_column) and is_well_formed(word)
+  claim if is_ready { @is_clear_at(first_column + full_width(word) + word_gap) }
+  claim if is_ready {
+    @words.items() == (old @words).items() + [item_at(word.text.bytes, first_column)]
+      and @parts.items() == (old @parts).items() + parts_of_word(word, first_column)
+      and @meanings.items() == (old @meanings).items() + meanings_of_word(word, first_column)
+  }
+
   @words.put(first_column, word.text)
   if word.flag is not none { @marks.put(first_column, "^".repeat(width)) }
 
   // Meanings that have no part come first, under a gap.
   @meanings.put_all(first_column, word.unlinked_meanings)
   var column = first_column + meanings_span(word.unlinked_meanings)
-  for part in word.parts {
+  spec start = column
+  spec earlier_meanings = @meanings.items()
+  for at, part in word.parts {
+    invariant column == start + room_for_parts(word.parts[..at])
+    invariant if is_ready { @parts.is_clear_at(column) and @meanings.is_clear_at(column) }
+    invariant if is_ready {
+      @parts.items() == (old @parts).items() + parts_at(word.parts[..at], start)
+        and @meanings.items() == earlier_meanings + meanings_at(word.parts[..at], start)
+    }
+
     @parts.put(column, part.text)
     @meanings.put_all(column, part.meanings)
     column += part_span(part)
@@ -114,9 +197,18 @@ spec fn Row.ink(self) -> [u8] { without_blanks(@text.bytes) }
 
 fn Row.put(edit self, column: Int, item: Str) {
   claim @ink() == (old self).ink() + without_blanks(item.bytes)
+  claim if (old self).is_clear_at(column) and is_item(item.bytes) {
+    @items() == (old self).items() + [item_at(item.bytes, column)]
+      and @is_clear_at(column + visible_width(item.bytes) + 1)
+  }
 
   if item.is_empty() { return }
-  @text.add(" ".repeat(column - @width))
+  padding = " ".repeat(column - @width)
+  proof if @is_clear_at(column) and is_item(item.bytes) {
+    one_more_item(@text.bytes, padding.bytes, item.bytes, :visible_characters)
+  }
+
+  @text.add(padding)
   @text.add(item)
   @width = column + width_of(item)
 }
@@ -124,8 +216,19 @@ fn Row.put(edit self, column: Int, item: Str) {
 fn Row.put_all(edit self, first_column: Int, items: [Text]) {
   claim @ink() == (old self).ink() + ink_of(items)
 
+  spec is_ready = (old self).is_clear_at(first_column) and are_items(items)
+  claim if is_ready {
+    @items() == (old self).items() + texts_at(items, first_column)
+      and @is_clear_at(first_column + room_for_texts(items))
+  }
+
   var column = first_column
-  for item in items {
+  for at, item in items {
+    invariant column == first_column + room_for_texts(items[..at])
+    invariant if is_ready {
+      @items() == (old self).items() + texts_at(items[..at], first_column) and @is_clear_at(column)
+    }
+
     @put(column, item)
     column += width_of(item) + part_gap
   }

@@ -1,5 +1,7 @@
 // Finds the items on a line of notes, and the columns that they stand in.
 
+part proofs/columns
+
 import unicode
 import ./pieces { at_most_one_piece, has_none, pieces, pieces_around }
 
@@ -108,26 +110,5 @@ pub spec fn Counting.columns_of(self, text: [u8]) -> Int {
     } else {
       0
     }
-  }
-}
-
-// However the columns are counted, the items are what lies between the blanks.
-pub proof fn items_are_pieces(line: [u8], column: Int, counting: Counting) {
-  claim items_on(line, column, counting).map(item => item.text) == pieces(line, blanks)
-  decreases line.size
-
-  spec size = line.find_in_or_end(blanks)
-  at_most_one_piece(line[..size], blanks)
-  at_most_one_piece([], blanks)
-  if size < line.size {
-    pieces_around(line, size, blanks)
-    pieces_around(line[size..], 0, blanks)
-  }
-
-  if size > 0 {
-    items_are_pieces(line[size..], column + counting.columns_of(line[..size]), counting)
-  } else if line.size > 0 {
-    items_are_pieces(line[1..], column + 1, counting)
-    items_are_pieces(line[1..], (column / 8 + 1) * 8, counting)
   }
 }

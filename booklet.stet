@@ -28,13 +28,23 @@ export fn write_booklet(stories: [Story], layout: Layout = Layout {}) -> Booklet
     for sentence in story.sentences { page.add_sentence(sentence) }
   }
 
-  take page.booklet
+  long_lines = find_long_lines(page.text, layout.width)
+  Booklet { text: take page.text, long_lines }
+}
+
+fn find_long_lines(text: Str, page: PageWidth) -> List<Int> {
+  var numbers = List<Int>(), number = 0
+  for line in text.split('\n') {
+    number += 1
+    if unicode.display_width(line) > page { numbers.push(number) }
+  }
+
+  numbers
 }
 
 type Page {
   layout: Layout,
-  booklet: Booklet = Booklet { text: "", long_lines: [] },
-  line_count: Int = 0,
+  text: Text = "",
   // Whether a blank line has to come before the next one that's added.
   needs_gap: Bool = false,
 }
@@ -71,16 +81,10 @@ fn Page.add_prose(edit self, text: Str) {
 // An empty line is left out, so that only the gaps between blocks are blank.
 fn Page.add_line(edit self, line: Str) {
   if line.is_empty() { return }
-  if @needs_gap and @line_count > 0 { @write("") }
+  if @needs_gap and not @text.is_empty() { @text.add("\n") }
   @needs_gap = false
-  @write(line)
-  if unicode.display_width(line) > @layout.width { @booklet.long_lines.push(@line_count) }
-}
-
-fn Page.write(edit self, line: Str) {
-  @booklet.text.add(line)
-  @booklet.text.add("\n")
-  @line_count += 1
+  @text.add(line)
+  @text.add("\n")
 }
 
 fn wrap_prose(text: Str, page: PageWidth) -> List<Text> {

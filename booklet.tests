@@ -61,6 +61,11 @@ test "a line that can't fit is reported" {
   expect booklet_of(stories, Layout { width: 7 }).long_lines == [6]
 }
 
+test "a line break in a caller's own title doesn't put the line numbers out" {
+  booklet = write_booklet([Story { title: "a\nb wanpela" }], Layout { width: 5 })
+  expect booklet == Booklet { text: "a\nb\nwanpela\n=====\n", long_lines: [3] }
+}
+
 expect write_booklet([]) == Booklet { text: "", long_lines: [] }
 
 type SmallPage = Int where 1 <= it <= 60

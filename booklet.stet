@@ -1,9 +1,12 @@
 // Writes stories out for printing.
 
+part proofs/booklet
+
 import unicode
-import ./blocks { wrap_words }
+import ./blocks { Block, wrap_words }
 import ./columns { measure }
-import ./notes { Sentence, Story }
+import ./notes { Sentence, Story, has_well_formed_words }
+import ./typesetting { is_well_formed, visible_width }
 import ./wrapping { PageWidth, break_into_runs }
 
 pub data Layout {
@@ -22,19 +25,79 @@ pub data Booklet {
 // Writes each story's title, and then each sentence's reference, blocks and translation. Fields are
 // the linguist's own, and are left out.
 export fn write_booklet(stories: [Story], layout: Layout = Layout {}) -> Booklet {
+  spec are_well_formed = stories.all(story => has_well_formed_words(story))
+
+  // Nothing is left out, added or moved. `wrap_words` and `wrap_prose` claim what their lines hold.
+  claim if are_well_formed {
+    result.text.bytes == set_apart(stories.map(story => printed_story(story, layout)))
+  }
+
+  claim result.long_lines == long_lines_of(result.text.bytes.parts('\n'), layout.width)
+
   var page = Page { layout }
-  for story in stories {
-    page.add_title(story.title)
-    for sentence in story.sentences { page.add_sentence(sentence) }
+  spec printed = stories.map(story => printed_story(story, layout))
+  for at, story in stories {
+    invariant page.layout == layout and page.is_between_sections()
+    invariant if are_well_formed { page.text.bytes == set_apart(printed[..at]) }
+
+    page.add_story(story)
+    proof one_more_section(printed, at)
   }
 
   long_lines = find_long_lines(page.text, layout.width)
   Booklet { text: take page.text, long_lines }
 }
 
+// Puts a blank line between those that aren't empty.
+spec fn set_apart(sections: [[u8]]) -> [u8] {
+  opaque
+
+  sections.filter(text => text.size > 0).join("\n")
+}
+
+spec fn printed_story(story: Story, layout: Layout) -> [u8] {
+  set_apart(sections_of(story, layout))
+}
+
+spec fn sections_of(story: Story, layout: Layout) -> [[u8]] {
+  [printed_lines(title_lines(story.title, layout.width))]
+    + story.sentences.map(sentence => printed_sentence(sentence, layout))
+}
+
+spec fn printed_sentence(sentence: Sentence, layout: Layout) -> [u8] {
+  printed_lines(reference_lines(sentence, layout.width))
+    + set_apart(wrap_words(sentence.words, layout.width).map(block => printed_block(block, layout)))
+    + printed_lines(translation_lines(sentence, layout.width))
+}
+
+spec fn printed_block(block: Block, layout: Layout) -> [u8] {
+  printed_line(block.words.bytes)
+    + printed_line(block.parts.bytes)
+    + printed_line(block.meanings.bytes)
+    + if layout.marks_flags { printed_line(block.marks.bytes) } else { [] }
+}
+
+spec fn printed_lines(lines: [Text]) -> [u8] { lines.flat_map(line => printed_line(line.bytes)) }
+
+spec fn printed_line(line: [u8]) -> [u8] {
+  if line.size == 0 { [] } else { line + "\n" }
+}
+
+spec fn long_lines_of(lines: [[u8]], page: Int) -> [Int] {
+  range_list(1, lines.size + 1)
+    .filter(number => visible_width(lines.get(number - 1) else []) > page)
+}
+
 fn find_long_lines(text: Str, page: PageWidth) -> List<Int> {
+  spec lines = text.bytes.parts('\n')
+  claim result == long_lines_of(lines, page)
+
   var numbers = List<Int>(), number = 0
   for line in text.split('\n') {
+    invariant 0 <= number <= lines.size and _rest.remaining() == lines[number..]
+    invariant numbers
+      == range_list(1, number + 1).filter(done => visible_width(lines.get(done - 1) else []) > page)
+
     number += 1
     if unicode.display_width(line) > page { numbers.push(number) }
   }
@@ -49,42 +112,98 @@ type Page {
   needs_gap: Bool = false,
 }
 
-fn Page.add_title(edit self, title: Str) {
-  lines = wrap_prose(title, @layout.width)
-  for line in lines { @add_line(line) }
-  if lines.map(line => unicode.display_width(line)).max() is some(widest) {
-    @add_line("=".repeat(min(widest, @layout.width)))
-  }
+fn Page.add_story(edit self, story: Story) {
+  proved require @is_between_sections()
+  claim @layout == old @layout and @needs_gap
+  claim if has_well_formed_words(story) { @adds(old self, printed_story(story, @layout)) }
 
+  spec sections = sections_of(story, @layout)
+  @add_lines(title_lines(story.title, @layout.width))
   @needs_gap = true
+  proof one_more_section(sections, 0)
+  for at, sentence in story.sentences {
+    invariant @layout == old @layout and @needs_gap
+    invariant if has_well_formed_words(story) { @adds(old self, set_apart(sections[..at + 1])) }
+
+    @add_sentence(sentence)
+    @needs_gap = true
+    proof one_more_section(sections, at + 1)
+  }
 }
 
 fn Page.add_sentence(edit self, sentence: Sentence) {
-  if not sentence.reference.is_empty() { @add_prose("({sentence.reference})") }
-
-  for at, block in wrap_words(sentence.words, @layout.width) {
-    if at > 0 { @needs_gap = true }
-    @add_line(block.words)
-    @add_line(block.parts)
-    @add_line(block.meanings)
-    if @layout.marks_flags { @add_line(block.marks) }
+  claim @layout == old @layout
+  claim if sentence.words.all(word => is_well_formed(word)) {
+    @continues(old self, printed_sentence(sentence, @layout))
   }
 
-  if not sentence.translation.is_empty() { @add_prose("‘{sentence.translation}’") }
-  @needs_gap = true
+  @add_lines(reference_lines(sentence, @layout.width))
+  @add_blocks(wrap_words(sentence.words, @layout.width))
+  @add_lines(translation_lines(sentence, @layout.width))
 }
 
-fn Page.add_prose(edit self, text: Str) {
-  for line in wrap_prose(text, @layout.width) { @add_line(line) }
+fn Page.add_blocks(edit self, blocks: [Block]) {
+  spec have_words = blocks.all(block => block.words.size > 0)
+  spec printed = blocks.map(block => printed_block(block, old @layout))
+  claim @layout == old @layout
+  claim if have_words { @continues(old self, set_apart(printed)) }
+
+  for at, block in blocks {
+    invariant @layout == old @layout
+    invariant if have_words {
+      @continues(old self, set_apart(printed[..at]))
+        and (set_apart(printed[..at]).size > 0) == (at > 0)
+    }
+
+    if at > 0 { @needs_gap = true }
+    @add_block(block)
+    proof one_more_section(printed, at)
+  }
+}
+
+fn Page.add_block(edit self, block: Block) {
+  claim @continues(old self, printed_block(block, @layout))
+
+  @add_line(block.words)
+  @add_line(block.parts)
+  @add_line(block.meanings)
+  if @layout.marks_flags { @add_line(block.marks) }
+}
+
+fn Page.add_lines(edit self, lines: [Text]) {
+  claim @continues(old self, printed_lines(lines))
+
+  for at, line in lines {
+    invariant @continues(old self, printed_lines(lines[..at]))
+
+    @add_line(line)
+  }
 }
 
 // An empty line is left out, so that only the gaps between blocks are blank.
 fn Page.add_line(edit self, line: Str) {
+  claim @continues(old self, printed_line(line.bytes))
+
   if line.is_empty() { return }
   if @needs_gap and not @text.is_empty() { @text.add("\n") }
   @needs_gap = false
   @text.add(line)
   @text.add("\n")
+}
+
+// A title is underlined.
+fn title_lines(title: Str, page: PageWidth) -> List<Text> {
+  lines = wrap_prose(title, page)
+  widest = lines.map(line => unicode.display_width(line)).max() else return []
+  lines + ["=".repeat(min(widest, page))]
+}
+
+fn reference_lines(sentence: Sentence, page: PageWidth) -> List<Text> {
+  if sentence.reference.is_empty() { [] } else { wrap_prose("({sentence.reference})", page) }
+}
+
+fn translation_lines(sentence: Sentence, page: PageWidth) -> List<Text> {
+  if sentence.translation.is_empty() { [] } else { wrap_prose("‘{sentence.translation}’", page) }
 }
 
 fn wrap_prose(text: Str, page: PageWidth) -> List<Text> {

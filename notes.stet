@@ -3,6 +3,7 @@
 import ./columns { Counting }
 import ./mismatches { Mismatch }
 import ./outline { Field }
+import ./typesetting { is_well_formed }
 import ./words { Word }
 
 // How one line of words, and the lines under it, were aligned. Where the counting makes no
@@ -42,4 +43,8 @@ pub spec fn all_words(stories: [Story]) -> [Word] {
 
 pub spec fn all_alignments(stories: [Story]) -> [Alignment] {
   all_sentences(stories).flat_map(sentence => sentence.alignments)
+}
+
+pub spec fn has_well_formed_words(story: Story) -> Bool {
+  every sentence in story.sentences { sentence.words.all(word => is_well_formed(word)) }
 }

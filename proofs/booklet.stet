@@ -1,0 +1,32 @@
+part of booklet
+
+// The page is `earlier` with this text added, after any blank line that was due.
+spec fn Page.adds(self, earlier: Page, text: [u8]) -> Bool {
+  gap: [u8] = if earlier.needs_gap and earlier.text.size > 0 and text.size > 0 { "\n" } else { "" }
+  @layout == earlier.layout and @text.bytes == earlier.text.bytes + gap + text
+}
+
+// The same, and the next line will follow with no blank one.
+spec fn Page.continues(self, earlier: Page, text: [u8]) -> Bool {
+  @adds(earlier, text) and @needs_gap == (earlier.needs_gap and text.size == 0)
+}
+
+spec fn Page.is_between_sections(self) -> Bool { @needs_gap or @text.size == 0 }
+
+proof fn one_more_section(sections: [[u8]], at: Int) {
+  require 0 <= at < sections.size
+
+  spec earlier = set_apart(sections[..at])
+  spec section = sections[at]
+  claim set_apart(sections[..at + 1])
+    == if earlier.size > 0 and section.size > 0 {
+      earlier + "\n" + section
+    } else {
+      earlier + section
+    }
+
+  prove sections[..at + 1] == sections[..at] + [section]
+  spec kept = sections[..at].filter(text => text.size > 0)
+  prove (kept.join("\n").size > 0) == (kept.size > 0)
+  prove (kept + [section])[..kept.size] == kept
+}

@@ -4,10 +4,10 @@ part proofs/booklet
 
 import unicode
 import ./blocks { Block, wrap_words }
-import ./columns { measure }
 import ./notes { Sentence, Story, has_well_formed_words }
+import ./prose { reference_lines, title_lines, translation_lines }
 import ./typesetting { is_well_formed, visible_width }
-import ./wrapping { PageWidth, break_into_runs }
+import ./wrapping { PageWidth }
 
 pub data Layout {
   width: PageWidth = 72,
@@ -189,26 +189,4 @@ fn Page.add_line(edit self, line: Str) {
   @needs_gap = false
   @text.add(line)
   @text.add("\n")
-}
-
-// A title is underlined.
-fn title_lines(title: Str, page: PageWidth) -> List<Text> {
-  lines = wrap_prose(title, page)
-  widest = lines.map(line => unicode.display_width(line)).max() else return []
-  lines + ["=".repeat(min(widest, page))]
-}
-
-fn reference_lines(sentence: Sentence, page: PageWidth) -> List<Text> {
-  if sentence.reference.is_empty() { [] } else { wrap_prose("({sentence.reference})", page) }
-}
-
-fn translation_lines(sentence: Sentence, page: PageWidth) -> List<Text> {
-  if sentence.translation.is_empty() { [] } else { wrap_prose("‘{sentence.translation}’", page) }
-}
-
-fn wrap_prose(text: Str, page: PageWidth) -> List<Text> {
-  tokens = measure(text, 0, :visible_characters)
-  widths: List<Size> = tokens.map(token => token.end - token.start)
-  break_into_runs(widths, 1, page)
-    .map(run => tokens[run.from..run.to].map(token => token.text).join(" "))
 }

@@ -91,6 +91,9 @@ pub spec fn is_item(text: [u8]) -> Bool { text.size > 0 and has_none(text, blank
 // What's written on a line that begins in `column`, and where.
 pub spec fn items_on(line: [u8], column: Int, counting: Counting) -> [Item] {
   decreases line.size
+  claim every item in result {
+    is_item(item.text) and item.end == item.start + counting.columns_of(item.text)
+  }
 
   if line.size == 0 { return [] }
   if line[0] == ' ' { return items_on(line[1..], column + 1, counting) }

@@ -2,15 +2,20 @@
 
 part proofs/reading
 
-import ./columns { Counting, items_are_pieces }
+import ./columns { Counting, Item, is_item, items_are_pieces }
 import ./lines { split_lines, written_lines }
 import ./mismatches { FlaggedWord, Mismatch, is_reported }
-import ./notes { Alignment, Notes, Sentence, Story, all_alignments, all_sentences, all_words }
+import ./notes {
+  Alignment, Notes, Sentence, Story, all_alignments, all_sentences, all_words,
+  has_well_formed_words,
+}
 import ./outline {
   Labels, Outline, SentenceOutline, StoryOutline, stacks_of_sentences, stacks_of_stories,
 }
+import ./placement { are_texts_of, before_all, is_made_of, share_of, under }
 import ./rulers { Ruler, Survey, candidate_rulers, is_read_as }
 import ./stacking { Stacking, WrittenStack, spoken_words, stacks_hold_the_spoken_words }
+import ./typesetting { are_items, is_well_formed }
 import ./words { Word }
 
 pub data ReadOptions {
@@ -65,6 +70,9 @@ export fn read_notes(text: [u8], options: ReadOptions = ReadOptions {}) -> Notes
       }
     }
   }
+
+  // So the claims of `write_booklet` and `wrap_words` cover whatever is read.
+  claim if succeeds { result.stories.all(story => has_well_formed_words(story)) }
 
   if not options.labels.are_usable() { fail :bad_labels }
   lines = split_lines(text) catch e { fail ReadError.not_utf8(e.line) }
@@ -127,6 +135,7 @@ fn link_sentence(
 ) -> Sentence {
   claim every word in result.words { word.is_flagged_by_count() and is_reported(word, mismatches) }
   claim (old mismatches).is_prefix_of(mismatches)
+  claim every word in result.words { is_well_formed(word) }
   claim are_read_as(outline.written_stacks(), result.words, result.alignments, survey.rulers)
 
   var sentence = Sentence {
@@ -146,6 +155,7 @@ fn link_sentence(
 
     (words, counting) = survey.link(stack)
     proof stack_is_spoken(stack.written(), words, counting, survey.rulers)
+    proof stack_is_well_formed(stack.written(), words, counting, survey.rulers)
     report_flags(words, stack.words.number, edit mismatches)
     sentence.alignments.push(Alignment { line: stack.words.number, counting })
     sentence.words.append(words)

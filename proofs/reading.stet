@@ -124,3 +124,31 @@ proof fn reports_are_kept(unsorted: [Mismatch], sorted: [Mismatch]) {
     if is_reported(word, unsorted) { is_reported(word, sorted) }
   }
 }
+
+proof fn stack_is_well_formed(
+  stack: WrittenStack,
+  words: [Word],
+  counting: Counting,
+  rulers: [Ruler],
+) {
+  require is_read_as(stack, words, counting, rulers)
+  claim every word in words { is_well_formed(word) }
+
+  if rulers.first_where(each_ruler => each_ruler.place(stack).is_linked_as(words)) is some(ruler) {
+    spec placed = ruler.place(stack)
+    prove every at, word in words { is_well_formed(word) } by {
+      word_is_well_formed(
+        word,
+        share_of(placed.parts, placed.words, at),
+        share_of(placed.meanings, placed.words, at),
+      )
+    }
+  }
+}
+
+proof fn word_is_well_formed(word: Word, parts: [Item], meanings: [Item]) {
+  require is_item(word.text.bytes), is_made_of(word, parts, meanings)
+  require every part in parts { is_item(part.text) }
+  require every meaning in meanings { is_item(meaning.text) }
+  claim is_well_formed(word)
+}

@@ -12,6 +12,7 @@ pub table Spelling | text: Str   | bytes: Int | characters: Int | visible: Int {
   barred           | "ɨŋɨ"       | 6          | 3               | 3
   nasal            | "a\u{303}p" | 4          | 3               | 2
   glottal          | "\u{a78c}o" | 4          | 2               | 2
+  wide             | "\u{72ac}"  | 3          | 1               | 2
 }
 
 pub data SamplePart { spelling: Spelling, meaning: Spelling? }

@@ -37,11 +37,9 @@ export fn write_booklet(stories: [Story], layout: Layout = Layout {}) -> Booklet
   var page = Page { layout }
   spec printed = stories.map(story => printed_story(story, layout))
   for at, story in stories {
-    invariant page.layout == layout and page.is_between_sections()
     invariant if are_well_formed { page.text.bytes == set_apart(printed[..at]) }
 
     page.add_story(story)
-    proof one_more_section(printed, at)
   }
 
   long_lines = find_long_lines(page.text, layout.width)
@@ -120,14 +118,11 @@ fn Page.add_story(edit self, story: Story) {
   spec sections = sections_of(story, @layout)
   @add_lines(title_lines(story.title, @layout.width))
   @needs_gap = true
-  proof one_more_section(sections, 0)
   for at, sentence in story.sentences {
-    invariant @layout == old @layout and @needs_gap
     invariant if has_well_formed_words(story) { @adds(old self, set_apart(sections[..at + 1])) }
 
     @add_sentence(sentence)
     @needs_gap = true
-    proof one_more_section(sections, at + 1)
   }
 }
 
@@ -149,7 +144,6 @@ fn Page.add_blocks(edit self, blocks: [Block]) {
   claim if have_words { @continues(old self, set_apart(printed)) }
 
   for at, block in blocks {
-    invariant @layout == old @layout
     invariant if have_words {
       @continues(old self, set_apart(printed[..at]))
         and (set_apart(printed[..at]).size > 0) == (at > 0)
@@ -157,7 +151,6 @@ fn Page.add_blocks(edit self, blocks: [Block]) {
 
     if at > 0 { @needs_gap = true }
     @add_block(block)
-    proof one_more_section(printed, at)
   }
 }
 

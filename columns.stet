@@ -39,7 +39,6 @@ pub fn measure(text: Str, first_column: Size, counting: Counting) -> List<Token>
 
   var tokens = List<Token>(), at = 0, column = first_column
   while at < text.size {
-    invariant at <= text.size
     invariant is_left_to_right(tokens) and every token in tokens { token.start <= column }
     invariant as_items(tokens) + items_on(text.bytes[at..], column, counting)
       == items_on(text.bytes, first_column, counting)

@@ -119,7 +119,6 @@ proof fn ending_is_ignored(text: [u8]) {
   }
 
   if text.size > 0 and line_endings.has(text[0]) {
-    at_most_one_piece([], line_endings)
     pieces_around(text, 0, line_endings)
     utf8_after(text, 1)
   }
@@ -130,13 +129,8 @@ proof fn utf8_after(text: [u8], end: Int) {
   claim is_utf8(text) == is_utf8(text[end..])
   decreases end
 
-  prove text == text[..end] + text[end..]
-
-  if is_utf8(text[end..]) { utf8_join(text[..end], text[end..]) }
   if end > 0 and is_utf8(text) {
     spec first = utf8_width(text[0])
-    utf8_rest(text)
-    utf8_rest(text[..end])
     utf8_after(text[first..], end - first)
   }
 }

@@ -91,7 +91,6 @@ fn share_out(items: [Token], heads: [Token]) -> List<[Token]> {
       items.size
     }
 
-    prove as_items(items[from..to]) == as_items(items)[from..to]
     prove if is_ordered {
       every i, item in as_items(items) { (i < to) == is_before(item, as_items(heads), at + 1) }
     }

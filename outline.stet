@@ -85,6 +85,7 @@ pub fn Outline.of(lines: [Line], labels: Labels) -> Outline {
   var reader = Reader { outline: Outline { header: [], stories: [], mismatches: [] } }
   spec written = as_written(lines)
   for at, line in lines {
+    // An open stack is always one of the last sentence's.
     invariant reader.is_valid()
     invariant reader.stacking() == Stacking.of(written[..at], labels)
     invariant (reader.previous == :words) == ends_in_words(written[..at], labels)
@@ -239,7 +240,6 @@ fn Reader.begin_sentence(edit self, line: Line) {
   claim @stacking() == (old self).stacking().closed()
   claim @previous == old @previous and not @is_translated
 
-  proof all_stacks(@outline.stories)
   if @outline.stories.is_empty() { @outline.stories.push(StoryOutline {}) }
   @last_story().sentences.push(SentenceOutline { line: line.number })
   (@open_stack, @is_translated) = (none, false)

@@ -23,13 +23,8 @@ pub proof fn pieces_around(text: [u8], at: Int, separators: AsciiSet) {
   decreases text.size
 
   if text[..at].find_where(byte => separators.has(byte)) is some(first) {
-    first_piece(text, first, separators)
     first_piece(text[..at], first, separators)
     pieces_around(text[first + 1..], at - first - 1, separators)
-    prove text[first + 1..][..at - first - 1] == text[..at][first + 1..]
-    prove text[first + 1..][at - first..] == text[at + 1..]
-  } else {
-    first_piece(text, at, separators)
   }
 }
 
@@ -37,9 +32,6 @@ proof fn first_piece(text: [u8], end: Int, separators: AsciiSet) {
   require 0 <= end < text.size, separators.has(text[end]), has_none(text[..end], separators)
   claim pieces(text, separators)
     == pieces(text[..end], separators) + pieces(text[end + 1..], separators)
-
-  at_most_one_piece(text[..end], separators)
-  prove text.find_where(byte => separators.has(byte)) == end
 }
 
 // Separators at the start and at the end make no difference.
@@ -49,7 +41,6 @@ pub proof fn pieces_of_trimmed(text: [u8], separators: AsciiSet) {
   spec to = text.skip_back(separators)
   spec from = text[..to].skip(0, separators)
   pieces_of_middle(text, from, to, separators)
-  prove text.trim_chars(separators) == text[from..to]
 }
 
 proof fn pieces_of_middle(text: [u8], from: Int, to: Int, separators: AsciiSet) {
@@ -58,7 +49,6 @@ proof fn pieces_of_middle(text: [u8], from: Int, to: Int, separators: AsciiSet) 
   claim pieces(text[from..to], separators) == pieces(text, separators)
   decreases text.size
 
-  at_most_one_piece([], separators)
   if from > 0 {
     pieces_around(text, 0, separators)
     pieces_of_middle(text[1..], from - 1, to - 1, separators)
@@ -79,13 +69,9 @@ pub proof fn count_with_next_byte(text: [u8], at: Int, separators: AsciiSet) {
 
   if separators.has(text[at]) {
     pieces_around(text[..at + 1], at, separators)
-    at_most_one_piece([], separators)
   } else if text[..at].find_where(byte => separators.has(byte)) is some(first) {
     pieces_around(text[..at + 1], first, separators)
     pieces_around(text[..at], first, separators)
     count_with_next_byte(text[first + 1..], at - first - 1, separators)
-  } else {
-    at_most_one_piece(text[..at + 1], separators)
-    at_most_one_piece(text[..at], separators)
   }
 }

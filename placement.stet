@@ -86,8 +86,4 @@ pub proof fn under_is_share_of_rest(items: [Item], from: Int, heads: [Item], at:
   require 0 <= from <= items.size, 0 <= at < heads.size, heads[0].start <= heads[at].start
   require every i, item in items { (i < from) == is_before(item, heads, 0) }
   claim under(items, heads, at) == share_of(items[from..], heads, at)
-
-  prove items == items[..from] + items[from..]
-  prove under(items[..from], heads, at) == []
-  prove under(items[from..], heads, at) == share_of(items[from..], heads, at)
 }

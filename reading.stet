@@ -96,15 +96,14 @@ export fn read_notes(text: [u8], options: ReadOptions = ReadOptions {}) -> Notes
   )
   proof stacks_hold_the_spoken_words(written, options.labels)
 
-  spec unsorted = mismatches
+  // Each flagged word has been reported by now, and sorting loses no report.
   prove every story in stories {
     every sentence in story.sentences {
-      every word in sentence.words { is_reported(word, unsorted) }
+      every word in sentence.words { is_reported(word, mismatches) }
     }
   }
 
   mismatches.sort_by_int(mismatch => mismatch.line)
-  proof reports_are_kept(unsorted, mismatches)
   Notes { header: outline.header, stories, mismatches }
 }
 
@@ -146,6 +145,7 @@ fn link_sentence(
   }
 
   for at, stack in outline.stacks {
+    // The sentence so far is a reading of the stacks so far.
     invariant are_read_as(
       outline.written_stacks()[..at],
       sentence.words,

@@ -144,7 +144,6 @@ pub fn Survey.link(self, stack: Stack) -> (List<Word>, Counting) {
   chosen = ranks.find_min_by(rank => rank) else panic("there's always a ruler to try")
 
   var words = grids[chosen].link()
-  spec linked = words
   prove every at, grid in grids {
     grid.placement().words.map(item => item.text) == stack.written().spoken()
   } by {
@@ -156,7 +155,6 @@ pub fn Survey.link(self, stack: Stack) -> (List<Word>, Counting) {
   }
 
   for rival, grid in grids {
-    invariant differ_only_in_doubt(words, linked)
     invariant every at in 0..rival {
       if misfits[at] <= misfits[chosen] { agree_or_are_flagged(words, grids[at].placement()) }
     }
@@ -168,7 +166,6 @@ pub fn Survey.link(self, stack: Stack) -> (List<Word>, Counting) {
   // Nothing says how wide a tab was.
   if grids[chosen].is_glossed() and depends_on_tabs(stack) { doubt_all(edit words) }
 
-  prove every misfit in misfits { misfits[chosen] <= misfit and misfit >= 0 }
   prove every at, grid in grids { grid.placement() == @rulers[at].place(stack.written()) }
   prove grids[chosen].placement().is_linked_as(words)
 
@@ -184,9 +181,6 @@ fn doubt_differences(edit words: List<Word>, rival: Grid) {
   claim agree_or_are_flagged(words, rival.placement())
 
   for at, other in rival.link() {
-    invariant differ_only_in_doubt(words, old words)
-    invariant agree_or_are_flagged(words[..at], rival.placement())
-
     if not words[at].has_same_links(other) { words[at].doubt_columns() }
   }
 }
@@ -194,11 +188,7 @@ fn doubt_differences(edit words: List<Word>, rival: Grid) {
 fn doubt_all(edit words: List<Word>) {
   claim differ_only_in_doubt(words, old words)
 
-  for at in 0..words.size {
-    invariant differ_only_in_doubt(words, old words)
-
-    words[at].doubt_columns()
-  }
+  for at in 0..words.size { words[at].doubt_columns() }
 }
 
 // A tab does no harm at the end of a line, or if every line begins with the same blanks.

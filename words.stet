@@ -58,8 +58,8 @@ pub fn piece_count(item: Str) -> Int {
   var count = 1
   inner = item.bytes.trim_chars(joiners)
   proof pieces_of_trimmed(item.bytes, joiners)
-  proof if inner.size > 0 { count_with_next_byte(inner, 0, joiners) }
   for at in 1..inner.size {
+    // A piece is counted early, at the joiner that comes before it.
     invariant if inner.size == 0 {
       count == 1
     } else {

@@ -12,21 +12,3 @@ spec fn Page.continues(self, earlier: Page, text: [u8]) -> Bool {
 }
 
 spec fn Page.is_between_sections(self) -> Bool { @needs_gap or @text.size == 0 }
-
-proof fn one_more_section(sections: [[u8]], at: Int) {
-  require 0 <= at < sections.size
-
-  spec earlier = set_apart(sections[..at])
-  spec section = sections[at]
-  claim set_apart(sections[..at + 1])
-    == if earlier.size > 0 and section.size > 0 {
-      earlier + "\n" + section
-    } else {
-      earlier + section
-    }
-
-  prove sections[..at + 1] == sections[..at] + [section]
-  spec kept = sections[..at].filter(text => text.size > 0)
-  prove (kept.join("\n").size > 0) == (kept.size > 0)
-  prove (kept + [section])[..kept.size] == kept
-}

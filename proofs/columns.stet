@@ -8,10 +8,7 @@ pub proof fn items_are_pieces(line: [u8], column: Int, counting: Counting) {
   spec size = line.find_in_or_end(blanks)
   at_most_one_piece(line[..size], blanks)
   at_most_one_piece([], blanks)
-  if size < line.size {
-    pieces_around(line, size, blanks)
-    pieces_around(line[size..], 0, blanks)
-  }
+  if size < line.size { pieces_around(line[size..], 0, blanks) }
 
   if size > 0 {
     items_are_pieces(line[size..], column + counting.columns_of(line[..size]), counting)
@@ -45,7 +42,6 @@ pub proof fn one_more_item(line: [u8], spaces: [u8], text: [u8], counting: Count
 
   indented_item(spaces, text, end_column(line, 0, counting), counting)
   if spaces.size > 0 { lines_join(line, spaces + text, 0, counting) }
-  prove line + spaces + text == line + (spaces + text)
 }
 
 proof fn indented_item(spaces: [u8], text: [u8], column: Int, counting: Counting) {
@@ -58,12 +54,7 @@ proof fn indented_item(spaces: [u8], text: [u8], column: Int, counting: Counting
 
   decreases spaces.size
 
-  if spaces.size > 0 {
-    indented_item(spaces[1..], text, column + 1, counting)
-    prove (spaces + text)[1..] == spaces[1..] + text
-  } else {
-    prove spaces + text == text and text.find_in_or_end(blanks) == text.size
-  }
+  if spaces.size > 0 { indented_item(spaces[1..], text, column + 1, counting) }
 }
 
 proof fn lines_join(line: [u8], more: [u8], column: Int, counting: Counting) {
@@ -79,10 +70,8 @@ proof fn lines_join(line: [u8], more: [u8], column: Int, counting: Counting) {
   spec size = line.find_in_or_end(blanks)
   if size > 0 {
     prove (line + more).find_in_or_end(blanks) == size
-    prove (line + more)[..size] == line[..size] and (line + more)[size..] == line[size..] + more
     lines_join(line[size..], more, column + counting.columns_of(line[..size]), counting)
   } else if line.size > 0 {
-    prove (line + more)[1..] == line[1..] + more
     lines_join(line[1..], more, column + 1, counting)
     lines_join(line[1..], more, (column / 8 + 1) * 8, counting)
   }

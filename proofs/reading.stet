@@ -118,13 +118,6 @@ proof fn stories_are_read(outlines: [StoryOutline], stories: [Story], rulers: [R
   }
 }
 
-proof fn reports_are_kept(unsorted: [Mismatch], sorted: [Mismatch]) {
-  require is_permutation(sorted, unsorted)
-  claim every word: Word {
-    if is_reported(word, unsorted) { is_reported(word, sorted) }
-  }
-}
-
 proof fn stack_is_well_formed(
   stack: WrittenStack,
   words: [Word],

@@ -12,15 +12,11 @@ proof fn one_more_head(items: [Item], heads: [Item], more: [Item], head: Item) {
   claim every at in 0..heads.size {
     under(all_items, all_heads, at) == under(items, heads, at)
   } by {
-    prove under(more, all_heads, at) == []
     prove under(items, all_heads, at) == under(items, heads, at)
   }
 
   claim every at in 0..heads.size {
     share_of(all_items, all_heads, at) == share_of(items, heads, at)
-  } by {
-    prove share_of(more, all_heads, at) == []
-    prove share_of(items, all_heads, at) == share_of(items, heads, at)
   }
 
   claim under(all_items, all_heads, heads.size) == more

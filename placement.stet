@@ -30,6 +30,17 @@ pub spec fn Placement.is_lined_up(self) -> Bool {
   }
 }
 
+// Such stacks exist, so a claim about them isn't empty. Here "-b" still lacks its meaning.
+claim Placement {
+  words: [Item { text: "ab", start: 0, end: 2 }, Item { text: "c", start: 5, end: 6 }],
+  parts: [
+    Item { text: "a", start: 0, end: 1 },
+    Item { text: "-b", start: 2, end: 4 },
+    Item { text: "c", start: 5, end: 6 },
+  ],
+  meanings: [Item { text: "A", start: 0, end: 1 }, Item { text: "C", start: 5, end: 6 }],
+}.is_lined_up()
+
 // The first part starts where the word does, each meaning starts where a part does, and they all
 // end before the next word.
 pub spec fn lines_up(word: Item, parts: [Item], meanings: [Item], next: Int?) -> Bool {

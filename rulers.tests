@@ -107,3 +107,23 @@ test "a stack elsewhere never moves a meaning to another word without a flag" {
   expect words_of(text + others)[..2]
     == ["ŋŋŋ: aaa=AAA !unclear_columns", "b: cc=CC b=B !unclear_columns"]
 }
+
+test "a missing meaning and an extra one aren't mistaken for another counting" {
+  // This was aligned by characters, like the rest of its file. In bytes it would be flawless.
+  text = """
+    \\tx ŋɨŋa   go
+    \\mb ŋɨŋ -a go
+    \\ge dog    go PST
+    """
+  expect words_of(text + "\n{by_characters}".repeat(3))[..2]
+    == ["ŋɨŋa: ŋɨŋ=dog -a= !counts_differ", "go: go=go+PST !counts_differ"]
+}
+
+test "nor does a counting clear a word just by leaving fewer meanings over" {
+  text = """
+    \\tx ŋɨŋa   go
+    \\mb ŋɨŋ -a go
+    \\ge dog    go PST 3
+    """
+  expect words_of(text)[0] == "ŋɨŋa: ŋɨŋ=dog -a=go !unclear_columns"
+}

@@ -52,6 +52,42 @@ pub spec fn lines_up(word: Item, parts: [Item], meanings: [Item], next: Int?) ->
     and end_before(meanings, next)
 }
 
+// This is how an aligner leaves a stack even if it also has extra meanings, or lacks some parts.
+pub spec fn Placement.is_in_columns(self) -> Bool {
+  every at, word in @words {
+    keeps_columns(
+      word,
+      share_of(@parts, @words, at),
+      share_of(@meanings, @words, at),
+      @words.get(at + 1)?.start,
+    )
+  }
+}
+
+// Here "go" has two meanings, and "-PST" has no part.
+claim Placement {
+  words: [Item { text: "goim", start: 0, end: 4 }],
+  parts: [Item { text: "go", start: 0, end: 2 }],
+  meanings: [
+    Item { text: "A", start: 0, end: 1 },
+    Item { text: "B", start: 2, end: 3 },
+    Item { text: "-PST", start: 4, end: 8 },
+  ],
+}.is_in_columns()
+
+// What's under the word starts where it does and ends before the next, and a part that any meaning
+// touches has one that starts where it does.
+pub spec fn keeps_columns(word: Item, parts: [Item], meanings: [Item], next: Int?) -> Bool {
+  first_part = parts.first()?.start else meanings.first()?.start else word.start
+  min(first_part, meanings.first()?.start else first_part) == word.start
+    and (every part in parts {
+      (any meaning in meanings { meaning.start == part.start })
+        or every meaning in meanings { meaning.end < part.start or part.end < meaning.start }
+    })
+    and end_before(parts, next)
+    and end_before(meanings, next)
+}
+
 spec fn end_before(items: [Item], next: Int?) -> Bool {
   column = next else return true
   every item in items { item.end < column }

@@ -107,6 +107,7 @@ fn Survey.add(edit self, stack: Stack) {
 
 // These are the stack's words, linked by their columns in this counting. The stack may really have
 // been aligned by any ruler that it lines up in, so a word has that one's links too, or a flag.
+// Unless it lines up in this counting, the same goes for any ruler that it's merely in columns by.
 pub spec fn is_read_as(
   stack: WrittenStack,
   words: [Word],
@@ -114,7 +115,11 @@ pub spec fn is_read_as(
   rulers: [Ruler],
 ) -> Bool {
   (any ruler in rulers {
-    ruler.counting == counting and ruler.place(stack).is_linked_as(words)
+    ruler.counting == counting
+      and ruler.place(stack).is_linked_as(words)
+      and (ruler.place(stack).is_lined_up() or every other in rulers {
+        if other.place(stack).is_in_columns() { agree_or_are_flagged(words, other.place(stack)) }
+      })
   })
     and every ruler in rulers {
       if ruler.place(stack).is_lined_up() { agree_or_are_flagged(words, ruler.place(stack)) }

@@ -6,8 +6,8 @@
 import unicode
 import ./columns { Token, as_items, is_left_to_right }
 import ./placement {
-  Placement, are_texts_of, before_all, is_before, is_made_of, lines_up, share_of, under,
-  under_is_share_of_rest,
+  Placement, are_texts_of, before_all, is_before, is_made_of, keeps_columns, lines_up, share_of,
+  under, under_is_share_of_rest,
 }
 import ./words { Flag, Part, Word, piece_count }
 
@@ -36,9 +36,16 @@ pub spec fn Grid.placement(self) -> Placement {
 // a skipped word isn't counted, since it says nothing about how the columns were numbered.
 pub fn Grid.misfit_count(self) -> Int {
   claim result >= 0
-  claim if @is_left_to_right() and @placement().is_lined_up() { result == 0 }
+  claim if @is_left_to_right() { (result == 0) == @placement().is_lined_up() }
 
   @cells().sum(cell => cell.misfit_count())
+}
+
+// Returns true if an aligner could have left the stack so, from notes with items missing or extra.
+pub fn Grid.is_in_columns(self) -> Bool {
+  claim if @is_left_to_right() and @placement().is_in_columns() { result }
+
+  @cells().all(cell => cell.is_in_columns())
 }
 
 fn Grid.cells(self) -> List<Cell> {
@@ -197,14 +204,13 @@ fn Cell.is_in_line(self) -> Bool {
 
 // An item that reaches the next word may have been meant for that one.
 fn Cell.overruns(self, items: [Token]) -> Bool {
-  @next is some(next) and items.last() is some(last) and last.end >= next
+  @next is some(next) and items.any(item => item.end >= next)
 }
 
 fn Cell.misfit_count(self) -> Int {
-  spec is_lined_up = is_left_to_right(@parts)
-    and lines_up(@word.item(), as_items(@parts), as_items(@meanings), @next)
+  spec is_lined_up = lines_up(@word.item(), as_items(@parts), as_items(@meanings), @next)
   claim result >= 0
-  claim if is_lined_up { result == 0 }
+  claim if is_left_to_right(@parts) { (result == 0) == is_lined_up }
 
   starts_late = @parts.first() is some(first) and first.start != @word.start
   var count = [starts_late, @overruns(@parts), @overruns(@meanings)].count(is_misfit => is_misfit)
@@ -216,6 +222,28 @@ fn Cell.misfit_count(self) -> Int {
   }
 
   count
+}
+
+fn Cell.is_in_columns(self) -> Bool {
+  spec is_kept = keeps_columns(@word.item(), as_items(@parts), as_items(@meanings), @next)
+  claim if is_left_to_right(@meanings) and is_kept { result }
+
+  starts = [@parts, @meanings].filter_map(items => items.first()?.start)
+  (starts.min() else @word.start) == @word.start
+    and not @parts.any(part => @is_askew_under(part))
+    and not @overruns(@parts)
+    and not @overruns(@meanings)
+}
+
+// Returns true if a meaning touches the part's columns, but none starts where it does.
+fn Cell.is_askew_under(self, part: Token) -> Bool {
+  at = @meanings.partition_point(meaning => meaning.start < part.start)
+  if @meanings.get(at)?.start == part.start { return false }
+  touches(@meanings.get(at - 1), part) or touches(@meanings.get(at), part)
+}
+
+fn touches(meaning: Token?, part: Token) -> Bool {
+  meaning is some(present) and present.start <= part.end and part.start <= present.end
 }
 
 fn Cell.has_part_at(self, column: Int) -> Bool {

@@ -159,12 +159,18 @@ pub fn Survey.link(self, stack: Stack) -> (List<Word>, Counting) {
     )
   }
 
+  // Extra meanings only rule a ruler out beside one that's exact, and that the file favors as much.
+  are_rivals = List.filled_by(grids.size, at => {
+    is_outdone = misfits[chosen] == 0 and @wins[chosen] >= @wins[at]
+    misfits[at] <= misfits[chosen] or (not is_outdone and grids[at].is_in_columns())
+  })
+
   for rival, grid in grids {
     invariant every at in 0..rival {
-      if misfits[at] <= misfits[chosen] { agree_or_are_flagged(words, grids[at].placement()) }
+      if are_rivals[at] { agree_or_are_flagged(words, grids[at].placement()) }
     }
 
-    if misfits[rival] > misfits[chosen] or grid == grids[chosen] { continue }
+    if not are_rivals[rival] or grid == grids[chosen] { continue }
     doubt_differences(edit words, grid)
   }
 

@@ -108,7 +108,7 @@ test "a stack elsewhere never moves a meaning to another word without a flag" {
     == ["ŋŋŋ: aaa=AAA !unclear_columns", "b: cc=CC b=B !unclear_columns"]
 }
 
-test "a missing meaning and an extra one aren't mistaken for another counting" {
+test "a missing meaning and an extra one don't pass for another counting unflagged" {
   // This was aligned by characters, like the rest of its file. In bytes it would be flawless.
   text = """
     \\tx ŋɨŋa   go
@@ -116,7 +116,7 @@ test "a missing meaning and an extra one aren't mistaken for another counting" {
     \\ge dog    go PST
     """
   expect words_of(text + "\n{by_characters}".repeat(3))[..2]
-    == ["ŋɨŋa: ŋɨŋ=dog -a= !counts_differ", "go: go=go+PST !counts_differ"]
+    == ["ŋɨŋa: ŋɨŋ=dog -a=go !unclear_columns", "go: go=PST !unclear_columns"]
 }
 
 test "nor does a counting clear a word just by leaving fewer meanings over" {

@@ -127,3 +127,15 @@ test "nor does a counting clear a word just by leaving fewer meanings over" {
     """
   expect words_of(text)[0] == "ŋɨŋa: ŋɨŋ=dog -a=go !unclear_columns"
 }
+
+// This was aligned by bytes, and then a space was typed before its first meaning.
+const slipped = """
+  \\tx ña\u{303}ku   soɨ la\u{303}
+  \\mb ña\u{303} -ku soɨ la\u{303}
+  \\ge  dog   -to man  see
+  """
+
+test "a stray space doesn't give a word its neighbor's meaning without a flag" {
+  second = words_of(slipped + "\n{by_bytes}".repeat(each(0, 20)))[1]
+  expect second == "soɨ: soɨ=man" or second.contains("!")
+}

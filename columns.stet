@@ -39,7 +39,8 @@ pub fn measure(text: Str, first_column: Size, counting: Counting) -> List<Token>
 
   var tokens = List<Token>(), at = 0, column = first_column
   while at < text.size {
-    invariant is_left_to_right(tokens) and every token in tokens { token.start <= column }
+    invariant is_left_to_right(tokens)
+      and every token in tokens { token.start <= token.end <= column }
     invariant as_items(tokens) + items_on(text.bytes[at..], column, counting)
       == items_on(text.bytes, first_column, counting)
 
@@ -74,7 +75,9 @@ pub spec fn without_blanks(text: [u8]) -> [u8] { text.filter(byte => byte != ' '
 
 pub spec fn is_left_to_right(tokens: [Token]) -> Bool {
   every a in 0..tokens.size {
-    every b in a..tokens.size { tokens[a].start <= tokens[b].start }
+    every b in a..tokens.size {
+      tokens[a].start <= tokens[b].start <= tokens[b].end and tokens[a].end <= tokens[b].end
+    }
   }
 }
 

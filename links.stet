@@ -32,20 +32,36 @@ pub spec fn Grid.placement(self) -> Placement {
   Placement { words: as_items(@words), parts: as_items(@parts), meanings: as_items(@meanings) }
 }
 
-// Counts against the items that stand where no aligner would have put them. A missing meaning or
-// a skipped word isn't counted, since it says nothing about how the columns were numbered.
-pub fn Grid.misfit_count(self) -> Int {
-  claim result >= 0
-  claim if @is_left_to_right() { (result == 0) == @placement().is_lined_up() }
-
-  @cells().sum(cell => cell.misfit_count())
+// How well a stack fits one way of numbering its columns.
+pub data Fit {
+  // Counts against the items that stand where no aligner would have put them. A missing meaning or
+  // a skipped word isn't counted, since it says nothing about how the columns were numbered.
+  misfit_count: Int,
+  // Whether an aligner could have left the stack so, from notes with items missing or extra.
+  is_in_columns: Bool,
+  // Whether it has more meanings than parts, so that some are extra however it's counted.
+  has_extra_meanings: Bool,
 }
 
-// Returns true if an aligner could have left the stack so, from notes with items missing or extra.
-pub fn Grid.is_in_columns(self) -> Bool {
-  claim if @is_left_to_right() and @placement().is_in_columns() { result }
+pub fn Grid.fit(self) -> Fit {
+  claim result.misfit_count >= 0
+  claim if @is_left_to_right() { (result.misfit_count == 0) == @placement().is_lined_up() }
+  claim if @is_left_to_right() { result.is_in_columns == @placement().is_in_columns() }
 
-  @cells().all(cell => cell.is_in_columns())
+  cells = @cells()
+  prove if @is_left_to_right() {
+    cells.all(cell => cell.lines_up()) == @placement().is_lined_up()
+  }
+
+  prove if @is_left_to_right() {
+    cells.all(cell => cell.keeps_columns()) == @placement().is_in_columns()
+  }
+
+  Fit {
+    misfit_count: cells.sum(cell => cell.misfit_count()),
+    is_in_columns: cells.all(cell => cell.is_in_columns()),
+    has_extra_meanings: @meanings.size > @parts.size,
+  }
 }
 
 fn Grid.cells(self) -> List<Cell> {
@@ -207,10 +223,17 @@ fn Cell.overruns(self, items: [Token]) -> Bool {
   @next is some(next) and items.any(item => item.end >= next)
 }
 
+spec fn Cell.lines_up(self) -> Bool {
+  lines_up(@word.item(), as_items(@parts), as_items(@meanings), @next)
+}
+
+spec fn Cell.keeps_columns(self) -> Bool {
+  keeps_columns(@word.item(), as_items(@parts), as_items(@meanings), @next)
+}
+
 fn Cell.misfit_count(self) -> Int {
-  spec is_lined_up = lines_up(@word.item(), as_items(@parts), as_items(@meanings), @next)
   claim result >= 0
-  claim if is_left_to_right(@parts) { (result == 0) == is_lined_up }
+  claim if is_left_to_right(@parts) { (result == 0) == @lines_up() }
 
   starts_late = @parts.first() is some(first) and first.start != @word.start
   var count = [starts_late, @overruns(@parts), @overruns(@meanings)].count(is_misfit => is_misfit)
@@ -225,8 +248,7 @@ fn Cell.misfit_count(self) -> Int {
 }
 
 fn Cell.is_in_columns(self) -> Bool {
-  spec is_kept = keeps_columns(@word.item(), as_items(@parts), as_items(@meanings), @next)
-  claim if is_left_to_right(@meanings) and is_kept { result }
+  claim if is_left_to_right(@parts) and is_left_to_right(@meanings) { result == @keeps_columns() }
 
   starts = [@parts, @meanings].filter_map(items => items.first()?.start)
   (starts.min() else @word.start) == @word.start

@@ -6,7 +6,7 @@
 
 import ./columns { Counting, Item, Token, blanks, items_are_pieces, items_on, measure }
 import ./lines { Line, WrittenLine }
-import ./links { Grid }
+import ./links { Fit, Grid }
 import ./outline { Labels, Outline, Stack }
 import ./placement { Placement }
 import ./stacking { WrittenStack }
@@ -101,13 +101,14 @@ pub fn Survey.of(outline: Outline, rulers: [Ruler]) -> Survey {
 }
 
 fn Survey.add(edit self, stack: Stack) {
-  misfits = @rulers.map(ruler => ruler.grid(stack).misfit_count())
+  misfits = @rulers.map(ruler => ruler.grid(stack).fit().misfit_count)
   for at, own in misfits { @wins[at] += misfits.count(other => own < other) }
 }
 
 // These are the stack's words, linked by their columns in this counting. The stack may really have
 // been aligned by any ruler that it lines up in, so a word has that one's links too, or a flag.
-// Unless it lines up in this counting, the same goes for any ruler that it's merely in columns by.
+// Unless it lines up in this counting, the same goes for any ruler that it's merely in columns by,
+// and if it isn't even in columns in this one, for every ruler.
 pub spec fn is_read_as(
   stack: WrittenStack,
   words: [Word],
@@ -118,7 +119,9 @@ pub spec fn is_read_as(
     ruler.counting == counting
       and ruler.place(stack).is_linked_as(words)
       and (ruler.place(stack).is_lined_up() or every other in rulers {
-        if other.place(stack).is_in_columns() { agree_or_are_flagged(words, other.place(stack)) }
+        if other.place(stack).is_in_columns() or not ruler.place(stack).is_in_columns() {
+          agree_or_are_flagged(words, other.place(stack))
+        }
       })
   })
     and every ruler in rulers {
@@ -136,7 +139,7 @@ pub fn Survey.link(self, stack: Stack) -> (List<Word>, Counting) {
   claim is_read_as(stack.written(), result.0, result.1, @rulers)
 
   // A tie is flagged even if the stack lines up badly.
-  spec scores = @rulers.map(ruler => ruler.grid(stack).misfit_count())
+  spec scores = @rulers.map(ruler => ruler.grid(stack).fit().misfit_count)
   claim every at, ruler in @rulers {
     if scores.all(score => scores[at] <= score) {
       agree_or_are_flagged(result.0, ruler.place(stack.written()))
@@ -144,8 +147,8 @@ pub fn Survey.link(self, stack: Stack) -> (List<Word>, Counting) {
   }
 
   grids = @rulers.map(ruler => ruler.grid(stack))
-  misfits = grids.map(grid => grid.misfit_count())
-  ranks = List.filled_by(grids.size, at => (misfits[at], -@wins[at]))
+  fits = grids.map(grid => grid.fit())
+  ranks = List.filled_by(grids.size, at => (fits[at].misfit_count, -@wins[at]))
   chosen = ranks.find_min_by(rank => rank) else panic("there's always a ruler to try")
 
   var words = grids[chosen].link()
@@ -159,18 +162,17 @@ pub fn Survey.link(self, stack: Stack) -> (List<Word>, Counting) {
     )
   }
 
-  // Extra meanings only rule a ruler out beside one that's exact, and that the file favors as much.
-  are_rivals = List.filled_by(grids.size, at => {
-    is_outdone = misfits[chosen] == 0 and @wins[chosen] >= @wins[at]
-    misfits[at] <= misfits[chosen] or (not is_outdone and grids[at].is_in_columns())
-  })
+  are_ruled_out = List.filled_by(
+    grids.size,
+    at => rules_out(fits[chosen], fits[at], is_favored: @wins[chosen] >= @wins[at]),
+  )
 
   for rival, grid in grids {
     invariant every at in 0..rival {
-      if are_rivals[at] { agree_or_are_flagged(words, grids[at].placement()) }
+      are_ruled_out[at] or agree_or_are_flagged(words, grids[at].placement())
     }
 
-    if not are_rivals[rival] or grid == grids[chosen] { continue }
+    if are_ruled_out[rival] or grid == grids[chosen] { continue }
     doubt_differences(edit words, grid)
   }
 
@@ -183,7 +185,15 @@ pub fn Survey.link(self, stack: Stack) -> (List<Word>, Counting) {
   (words, @rulers[chosen].counting)
 }
 
-// Flags the words that `rival` would link differently.
+// Returns true if the chosen ruler fits so much better that the rival's links needn't be compared.
+// A lower score isn't enough, since one stray space can give a wrong ruler the lowest.
+fn rules_out(chosen: Fit, rival: Fit, is_favored: Bool) -> Bool {
+  if rival.misfit_count <= chosen.misfit_count { return false }
+  if chosen.misfit_count == 0 { return is_favored or not rival.is_in_columns }
+  chosen.is_in_columns and chosen.has_extra_meanings and not rival.is_in_columns
+}
+
+// Flags the words that `rival` would link differently, or would flag.
 fn doubt_differences(edit words: List<Word>, rival: Grid) {
   proved require rival.is_left_to_right()
   proved require words.map(word => word.text.bytes)
@@ -192,7 +202,9 @@ fn doubt_differences(edit words: List<Word>, rival: Grid) {
   claim agree_or_are_flagged(words, rival.placement())
 
   for at, other in rival.link() {
-    if not words[at].has_same_links(other) { words[at].doubt_columns() }
+    // "Out of line" says what to mend, so that flag stays.
+    if words[at].flag == :out_of_line { continue }
+    if words[at] != other { words[at].doubt_columns() }
   }
 }
 

@@ -139,3 +139,9 @@ test "a stray space doesn't give a word its neighbor's meaning without a flag" {
   second = words_of(slipped + "\n{by_bytes}".repeat(each(0, 20)))[1]
   expect second == "soɨ: soɨ=man" or second.contains("!")
 }
+
+test "an extra meaning flags just its own word" {
+  text = "\\tx ŋɨŋa   a\u{303}p  i\n\\mb ŋɨŋ -a a\u{303}p  i\n\\ge dog    -S go up 3"
+  expect words_of(text)
+    == ["ŋɨŋa: ŋɨŋ=dog -a=-S", "a\u{303}p: a\u{303}p=go+up !counts_differ", "i: i=3"]
+}

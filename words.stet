@@ -39,10 +39,6 @@ pub spec fn Word.is_flagged_by_count(self) -> Bool {
   (@flag == :counts_differ) == (@part_count() != @meaning_count())
 }
 
-pub fn Word.has_same_links(self, other: Word) -> Bool {
-  @parts == other.parts and @unlinked_meanings == other.unlinked_meanings
-}
-
 // Flags the word as having unclear columns, unless it has the more important flag.
 pub fn Word.doubt_columns(edit self) {
   if @flag is not some(:counts_differ) { @flag = :unclear_columns }

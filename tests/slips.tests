@@ -38,18 +38,50 @@ fn slips_of(text: Str) -> List<Text> {
   slips
 }
 
-// Nothing can tell such a stack from one that was meant as it stands.
-fn is_flawless_somehow(text: Str) -> Bool {
-  Counting.all.any(counting => words_of(text, counting).all(word => word.flag is none))
+// Nothing can tell such a stack from one that was meant as it stands, perhaps with a word skipped.
+fn lines_up_somehow(text: Str) -> Bool {
+  Counting.all.any(
+    counting => words_of(text, counting).all(word => word.flag is none | some(:not_glossed))
+  )
+}
+
+fn has_silent_error(text: Str, sample: [SampleWord]) -> Bool {
+  for at, word in words_of(text) {
+    if word.flag is none and word != sample[at].expected() { return true }
+  }
+
+  false
 }
 
 test "wherever a space is typed, a word is right or else flagged" (seed: u32, counting: Counting) {
   sample = glossed_sample(seed)
-  for text in slips_of(aligned(sample, counting)) {
-    for at, word in words_of(text) {
-      if word.flag is none {
-        expect word == sample[at].expected() or is_flawless_somehow(text)
-      }
-    }
-  }
+  misread = slips_of(aligned(sample, counting)).filter(text => has_silent_error(text, sample))
+  expect misread.filter(text => not lines_up_somehow(text)) == []
+}
+
+test "a slip that looks just like a skipped word is reported as one" {
+  text = """
+    \\tx -im       -im
+    \\mb a\u{303}p a\u{303}p  ꞌo
+    \\ge ꞌo 犬  犬
+    """
+  expect words_of(text).map(word => word.flag) == [none, :not_glossed]
+}
+
+test "a word that gets its neighbor's part is flagged, even if only one counting shows that" {
+  text = """
+    \\tx i         a\u{303}p
+    \\mb ꞌo -im a\u{303}p ŋa ŋa
+    \\ge ꞌo i   ꞌo -im ɨŋɨ
+    """
+  expect words_of(text).all(word => word.flag is not none)
+}
+
+test "a slip doesn't pass for a missing meaning and an extra one" {
+  text = """
+    \\tx -im             a\u{303}p
+    \\mb ɨŋɨ 犬  -im  a\u{303}p wanpela
+    \\ge -im    ꞌo 犬 a\u{303}p ŋa
+    """
+  expect words_of(text).all(word => word.flag is not none)
 }

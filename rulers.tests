@@ -145,3 +145,11 @@ test "an extra meaning flags just its own word" {
   expect words_of(text)
     == ["ŋɨŋa: ŋɨŋ=dog -a=-S", "a\u{303}p: a\u{303}p=go+up !counts_differ", "i: i=3"]
 }
+
+test "a stray space doesn't change the counting that its stack is linked by" {
+  expect words_of(slipped + "\n{by_bytes}".repeat(each(0, 20)))[..3] == [
+    "ña\u{303}ku: ña\u{303}=dog -ku=-to !out_of_line",
+    "soɨ: soɨ=man !out_of_line",
+    "la\u{303}: la\u{303}=see !out_of_line",
+  ]
+}

@@ -3,7 +3,7 @@
 import /columns { Counting }
 import /reading { ReadOptions, read_notes }
 import /words { Word }
-import ./samples { SamplePart, SampleWord, aligned }
+import ./samples { SampleWord, aligned, telling_sample }
 
 fn words_of(text: Str, counting: Counting? = none) -> List<Word> {
   notes = read_notes(text, ReadOptions { counting })
@@ -29,12 +29,6 @@ test "with the counting detected, a word is right or else flagged" (
 
   reported = read_notes(text).mismatches.count(mismatch => mismatch.problem is :flagged_word(_))
   expect reported == found.count(word => word.flag is not none)
-}
-
-// This only lines up by the counting that it was aligned with.
-fn telling_sample() -> List<SampleWord> {
-  stem = SamplePart { spelling: :nasal, meaning: :long }
-  List.filled(2, SampleWord { spelling: :nasal, stem, affixes: [] })
 }
 
 test "one telling stack is enough to recover a whole file's links, and only ties are doubted" (

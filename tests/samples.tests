@@ -58,3 +58,9 @@ pub fn aligned(sample: [SampleWord], counting: Counting) -> Text {
 
   "{words.text}\n{parts.text}\n{meanings.text}\n"
 }
+
+// This only lines up by the counting that it was aligned with.
+pub fn telling_sample() -> List<SampleWord> {
+  stem = SamplePart { spelling: :nasal, meaning: :long }
+  List.filled(2, SampleWord { spelling: :nasal, stem, affixes: [] })
+}

@@ -1,10 +1,11 @@
 // Notes that were aligned, and then had a space typed into them.
 
 import random
-import /columns { Counting }
+import /columns { Counting, measure }
+import /links { Grid }
 import /reading { ReadOptions, read_notes }
 import /words { Word }
-import ./samples { SamplePart, SampleWord, Spelling, aligned }
+import ./samples { SamplePart, SampleWord, Spelling, aligned, telling_sample }
 
 fn words_of(text: Str, counting: Counting? = none) -> List<Word> {
   read_notes(text, ReadOptions { counting }).stories[0].sentences[0].words
@@ -57,6 +58,27 @@ test "wherever a space is typed, a word is right or else flagged" (seed: u32, co
   sample = glossed_sample(seed)
   misread = slips_of(aligned(sample, counting)).filter(text => has_silent_error(text, sample))
   expect misread.filter(text => not lines_up_somehow(text)) == []
+}
+
+fn is_in_columns_somehow(text: Str) -> Bool {
+  Counting.all.any(counting => {
+    rows = text.lines().map(line => measure(line.last_bytes(line.size - 3), 0, counting))
+    Grid { words: rows[0], parts: rows[1], meanings: rows[2] }.fit().is_in_columns
+  })
+}
+
+test "in a file that's aligned one way, a space among the meanings moves none of them" (
+  seed: u32,
+  counting: Counting,
+) {
+  sample = glossed_sample(seed)
+  tidy = aligned(sample, counting)
+  others = "\\ref 2\n" + aligned(telling_sample(), counting).repeat(3)
+  for text in slips_of(tidy) {
+    if text.lines()[2] == tidy.lines()[2] or is_in_columns_somehow(text) { continue }
+    expect words_of(text + others).map(word => word.parts)
+      == sample.map(word => word.expected().parts)
+  }
 }
 
 test "a slip that looks just like a skipped word is reported as one" {

@@ -41,6 +41,8 @@ pub data Fit {
   is_in_columns: Bool,
   // Whether it has more meanings than parts, so that some are extra however it's counted.
   has_extra_meanings: Bool,
+  // How many words have no parts, or more items on one line under them than on the other.
+  unpaired_words: Int,
 }
 
 pub fn Grid.fit(self) -> Fit {
@@ -61,6 +63,7 @@ pub fn Grid.fit(self) -> Fit {
     misfit_count: cells.sum(cell => cell.misfit_count()),
     is_in_columns: cells.all(cell => cell.is_in_columns()),
     has_extra_meanings: @meanings.size > @parts.size,
+    unpaired_words: cells.count(cell => not 0 < cell.parts.size == cell.meanings.size),
   }
 }
 

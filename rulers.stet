@@ -148,7 +148,7 @@ pub fn Survey.link(self, stack: Stack) -> (List<Word>, Counting) {
 
   grids = @rulers.map(ruler => ruler.grid(stack))
   fits = grids.map(grid => grid.fit())
-  ranks = List.filled_by(grids.size, at => (fits[at].misfit_count, -@wins[at]))
+  ranks = List.filled_by(grids.size, at => rank_of(fits[at], @wins[at]))
   chosen = ranks.find_min_by(rank => rank) else panic("there's always a ruler to try")
 
   var words = grids[chosen].link()
@@ -183,6 +183,13 @@ pub fn Survey.link(self, stack: Stack) -> (List<Word>, Counting) {
   prove grids[chosen].placement().is_linked_as(words)
 
   (words, @rulers[chosen].counting)
+}
+
+// The ruler with the lowest rank is used. After a slip every item is a misfit by the right ruler,
+// so what tells then is whether the words still get a meaning for each part.
+fn rank_of(fit: Fit, wins: Int) -> (Bool, Int, Int) {
+  has_slipped = not fit.is_in_columns
+  (has_slipped, if has_slipped { fit.unpaired_words } else { fit.misfit_count }, -wins)
 }
 
 // Returns true if the chosen ruler fits so much better that the rival's links needn't be compared.

@@ -153,3 +153,9 @@ test "a stray space doesn't change the counting that its stack is linked by" {
     "la\u{303}: la\u{303}=see !out_of_line",
   ]
 }
+
+test "a tab before a label is a tab like any other" {
+  expect words_of("\\tx wanpela dok\n\t\\mb dok\n\t\\ge dog")
+    == ["wanpela: !unclear_columns", "dok: dok=dog !unclear_columns"]
+  expect words_of("\t\\tx a b\n\t\\mb a b\n\t\\ge A B") == ["a: a=A", "b: b=B"]
+}

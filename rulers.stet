@@ -62,7 +62,7 @@ pub spec fn Ruler.items(self, line: WrittenLine?) -> [Item] {
 }
 
 pub spec fn Ruler.first_column(self, line: WrittenLine) -> Int {
-  if @counts_label { @counting.columns_of(line.prefix) } else { 0 }
+  if @counts_label { items_on(line.prefix, 0, @counting).last()?.end else 0 } else { 0 }
 }
 
 fn Ruler.grid(self, stack: Stack) -> Grid {
@@ -77,7 +77,8 @@ fn Ruler.grid(self, stack: Stack) -> Grid {
 }
 
 fn Ruler.tokens(self, line: Line) -> List<Token> {
-  measure(line.rest, if @counts_label { @counting.width(line.prefix) } else { 0 }, @counting)
+  label_end = measure(line.prefix, 0, @counting).last()?.end else 0
+  measure(line.rest, if @counts_label { label_end } else { 0 }, @counting)
 }
 
 // What a whole file shows about its rulers.
@@ -221,13 +222,20 @@ fn doubt_all(edit words: List<Word>) {
   for at in 0..words.size { words[at].doubt_columns() }
 }
 
-// A tab does no harm at the end of a line, or if every line begins with the same blanks.
+// A tab does no harm at the end of a line, or if every label has the same blanks around it.
 fn depends_on_tabs(stack: Stack) -> Bool {
   present = [some(stack.words), stack.parts, stack.meanings].filter_map(line => line)
-  margins = present.map(line => line.rest.bytes[..line.rest.bytes.skip(0, blanks)])
   if present.any(line => line.content().has('\t')) { return true }
-  margins.any(margin => margin.has('\t')) and margins.any(margin => margin != margins[0])
+  present.any(line => {
+    is_indented_alike =
+      present.all(other => leading_blanks(other.prefix) == leading_blanks(line.prefix))
+    is_spaced_alike = present.all(other => leading_blanks(other.rest) == leading_blanks(line.rest))
+    (line.prefix.has('\t') and not is_indented_alike)
+      or (leading_blanks(line.rest).has('\t') and not (is_indented_alike and is_spaced_alike))
+  })
 }
+
+fn leading_blanks(text: Str) -> [u8] { text.bytes[..text.bytes.skip(0, blanks)] }
 
 spec fn differ_only_in_doubt(words: [Word], linked: [Word]) -> Bool {
   words.size == linked.size and every at, word in words {

@@ -159,3 +159,8 @@ test "a tab before a label is a tab like any other" {
     == ["wanpela: !unclear_columns", "dok: dok=dog !unclear_columns"]
   expect words_of("\t\\tx a b\n\t\\mb a b\n\t\\ge A B") == ["a: a=A", "b: b=B"]
 }
+
+test "the last word before a break in its line doesn't take the later words' parts unflagged" {
+  expect words_of("\\tx Mi go\nhaus\n\\mb mi go haus\n\\ge 1  go house")
+    == ["Mi: mi=1", "go: go=go haus=house !unclear_columns", "haus:"]
+}

@@ -113,3 +113,16 @@ test "however jumbled the lines are, none of their text is lost" (scraps: [Scrap
   letter = each("q", "ŋ")
   expect kept.join("").count(letter) == text.count(letter)
 }
+
+test "wherever an editor breaks a line, a word that's given parts is right or else flagged" (
+  sample: [SampleWord],
+  counting: Counting,
+  place: u16,
+) {
+  text = aligned(sample, counting)
+  at = text.first_bytes(Int(place) % text.size).find_last(' ') else return
+  broken = "{text.first_bytes(at)}\n{text.last_bytes(text.size - at - 1)}"
+  for index, word in words_of(broken, counting) {
+    if word.flag is none and not word.parts.is_empty() { expect word == sample[index].expected() }
+  }
+}

@@ -40,7 +40,13 @@ pub fn Labels.are_usable(self) -> Bool {
 pub data Field { line: Int, label: Text, text: Text }
 
 // A line of words, and the lines that are aligned under it.
-pub data Stack { words: Line, parts: Line? = none, meanings: Line? = none }
+pub data Stack {
+  words: Line,
+  parts: Line? = none,
+  meanings: Line? = none,
+  // Whether one of those goes on in a line with no label, whose columns can't be known.
+  is_broken: Bool = false,
+}
 
 pub data SentenceOutline {
   line: Int,
@@ -162,6 +168,8 @@ fn Reader.add_unlabeled(edit self, line: Line) {
   claim @stacking()
     == if @previous == :words { earlier.with_words(line.written()) } else { earlier }
 
+  if @previous is some(:words | :parts | :meanings) { @note_break() }
+
   match @previous {
     some(:story) => append(edit @last_story().title, line.content())
     some(:translation) => append(edit @last_sentence().translation, line.content())
@@ -178,6 +186,13 @@ fn Reader.add_unlabeled(edit self, line: Line) {
       @report(line.number, :missing_label)
     }
   }
+}
+
+fn Reader.note_break(edit self) {
+  proved require @is_valid()
+  claim @stacks_like(old self)
+
+  if @open_stack is some(index) { @last_sentence().stacks[index].is_broken = true }
 }
 
 fn append(edit text: Text, more: Str) {

@@ -177,8 +177,7 @@ pub fn Survey.link(self, stack: Stack) -> (List<Word>, Counting) {
     doubt_differences(edit words, grid)
   }
 
-  // Nothing says how wide a tab was.
-  if grids[chosen].is_glossed() and depends_on_tabs(stack) { doubt_all(edit words) }
+  if grids[chosen].is_glossed() { doubt_unknown_columns(edit words, stack) }
 
   prove every at, grid in grids { grid.placement() == @rulers[at].place(stack.written()) }
   prove grids[chosen].placement().is_linked_as(words)
@@ -216,10 +215,15 @@ fn doubt_differences(edit words: List<Word>, rival: Grid) {
   }
 }
 
-fn doubt_all(edit words: List<Word>) {
+// Nothing says how wide a tab was, or where a word's parts end if a line is broken there.
+fn doubt_unknown_columns(edit words: List<Word>, stack: Stack) {
   claim differ_only_in_doubt(words, old words)
 
-  for at in 0..words.size { words[at].doubt_columns() }
+  has_tabs = depends_on_tabs(stack)
+  last_glossed = words.find_last_where(word => not word.parts.is_empty())
+  for at in 0..words.size {
+    if has_tabs or (stack.is_broken and last_glossed == at) { words[at].doubt_columns() }
+  }
 }
 
 // A tab does no harm at the end of a line, or if every label has the same blanks around it.

@@ -164,3 +164,8 @@ test "the last word before a break in its line doesn't take the later words' par
   expect words_of("\\tx Mi go\nhaus\n\\mb mi go haus\n\\ge 1  go house")
     == ["Mi: mi=1", "go: go=go haus=house !unclear_columns", "haus:"]
 }
+
+test "nor does it lose its own parts unflagged" {
+  expect words_of("\\tx Mipela   go\n\\mb mi\n-pela go\n\\ge 1\n-PL   go")
+    == ["Mipela: mi=1 !unclear_columns", "go: !not_glossed"]
+}

@@ -55,3 +55,8 @@ test "the speaker's words are neither normalized nor trimmed" {
 expect read_notes("") == Notes { header: [], stories: [], mismatches: [] }
 expect read_notes("", ReadOptions { labels: Labels { parts: "tx" } }) fails :bad_labels
 expect read_notes([10, 0xff]) fails :not_utf8(2)
+
+test "a label with an invisible character beside it doesn't hide a line unreported" {
+  line = each("\u{feff}\\tx Em tasol.", "\\tx\u{a0}Em tasol.", "\u{c}\\id Dok")
+  expect read_notes("\\tx Go.\n\\nt private\n{line}").mismatches.map(found => found.line) == [3]
+}

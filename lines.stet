@@ -1,5 +1,6 @@
 // Splits notes into lines, and each line into its label and the rest.
 
+import unicode
 import ./columns { blanks }
 import ./pieces { at_most_one_piece, pieces, pieces_around }
 
@@ -18,6 +19,16 @@ pub data Line {
 pub fn Line.label(self) -> Str? { @prefix.cut('\\').1 }
 
 pub fn Line.content(self) -> Str { @rest.trim_chars(blanks) }
+
+// Returns true if a person would see a label here that `label` doesn't give.
+pub fn Line.has_hidden_label(self) -> Bool {
+  if not @prefix.is_empty() { return @prefix.trim_chars(blanks).chars.any(is_invisible) }
+  unicode.trim_where(@rest, is_invisible).starts_with("\\")
+}
+
+fn is_invisible(c: Char) -> Bool {
+  c.is_space() or unicode.is_default_ignorable(c) or unicode.category(c) is :control
+}
 
 pub data NotUtf8 { line: Int }
 

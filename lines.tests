@@ -21,3 +21,6 @@ test "text in another encoding is refused with its line" {
   latin_1: [u8] = [0xe9]
   expect split_lines(concat(["\\ref 1\n\\tx caf", latin_1, "\n"])) fails NotUtf8 { line: 2 }
 }
+
+expect not split_lines(each(" \t\\tx a\u{a0}b", "\\a\u{303} b", "\u{a0}a \\b"))[0]
+  .has_hidden_label()

@@ -20,6 +20,9 @@ pub type Problem =
   | missing_label
   // A sentence, or the whole of the notes, has no words.
   | no_words
+  // An invisible character, such as a no-break space or a byte order mark, is in or before a line's
+  // label. The line is read as it stands, so it has some other label or none.
+  | hidden_label
 
 // `line` is a line of the notes, where the first is 1.
 pub data Mismatch { line: Int, problem: Problem }
@@ -38,6 +41,7 @@ export fn Mismatch.describe(self) -> Text {
     :stray_line => "these parts or meanings have no line of words above them"
     :missing_label => "this line has no label"
     :no_words => "no line of words follows"
+    :hidden_label => "an invisible character hides this line's label"
   }
 }
 

@@ -105,6 +105,7 @@ pub fn Outline.of(lines: [Line], labels: Labels) -> Outline {
   }
 
   proof all_stacks(reader.outline.stories)
+  reader.report_hidden_labels(lines)
   reader.report_missing_words(lines)
   take reader.outline
 }
@@ -280,6 +281,12 @@ fn Reader.fields(self) -> edit List<Field> {
 
 fn Reader.report(edit self, line: Int, problem: Problem) {
   @outline.mismatches.push(Mismatch { line, problem })
+}
+
+fn Reader.report_hidden_labels(edit self, lines: [Line]) {
+  for line in lines {
+    if line.has_hidden_label() { @report(line.number, :hidden_label) }
+  }
 }
 
 // This is also how a caller finds out that the notes use other labels.

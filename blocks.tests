@@ -82,3 +82,9 @@ test "each block, read by itself, gives back its own whole words" (
 
   expect found == words
 }
+
+test "a flagged word has a caret even if it takes no room" {
+  [block] =
+    wrap_words(words_of("\\tx a \u{200b} b\n\\mb a   b\n\\ge A   B"), 40) else panic("it all fits")
+  expect block.marks == "   ^"
+}

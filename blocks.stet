@@ -148,6 +148,9 @@ fn part_span(part: Part) -> Int {
 fn word_width(word: Word) -> Size {
   claim result == full_width(word)
 
+  // There's room for a caret under every word.
+  claim result >= 1
+
   max(
     width_of(word.text),
     meanings_span(word.unlinked_meanings) + word.parts.sum(part_span) - part_gap,

@@ -152,7 +152,7 @@ fn word_width(word: Word) -> Size {
   claim result >= 1
 
   max(
-    width_of(word.text),
+    max(1, width_of(word.text)),
     meanings_span(word.unlinked_meanings) + word.parts.sum(part_span) - part_gap,
   )
 }

@@ -97,10 +97,10 @@ pub spec fn room_for_words(words: [Word]) -> Int {
   words.sum(word => full_width(word) + 2)
 }
 
-// The width of a word together with its parts and meanings.
+// The width of a word together with its parts and meanings. Even an invisible one gets a column.
 pub spec fn full_width(word: Word) -> Int {
   max(
-    visible_width(word.text.bytes),
+    max(1, visible_width(word.text.bytes)),
     room_for_texts(word.unlinked_meanings) + room_for_parts(word.parts) - 1,
   )
 }

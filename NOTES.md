@@ -7,10 +7,17 @@
   first bad line, since a guess at the encoding could change the speaker's words.
 - **Does a hyphen inside a meaning join two meanings?** It does here, as in the Leipzig glossing
   rules. So `mi-pela` over `1PL` is flagged, but so is `tambu` over `in-law`, unless she writes
-  `in.law`.
+  `in.law`. Only the ASCII `-` and `=` join, so `~` and a no-break hyphen don't.
 - **Is each of her files aligned in just one way?** The reader doesn't suppose so. A stack that fits
   two countings equally well is flagged, even if all the others fit only one. For a file that she
   knows, the caller can give the counting, and those flags go.
+- **Does she write a placeholder for an unknown meaning?** `***`, `?` or a lone `-` counts as a
+  meaning, so its word isn't flagged. They could count as missing.
+- **Should an unknown label be reported?** A mistyped `\tx` is kept as a field and isn't printed. If
+  the `\tx` before it has no parts yet, it gets that line's, and nothing is reported. A list of her
+  other labels would let the reader catch that.
+- **Does a translation ever come first, with no `\ref`?** Each one after the first would go to the
+  sentence before its own, with no report.
 
 ## Rules that must always hold
 1. The speaker's words come back, and are printed, character for character and in order.
@@ -27,11 +34,19 @@
 ## Other rules
 - If two countings fit a stack equally well, it's linked by the one that the rest of the file
   favors, and the words that they'd link differently are flagged all the same.
+- A stack that lines up exactly is linked so. Its words are still flagged if the file favors another
+  counting, by which the stack just has some extra meanings and they read differently.
+- A stack that fits no counting is linked by the one that gives the most words as many meanings as
+  parts, and then by the file's. Words that another counting reads differently are flagged. So are
+  they in a stack that has an extra meaning, but no more meanings than parts.
+- A word that's out of line keeps that flag when its counting is in doubt too.
 - When the three aligned labels differ in length, columns are tried both from the edge of the screen
   and from the end of the label.
 - Only spaces and tabs separate items. A tab is read as moving to the next multiple of 8 columns.
-  It flags every word of a glossed stack, unless it's at the end of its line, or straight after the
-  label in the same way on each line.
+  It flags every word of a glossed stack, unless it's at the end of its line, or next to the label in
+  the same way on each line.
+- If a line of a stack goes on without a label, the stack's last word that has parts is flagged.
+- A line with an invisible character in or before its label is read as it stands, and reported.
 - A `-` or `=` inside a part or a meaning is counted as joining two, but the item isn't split.
 - A word that's all punctuation needs no parts. Nor does any word of a stack that has neither parts
   nor meanings yet.

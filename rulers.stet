@@ -2,7 +2,7 @@
 //
 // A file may have been aligned by several programs over the years, so each stack is judged by
 // itself. In a tie the rest of the file picks the likelier reading, but it can't vouch for that, so
-// the words that depend on it are flagged.
+// the words that depend on it are flagged. So are those of a stack that fits no ruler well.
 
 import ./columns { Counting, Item, Token, blanks, items_are_pieces, items_on, measure }
 import ./lines { Line, WrittenLine }

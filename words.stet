@@ -5,12 +5,13 @@ import ./pieces { count_with_next_byte, pieces, pieces_of_trimmed }
 // One part of a word, with the meanings that were written under it. It should have exactly one.
 pub data Part { text: Text, meanings: List<Text> }
 
-// Why a word needs to be looked at. A word gets the first of these that applies.
+// Why a word needs to be looked at. A word gets the first of these that applies, except that doubt
+// about the counting doesn't replace `out_of_line`.
 pub type Flag =
   // Its parts and meanings differ in number.
   | counts_differ
-  // Its columns can't be known for sure, because of a tab, or because two ways of counting fit
-  // equally well and link it differently.
+  // Its columns can't be known for sure, because of a tab or a broken line, or because a way of
+  // counting that can't be ruled out reads it differently.
   | unclear_columns
   // It has neither parts nor meanings, though the lines under it aren't empty.
   | not_glossed

@@ -36,7 +36,8 @@ template <typename List> auto items(const List &list) {
 }
 
 // A result of the library's, with the memory that it points into. Each has a heap to itself,
-// because a call that stops loses everything in its heap.
+// because a call that stops loses everything in its heap. As with a unique_ptr, keep it in a
+// variable while you loop over anything in it.
 template <typename Value> class Owned {
  public:
   // `call` is given a heap and a place for its result, and returns the library's status.

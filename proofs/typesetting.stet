@@ -9,11 +9,7 @@ proof fn one_more_head(items: [Item], heads: [Item], more: [Item], head: Item) {
 
   spec all_items = items + more
   spec all_heads = heads + [head]
-  claim every at in 0..heads.size {
-    under(all_items, all_heads, at) == under(items, heads, at)
-  } by {
-    prove under(items, all_heads, at) == under(items, heads, at)
-  }
+  claim every at in 0..heads.size { under(all_items, all_heads, at) == under(items, heads, at) }
 
   claim every at in 0..heads.size {
     share_of(all_items, all_heads, at) == share_of(items, heads, at)

@@ -25,7 +25,7 @@ test "notes come back as nested records" {
 }
 
 test "mismatches are in the order of their lines" {
-  expect read_notes(story).mismatches.map(found => "{found.line}: {found.describe()}") == [
+  expect reports_of(story) == [
     "3: word 2, \"kisim\", has 2 parts but 1 meaning",
     "10: these parts or meanings have no line of words above them",
   ]
@@ -59,4 +59,19 @@ expect read_notes([10, 0xff]) fails :not_utf8(2)
 test "a label with an invisible character beside it doesn't hide a line unreported" {
   line = each("\u{feff}\\tx Em tasol.", "\\tx\u{a0}Em tasol.", "\u{c}\\id Dok")
   expect read_notes("\\tx Go.\n\\nt private\n{line}").mismatches.map(found => found.line) == [3]
+}
+
+fn reports_of(text: Str, options: ReadOptions = ReadOptions {}) -> List<Text> {
+  read_notes(text, options).mismatches.map(found => "{found.line}: {found.describe()}")
+}
+
+test "a mistyped label doesn't lose the speaker's words unreported" {
+  text = """
+    \\ref 1
+    \\tx em i kam
+    \\xt ol i go
+    \\mb ol i go
+    \\ge 3P P go
+    """
+  expect reports_of(text) == ["3: the label \"xt\" is unknown, and is on 1 line"]
 }

@@ -22,9 +22,11 @@ pub fn Line.content(self) -> Str { @rest.trim_chars(blanks) }
 
 // Returns true if a person would see a label here that `label` doesn't give.
 pub fn Line.has_hidden_label(self) -> Bool {
-  if not @prefix.is_empty() { return @prefix.trim_chars(blanks).chars.any(is_invisible) }
+  if not @prefix.is_empty() { return has_invisible(@prefix) }
   unicode.trim_where(@rest, is_invisible).starts_with("\\")
 }
+
+fn has_invisible(prefix: Str) -> Bool { prefix.trim_chars(blanks).chars.any(is_invisible) }
 
 fn is_invisible(c: Char) -> Bool {
   c.is_space() or unicode.is_default_ignorable(c) or unicode.category(c) is :control
@@ -104,6 +106,10 @@ spec fn WrittenLine.of(line: [u8]) -> WrittenLine {
 }
 
 pub spec fn WrittenLine.label(self) -> [u8]? { @prefix.cut('\\').1 }
+
+pub spec fn WrittenLine.has_invisible_in_label(self) -> Bool {
+  @prefix.utf8() is some(prefix) and prefix.size <= Size.max_items() and has_invisible(prefix)
+}
 
 proof fn first_line(text: [u8], end: Int) {
   require end == text.find_in_or_end(line_endings)

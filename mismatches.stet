@@ -11,6 +11,9 @@ pub data FlaggedWord {
   meaning_count: Int,
 }
 
+// A label, without its backslash, and how many lines of the notes have it.
+pub data UnknownLabel { label: Text, line_count: Int }
+
 pub type Problem =
   | flagged_word(FlaggedWord)
   // A line of parts or meanings has no line of words to go under. It's kept as a field.
@@ -23,6 +26,9 @@ pub type Problem =
   // An invisible character, such as a no-break space or a byte order mark, is in or before a line's
   // label. The line is read as it stands, so it has some other label or none.
   | hidden_label
+  // This is the first line with a label that isn't known, and may be mistyped. Such lines are kept
+  // as fields, so they aren't printed.
+  | unknown_label(UnknownLabel)
 
 // `line` is a line of the notes, where the first is 1.
 pub data Mismatch { line: Int, problem: Problem }
@@ -42,6 +48,10 @@ export fn Mismatch.describe(self) -> Text {
     :missing_label => "this line has no label"
     :no_words => "no line of words follows"
     :hidden_label => "an invisible character hides this line's label"
+    :unknown_label(unknown) => {
+      lines = unknown.line_count.with_noun("line", "lines")
+      "the label \"{unknown.label}\" is unknown, and is on {lines}"
+    }
   }
 }
 

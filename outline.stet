@@ -16,9 +16,12 @@ pub data Labels {
   parts: Text = "mb",
   meanings: Text = "ge",
   translation: Text = "ft",
+  // The labels of the caller's own fields, which aren't to be reported as unknown. "nt", "dt" and
+  // those that begin with "_" needn't be listed.
+  others: List<Text> = [],
 }
 
-// Returns true if each label could be written on a line, and means only one thing.
+// Returns true if each of the six labels could be written on a line, and means only one thing.
 pub fn Labels.are_usable(self) -> Bool {
   spec labels = [@story, @reference, @words, @parts, @meanings, @translation]
   claim result == every label in labels {

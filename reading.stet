@@ -16,6 +16,7 @@ import ./placement { are_texts_of, before_all, is_made_of, share_of, under }
 import ./rulers { Ruler, Survey, candidate_rulers, is_read_as }
 import ./stacking { Stacking, WrittenStack, spoken_words, stacks_hold_the_spoken_words }
 import ./typesetting { are_items, is_well_formed }
+import ./unknown_labels { is_known_or_reported }
 import ./words { Word }
 
 pub data ReadOptions {
@@ -68,6 +69,13 @@ export fn read_notes(text: [u8], options: ReadOptions = ReadOptions {}) -> Notes
           word.is_flagged_by_count() and is_reported(word, result.mismatches)
         }
       }
+    }
+  }
+
+  // No line is left out of the booklet for its label without a report, unless that label is known.
+  claim if succeeds {
+    every line in written {
+      is_known_or_reported(line, options.labels, result.mismatches)
     }
   }
 

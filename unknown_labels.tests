@@ -1,0 +1,47 @@
+import ./mismatches { UnknownLabel }
+import ./reading { ReadOptions, read_notes }
+
+// These are for a caller whose words are labeled "t", and who lists no others.
+table Sample  | label: Str   | needs_listing: Bool {
+  story       | "id"         | false
+  reference   | "ref"        | false
+  words       | "t"          | false
+  parts       | "mb"         | false
+  meanings    | "ge"         | false
+  translation | "ft"         | false
+  note        | "nt"         | false
+  date        | "dt"         | false
+  header      | "_sh"        | false
+  hidden      | "sp\u{200b}" | false
+  replaced    | "tx"         | true
+  speaker     | "sp"         | true
+  capitals    | "NT"         | true
+  longer      | "nt_"        | true
+  foreign     | "ŋ"          | true
+  empty       | ""           | true
+}
+
+test "each unknown label is reported once, with its first line and its number of lines" (
+  samples: [Sample],
+  listed: [Sample; 2],
+) {
+  var expected = List<Mismatch>()
+  for at, sample in samples {
+    if not sample.needs_listing or listed.has(sample) or samples[..at].has(sample) { continue }
+    unknown = UnknownLabel {
+      label: sample.label,
+      line_count: samples.count(other => other == sample),
+    }
+
+    expected.push(Mismatch { line: at + 1, problem: :unknown_label(unknown) })
+  }
+
+  text = samples.map(sample => "\\{sample.label} a").join("\n")
+  labels = Labels { words: "t", others: listed.map(sample => copy sample.label) }
+  notes = read_notes(text, ReadOptions { labels })
+  expect notes.mismatches.filter(found => found.problem is :unknown_label(_)) == expected
+
+  // Listing a label changes nothing that's read, even if it's one of the six.
+  unlisted = read_notes(text, ReadOptions { labels: Labels { words: "t" } })
+  expect notes.header == unlisted.header and notes.stories == unlisted.stories
+}

@@ -13,9 +13,6 @@
   knows, the caller can give the counting, and those flags go.
 - **Does she write a placeholder for an unknown meaning?** `***`, `?` or a lone `-` counts as a
   meaning, so its word isn't flagged. They could count as missing.
-- **Should an unknown label be reported?** A mistyped `\tx` is kept as a field and isn't printed. If
-  the `\tx` before it has no parts yet, it gets that line's, and nothing is reported. A list of her
-  other labels would let the reader catch that.
 - **Does a translation ever come first, with no `\ref`?** Each one after the first would go to the
   sentence before its own, with no report.
 
@@ -30,6 +27,7 @@
    can't be told apart and it matters, the word is flagged.
 7. The booklet stays within the page, except for a word that's too wide by itself, which is
    reported and never cut.
+8. No line is left out of the booklet for its label without a report, unless that label is known.
 
 ## Other rules
 - If two countings fit a stack equally well, it's linked by the one that the rest of the file
@@ -46,7 +44,10 @@
   It flags every word of a glossed stack, unless it's at the end of its line, or next to the label in
   the same way on each line.
 - If a line of a stack goes on without a label, the stack's last word that has parts is flagged.
-- A line with an invisible character in or before its label is read as it stands, and reported.
+- A line with an invisible character in or before its label is read as it stands, and reported. It
+  doesn't count as a line with an unknown label.
+- Labels are compared exactly, so `\TX` is unknown, and so is a backslash alone. The caller's other
+  labels are never refused, and listing one of the six changes nothing.
 - A `-` or `=` inside a part or a meaning is counted as joining two, but the item isn't split.
 - A word that's all punctuation needs no parts. Nor does any word of a stack that has neither parts
   nor meanings yet.

@@ -5,6 +5,7 @@ part proofs/outline
 import ./lines { Line, as_written, is_blank }
 import ./mismatches { Mismatch, Problem }
 import ./stacking { Stacking, WrittenStack, ends_in_words }
+import ./unknown_labels { check_labels, is_known_or_reported }
 
 // The label of each kind of line, without its backslash.
 pub data Labels {
@@ -90,6 +91,9 @@ pub spec fn stacks_of_stories(stories: [StoryOutline]) -> [WrittenStack] {
 pub fn Outline.of(lines: [Line], labels: Labels) -> Outline {
   proved require labels.are_usable()
   claim stacks_of_stories(result.stories) == Stacking.of(as_written(lines), labels).stacks
+  claim every line in lines {
+    is_known_or_reported(line.written(), labels, result.mismatches)
+  }
 
   var reader = Reader { outline: Outline { header: [], stories: [], mismatches: [] } }
   spec written = as_written(lines)
@@ -108,7 +112,7 @@ pub fn Outline.of(lines: [Line], labels: Labels) -> Outline {
   }
 
   proof all_stacks(reader.outline.stories)
-  reader.report_hidden_labels(lines)
+  reader.outline.mismatches.append(check_labels(lines, labels))
   reader.report_missing_words(lines)
   take reader.outline
 }
@@ -122,6 +126,15 @@ fn Labels.kind_of(self, label: Str) -> Kind {
   if label == @translation { return :translation }
   if label == @reference { return :reference }
   if label == @story { :story } else { :other }
+}
+
+// Toolbox itself writes "nt" for a note, "dt" for a date, and headers that begin with "_".
+pub fn Labels.knows(self, label: Str) -> Bool {
+  @kind_of(label) is not :other
+    or label == "nt"
+    or label == "dt"
+    or label.starts_with("_")
+    or @others.any(other => other == label)
 }
 
 type Reader {
@@ -286,14 +299,9 @@ fn Reader.report(edit self, line: Int, problem: Problem) {
   @outline.mismatches.push(Mismatch { line, problem })
 }
 
-fn Reader.report_hidden_labels(edit self, lines: [Line]) {
-  for line in lines {
-    if line.has_hidden_label() { @report(line.number, :hidden_label) }
-  }
-}
-
-// This is also how a caller finds out that the notes use other labels.
 fn Reader.report_missing_words(edit self, lines: [Line]) {
+  claim (old @outline.mismatches).is_prefix_of(@outline.mismatches)
+
   if lines.first() is some(first) and @outline.stories.all(story => story.sentences.is_empty()) {
     @report(first.number, :no_words)
   }

@@ -1,4 +1,5 @@
 import ./lines { split_lines }
+import ./mismatches { UnknownLabel }
 
 // Each test writes its lines on one, with "|" between them and "/" for a backslash.
 fn notes_of(text: Str) -> Text { text.replace("|", "\n").replace("/", "\\") }
@@ -21,7 +22,7 @@ fn problems(text: Str) -> List<(Int, Problem)> {
 
 test "each line goes to the record that it's in" {
   notes = notes_of("/_sh v3|/id Pis|/sp Ana|/ref 1|/tx a|/nt odd|/ft One.|/id Dok|/tx b")
-  outline = Outline.of(split_lines(notes), Labels {})
+  outline = Outline.of(split_lines(notes), Labels { others: ["sp"] })
   expect outline.header == [Field { line: 1, label: "_sh", text: "v3" }]
   expect outline.stories.map(story => copy story.title) == ["Pis", "Dok"]
   expect outline.stories[0].fields == [Field { line: 3, label: "sp", text: "Ana" }]
@@ -67,7 +68,11 @@ test "words without a label are kept and reported, and don't take the parts" {
 
 expect problems("").is_empty()
 expect problems("/tx a|/mb|/ge|/mb").is_empty()
-expect problems("|/t a|/m a|/g A") == [(2, :no_words)]
+
+fn unknown(label: Str) -> Problem { :unknown_label(UnknownLabel { label, line_count: 1 }) }
+
+expect problems("|/t a|/m a|/g A")
+  == [(2, unknown("t")), (3, unknown("m")), (4, unknown("g")), (2, :no_words)]
 
 expect Labels {}.are_usable()
 expect not Labels { words: each("", "mb", "\\tx", "t x", "t\n") }.are_usable()

@@ -75,3 +75,19 @@ test "a mistyped label doesn't lose the speaker's words unreported" {
     """
   expect reports_of(text) == ["3: the label \"xt\" is unknown, and is on 1 line"]
 }
+
+test "a label of her own is reported once, unless the caller lists it" {
+  text = """
+    \\_sh v3.0  400  Text
+    \\ref 1
+    \\tx go
+    \\sp first speaker
+    \\nt Check the tape.
+    \\ref 2
+    \\tx kam
+    \\sp second speaker
+    \\dt 07/Jan/2027
+    """
+  expect reports_of(text) == ["4: the label \"sp\" is unknown, and is on 2 lines"]
+  expect reports_of(text, ReadOptions { labels: Labels { others: ["sp"] } }).is_empty()
+}

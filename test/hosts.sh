@@ -35,6 +35,23 @@ notebook 0 $out/complete.txt
 notebook 1 --width 5 $out/complete.txt
 grep -q 'of the booklet is wider than the page' $out/reported
 
+printf '%s\n' '\ref 1' '\tx em i kam' '\xt ol i go' '\mb ol i go' '\ge 3P P go' >$out/mistyped.txt
+notebook 1 $out/mistyped.txt
+echo "$out/mistyped.txt:3: the label \"xt\" is unknown, and is on 1 line" | diff - $out/reported
+
+printf '%s\n' '\_sh v3.0  400  Text' '\ref 1' '\tx go' '\sp first speaker' '\nt Check the tape.' \
+  '\ref 2' '\tx kam' '\sp second speaker' '\dt 07/Jan/2027' >$out/speakers.txt
+notebook 1 $out/speakers.txt
+echo "$out/speakers.txt:4: the label \"sp\" is unknown, and is on 2 lines" | diff - $out/reported
+mv $out/printed $out/unlisted
+notebook 0 --other sp $out/speakers.txt
+diff $out/unlisted $out/printed
+
+printf '%s\n' '\so tape 4' >>$out/speakers.txt
+notebook 1 --other sp $out/speakers.txt
+notebook 0 --other sp $out/speakers.txt --other so
+notebook 2 $out/speakers.txt --other
+
 printf '\\tx caf\351\n' >$out/latin-1.txt
 notebook 2 $out/latin-1.txt
 echo "$out/latin-1.txt: line 1 isn't UTF-8" | diff - $out/reported

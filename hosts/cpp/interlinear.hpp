@@ -7,6 +7,7 @@
 #include <string>
 #include <string_view>
 #include <type_traits>
+#include <vector>
 
 // Otherwise the records are hidden types, and g++ warns about each class that holds one.
 #define STET_HIDES_NOTHING
@@ -23,6 +24,9 @@ inline std::string_view view(const interlinear_Text &text) { return {text.data, 
 
 // Lends a string to the library. It has to outlive the call that it's passed to.
 inline interlinear_Text lend(std::string_view text) { return {text.data(), text.size(), 0}; }
+
+// Lends a list of lent strings in the same way. The library only reads it.
+inline interlinear_TextList lend(std::vector<interlinear_Text> &texts) { return {texts.data(), texts.size(), 0}; }
 
 template <typename Item> struct Items {
   const Item *first, *last;

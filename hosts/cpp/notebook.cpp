@@ -3,6 +3,7 @@
 #include <fstream>
 #include <iostream>
 #include <optional>
+#include <vector>
 
 #include "interlinear.hpp"
 
@@ -14,6 +15,7 @@ struct Request {
   std::string path;
   int64_t width = 72;
   bool is_proof = false;
+  std::vector<interlinear_Text> other_labels;
 };
 
 static std::optional<Request> parse_arguments(int count, char **arguments) {
@@ -22,6 +24,8 @@ static std::optional<Request> parse_arguments(int count, char **arguments) {
     std::string_view argument = arguments[at];
     if (argument == "--proof") {
       request.is_proof = true;
+    } else if (argument == "--other" && at + 1 < count) {
+      request.other_labels.push_back(lend(arguments[++at]));
     } else if (argument == "--width" && at + 1 < count) {
       std::string_view number = arguments[++at];
       auto [end, error] = std::from_chars(number.data(), number.data() + number.size(), request.width);
@@ -45,8 +49,10 @@ static std::string read_file(const std::string &path) {
   return text;
 }
 
-static ExitCode print_booklet(const Request &request) {
-  Notes notes(read_file(request.path));
+static ExitCode print_booklet(Request request) {
+  auto options = default_options();
+  options.labels.others = lend(request.other_labels);
+  Notes notes(read_file(request.path), options);
   auto booklet = write_booklet(notes->stories, request.width, request.is_proof);
   if (!(std::cout << view(booklet->text) << std::flush)) throw Error("the booklet couldn't be written");
 
@@ -64,7 +70,7 @@ static ExitCode print_booklet(const Request &request) {
 int main(int count, char **arguments) {
   auto request = parse_arguments(count, arguments);
   if (!request) {
-    std::cerr << "usage: notebook [--width COLUMNS] [--proof] FILE\n";
+    std::cerr << "usage: notebook [--width COLUMNS] [--proof] [--other LABEL]... FILE\n";
     return failed;
   }
 

@@ -137,3 +137,23 @@ test "however the lines are spaced, every item is kept, in order" (
     }
   }
 }
+
+test "a placeholder is linked like a meaning, but flags its word" {
+  placeholder = each("***", "-??", "-")
+  expect linked("Mipela   go.\nmi -pela go\n1  {placeholder.pad_end(5)} go")
+    == ["Mipela: mi=1 -pela={placeholder} !unknown_meaning", "go.: go=go"]
+}
+
+test "a guess isn't a placeholder" {
+  expect linked("Mipela   go.\nmi -pela go\n1  PL?   go")
+    == ["Mipela: mi=1 -pela=PL?", "go.: go=go"]
+}
+
+test "a placeholder may be one piece of a meaning, and punctuation may have one" {
+  stack = """
+    mipela  ?
+    mi-pela ?
+    1-***   ?
+    """
+  expect linked(stack) == ["mipela: mi-pela=1-*** !unknown_meaning", "?: ?=?"]
+}

@@ -91,3 +91,11 @@ test "a label of her own is reported once, unless the caller lists it" {
   expect reports_of(text) == ["4: the label \"sp\" is unknown, and is on 2 lines"]
   expect reports_of(text, ReadOptions { labels: Labels { others: ["sp"] } }).is_empty()
 }
+
+test "a placeholder is reported, and counts as one meaning" {
+  above = "\\tx mipela  ?\n\\mb mi-pela ?\n"
+  expect reports_of(above + "\\ge 1-***   ?")
+    == ["1: word 1, \"mipela\", has a placeholder for a meaning"]
+  expect reports_of(above + "\\ge ***     ?")
+    == ["1: word 1, \"mipela\", has 2 parts but 1 meaning"]
+}

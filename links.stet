@@ -3,13 +3,12 @@
 // An item belongs to the nearest item on the line above that starts at or before it. Nothing is
 // linked by its position in a line, so a missing item can't shift the later ones.
 
-import unicode
 import ./columns { Token, as_items, is_left_to_right }
 import ./placement {
   Placement, are_texts_of, before_all, is_before, is_made_of, keeps_columns, lines_up, share_of,
   under, under_is_share_of_rest,
 }
-import ./words { Flag, Part, Word, piece_count }
+import ./words { Flag, Part, Word, is_punctuation, piece_count }
 
 // The items of a stack's three lines, each from left to right.
 pub data Grid { words: List<Token>, parts: List<Token>, meanings: List<Token> }
@@ -206,8 +205,6 @@ fn Cell.other_flag(self, expects_gloss: Bool) -> Flag? {
 
   if @is_in_line() { none } else { :out_of_line }
 }
-
-fn is_punctuation(text: Str) -> Bool { text.chars.all(unicode.is_punctuation_or_symbol) }
 
 fn Cell.is_in_line(self) -> Bool {
   if @parts.size != @meanings.size or @parts[0].start != @word.start { return false }

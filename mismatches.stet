@@ -64,5 +64,6 @@ fn FlaggedWord.complaint(self) -> Text {
     :unclear_columns => "has columns that can be read in more than one way"
     :not_glossed => "has no parts or meanings"
     :out_of_line => "isn't lined up with its parts and meanings"
+    :unknown_meaning => "has a placeholder for a meaning"
   }
 }

@@ -66,7 +66,9 @@ export fn read_notes(text: [u8], options: ReadOptions = ReadOptions {}) -> Notes
     every story in result.stories {
       every sentence in story.sentences {
         every word in sentence.words {
-          word.is_flagged_by_count() and is_reported(word, result.mismatches)
+          word.is_flagged_by_count()
+            and word.is_flagged_by_placeholder()
+            and is_reported(word, result.mismatches)
         }
       }
     }

@@ -1,5 +1,6 @@
 // A word of a story, with its parts and their meanings.
 
+import unicode
 import ./pieces { count_with_next_byte, pieces, pieces_of_trimmed }
 
 // One part of a word, with the meanings that were written under it. It should have exactly one.
@@ -17,6 +18,8 @@ pub type Flag =
   | not_glossed
   // A part or a meaning doesn't start where it should, or runs under the next word.
   | out_of_line
+  // One of its meanings is a placeholder, such as "***" or "?", and it isn't all punctuation.
+  | unknown_meaning
 
 pub data Word {
   // Exactly as it was written, with its punctuation.
@@ -39,6 +42,29 @@ export fn Word.meaning_count(self) -> Int {
 pub spec fn Word.is_flagged_by_count(self) -> Bool {
   (@flag == :counts_differ) == (@part_count() != @meaning_count())
 }
+
+// A word with a placeholder has some flag, unless it's all punctuation, and only such a word has
+// the flag for that.
+pub spec fn Word.is_flagged_by_placeholder(self) -> Bool {
+  has_placeholder = any_placeholder(@unlinked_meanings)
+    or any part in @parts { any_placeholder(part.meanings) }
+  if has_placeholder and not is_punctuation(@text) {
+    @flag is not none
+  } else {
+    @flag != :unknown_meaning
+  }
+}
+
+// A meaning that's made only of joiners has no pieces.
+spec fn any_placeholder(meanings: [Text]) -> Bool {
+  any meaning in meanings {
+    pieces(meaning.bytes, joiners).size == 0 or any piece in pieces(meaning.bytes, joiners) {
+      every byte in piece { byte == '*' or byte == '?' }
+    }
+  }
+}
+
+pub fn is_punctuation(text: Str) -> Bool { text.chars.all(unicode.is_punctuation_or_symbol) }
 
 // Flags the word as having unclear columns, unless it has the more important flag.
 pub fn Word.doubt_columns(edit self) {

@@ -4,7 +4,7 @@ import random
 import /columns { Counting, measure }
 import /links { Grid }
 import /reading { ReadOptions, read_notes }
-import /words { Word }
+import /words { Part, Word }
 import ./samples { SamplePart, SampleWord, Spelling, aligned, telling_sample }
 
 fn words_of(text: Str, counting: Counting? = none) -> List<Word> {
@@ -106,4 +106,25 @@ test "a slip doesn't pass for a missing meaning and an extra one" {
     \\ge -im    ꞌo 犬 a\u{303}p ŋa
     """
   expect words_of(text).all(word => word.flag is not none)
+}
+
+fn masked(meanings: Str) -> Text { meanings.replace("wanpela", "***?***").replace("-im", "-=-") }
+
+test "with a slip or without, a placeholder changes no link and hides no other flag" (
+  seed: u32,
+  counting: Counting,
+) {
+  tidy = aligned(glossed_sample(seed), counting)
+  for text in slips_of(tidy) + [tidy] {
+    var expected = words_of(text)
+    for edit word in expected {
+      parts = word.parts.map(part => Part { ..part, meanings: part.meanings.map(masked) })
+      if parts != word.parts and word.flag is none { word.flag = :unknown_meaning }
+      word.parts = parts
+      word.unlinked_meanings = word.unlinked_meanings.map(masked)
+    }
+
+    lines = text.lines()
+    expect words_of("{lines[0]}\n{lines[1]}\n{masked(lines[2])}") == expected
+  }
 }

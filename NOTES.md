@@ -11,8 +11,6 @@
 - **Is each of her files aligned in just one way?** The reader doesn't suppose so. A stack that fits
   two countings equally well is flagged, even if all the others fit only one. For a file that she
   knows, the caller can give the counting, and those flags go.
-- **Does she write a placeholder for an unknown meaning?** `***`, `?` or a lone `-` counts as a
-  meaning, so its word isn't flagged. They could count as missing.
 - **Does a translation ever come first, with no `\ref`?** Each one after the first would go to the
   sentence before its own, with no report.
 
@@ -28,6 +26,7 @@
 7. The booklet stays within the page, except for a word that's too wide by itself, which is
    reported and never cut.
 8. No line is left out of the booklet for its label without a report, unless that label is known.
+9. Every word with a placeholder among its meanings is flagged, unless it's all punctuation.
 
 ## Other rules
 - If two countings fit a stack equally well, it's linked by the one that the rest of the file
@@ -50,7 +49,7 @@
   labels are never refused, and listing one of the six changes nothing.
 - A `-` or `=` inside a part or a meaning is counted as joining two, but the item isn't split.
 - A word that's all punctuation needs no parts. Nor does any word of a stack that has neither parts
-  nor meanings yet.
+  nor meanings yet. A symbol, such as `+`, counts as punctuation.
 - Whatever starts to the left of a line's first word goes to that word.
 - A sentence ends at the next `\ref` or `\id`, or at a `\tx` that follows its words and their
   translation. So sentences with neither `\ref` nor `\ft` between them are read as one.

@@ -17,7 +17,10 @@ pub fn Grid.is_glossed(self) -> Bool { not @parts.is_empty() or not @meanings.is
 
 pub fn Grid.link(self) -> List<Word> {
   claim result.size == @words.size
-  claim every at, word in result { word.text == @words[at].text and word.is_flagged_by_count() }
+  claim every at, word in result {
+    word.text == @words[at].text and word.is_flagged_by_meanings()
+  }
+
   claim if @is_left_to_right() { @placement().is_linked_as(result) }
 
   @cells().map(cell => cell.link(@is_glossed()))
@@ -147,7 +150,7 @@ fn skip_before(items: [Token], from: Int, column: Int) -> Int {
 data Cell { word: Token, parts: [Token], meanings: [Token], next: Int? }
 
 fn Cell.link(self, expects_gloss: Bool) -> Word {
-  claim result.text == @word.text and result.is_flagged_by_count()
+  claim result.text == @word.text and result.is_flagged_by_meanings()
   claim if is_left_to_right(@parts) and is_left_to_right(@meanings) {
     is_made_of(result, as_items(@parts), as_items(@meanings))
   }
@@ -188,6 +191,7 @@ fn Cell.link(self, expects_gloss: Bool) -> Word {
     @other_flag(expects_gloss)
   }
 
+  if word.flag is none and word.has_unknown_meaning() { word.flag = :unknown_meaning }
   word
 }
 

@@ -62,13 +62,12 @@ export fn read_notes(text: [u8], options: ReadOptions = ReadOptions {}) -> Notes
     )
   }
 
+  // A word with a meaning that's missing, extra or only a placeholder is flagged and reported.
   claim if succeeds {
     every story in result.stories {
       every sentence in story.sentences {
         every word in sentence.words {
-          word.is_flagged_by_count()
-            and word.is_flagged_by_placeholder()
-            and is_reported(word, result.mismatches)
+          word.is_flagged_by_meanings() and is_reported(word, result.mismatches)
         }
       }
     }
@@ -142,7 +141,10 @@ fn link_sentence(
   survey: Survey,
   edit mismatches: List<Mismatch>,
 ) -> Sentence {
-  claim every word in result.words { word.is_flagged_by_count() and is_reported(word, mismatches) }
+  claim every word in result.words {
+    word.is_flagged_by_meanings() and is_reported(word, mismatches)
+  }
+
   claim (old mismatches).is_prefix_of(mismatches)
   claim every word in result.words { is_well_formed(word) }
   claim are_read_as(outline.written_stacks(), result.words, result.alignments, survey.rulers)

@@ -136,7 +136,7 @@ spec fn agree_or_are_flagged(words: [Word], placement: Placement) -> Bool {
 
 // Links a stack by the ruler that fits it best, and says what that one counts.
 pub fn Survey.link(self, stack: Stack) -> (List<Word>, Counting) {
-  claim every word in result.0 { word.is_flagged_by_count() }
+  claim every word in result.0 { word.is_flagged_by_meanings() }
   claim is_read_as(stack.written(), result.0, result.1, @rulers)
 
   // A tie is flagged even if the stack lines up badly.
@@ -247,6 +247,7 @@ spec fn differ_only_in_doubt(words: [Word], linked: [Word]) -> Bool {
       and word.parts == linked[at].parts
       and word.unlinked_meanings == linked[at].unlinked_meanings
       and (word.flag == :counts_differ) == (linked[at].flag == :counts_differ)
+      and (word.flag != :unknown_meaning or linked[at].flag == :unknown_meaning)
       and (word.flag is not none or linked[at].flag is none)
   }
 }

@@ -38,17 +38,26 @@ export fn Word.meaning_count(self) -> Int {
   @unlinked_meanings.sum(piece_count) + @parts.sum(part => part.meanings.sum(piece_count))
 }
 
+pub spec fn Word.is_flagged_by_meanings(self) -> Bool {
+  opaque
+
+  @is_flagged_by_count() and @is_flagged_by_placeholder()
+}
+
 // The word is flagged for its counts exactly when they differ.
-pub spec fn Word.is_flagged_by_count(self) -> Bool {
+spec fn Word.is_flagged_by_count(self) -> Bool {
   (@flag == :counts_differ) == (@part_count() != @meaning_count())
 }
 
 // A word with a placeholder has some flag, unless it's all punctuation, and only such a word has
 // the flag for that.
-pub spec fn Word.is_flagged_by_placeholder(self) -> Bool {
-  has_placeholder = any_placeholder(@unlinked_meanings)
-    or any part in @parts { any_placeholder(part.meanings) }
-  if has_placeholder and not is_punctuation(@text) {
+spec fn Word.is_flagged_by_placeholder(self) -> Bool {
+  is_unknown = (any meaning in @unlinked_meanings { holds_placeholder(meaning.bytes) })
+    or any part in @parts {
+      any meaning in part.meanings { holds_placeholder(meaning.bytes) }
+    }
+
+  if is_unknown and not is_punctuation(@text) {
     @flag is not none
   } else {
     @flag != :unknown_meaning
@@ -56,12 +65,17 @@ pub spec fn Word.is_flagged_by_placeholder(self) -> Bool {
 }
 
 // A meaning that's made only of joiners has no pieces.
-spec fn any_placeholder(meanings: [Text]) -> Bool {
-  any meaning in meanings {
-    pieces(meaning.bytes, joiners).size == 0 or any piece in pieces(meaning.bytes, joiners) {
-      every byte in piece { byte == '*' or byte == '?' }
-    }
+spec fn holds_placeholder(meaning: [u8]) -> Bool {
+  pieces(meaning, joiners).size == 0 or any piece in pieces(meaning, joiners) {
+    every byte in piece { byte == '*' or byte == '?' }
   }
+}
+
+// Punctuation may well be glossed as itself, so its "?" is no placeholder.
+pub fn Word.has_unknown_meaning(self) -> Bool {
+  (@unlinked_meanings.any(has_placeholder)
+      or @parts.any(part => part.meanings.any(has_placeholder)))
+    and not is_punctuation(@text)
 }
 
 pub fn is_punctuation(text: Str) -> Bool { text.chars.all(unicode.is_punctuation_or_symbol) }
@@ -72,6 +86,17 @@ pub fn Word.doubt_columns(edit self) {
 }
 
 const joiners = ascii_set("-=")
+const placeholder_marks = ascii_set("*?")
+
+// Returns true if the meaning, or one of those that it joins, is yet to be found, as in "1-***". A
+// guess such as "go?" is a meaning.
+fn has_placeholder(meaning: Str) -> Bool {
+  claim result == holds_placeholder(meaning.bytes)
+
+  joined = meaning.bytes.split_where(byte => joiners.has(byte))
+  joined.all(piece => piece.is_empty())
+    or joined.any(piece => not piece.is_empty() and piece.all(byte => placeholder_marks.has(byte)))
+}
 
 // Counts the parts or meanings that are joined in one item. A hyphen at either end, as in "-pela",
 // only marks an affix.

@@ -52,6 +52,10 @@ notebook 1 --other sp $out/speakers.txt
 notebook 0 --other sp $out/speakers.txt --other so
 notebook 2 $out/speakers.txt --other
 
+printf '%s\n' '\tx Mipela   go.' '\mb mi -pela go' '\ge 1  ***   go' >$out/placeholder.txt
+notebook 1 --proof $out/placeholder.txt
+printf '%s\n' 'Mipela    go.' 'mi -pela  go' '1  ***    go' '^^^^^^^^' | diff - $out/printed
+
 printf '\\tx caf\351\n' >$out/latin-1.txt
 notebook 2 $out/latin-1.txt
 echo "$out/latin-1.txt: line 1 isn't UTF-8" | diff - $out/reported

@@ -99,3 +99,9 @@ test "a placeholder is reported, and counts as one meaning" {
   expect reports_of(above + "\\ge ***     ?")
     == ["1: word 1, \"mipela\", has 2 parts but 1 meaning"]
 }
+
+test "a reduplicated word has two parts" {
+  above = "\\tx toktok\n\\mb tok~tok\n"
+  expect reports_of(above + "\\ge talk") == ["1: word 1, \"toktok\", has 2 parts but 1 meaning"]
+  expect reports_of(above + each("\\ge RED~talk", "\\ge RED-talk")).is_empty()
+}

@@ -14,3 +14,14 @@ test "every meaning of a word is counted, linked or not" {
   expect word.part_count() == 3
   expect word.meaning_count() == 4
 }
+
+test "the three signs of the Leipzig rules join alike, and no other character does" {
+  for code in 0..=0xffff {
+    sign = Char.of(u32(code)) else continue
+    joins = sign is '-' | '=' | '~'
+    expect (sign, piece_count("{sign}a{sign}b{sign}{sign}c{sign}"))
+      == (sign, if joins { 3 } else { 1 })
+    expect (sign, has_placeholder("a{sign}?")) == (sign, joins)
+    expect (sign, has_placeholder("{sign}")) == (sign, joins or sign is '*' | '?')
+  }
+}

@@ -5,9 +5,6 @@
   (`\id`, `\ref`, `\tx`, `\mb`, `\ge`, `\ft`), and the caller can give others.
 - **Are all of her files UTF-8?** A file in an older encoding is refused with the number of its
   first bad line, since a guess at the encoding could change the speaker's words.
-- **Does a hyphen inside a meaning join two meanings?** It does here, as in the Leipzig glossing
-  rules. So `mi-pela` over `1PL` is flagged, but so is `tambu` over `in-law`, unless she writes
-  `in.law`. Only the ASCII `-` and `=` join, so `~` and a no-break hyphen don't.
 - **Is each of her files aligned in just one way?** The reader doesn't suppose so. A stack that fits
   two countings equally well is flagged, even if all the others fit only one. For a file that she
   knows, the caller can give the counting, and those flags go.
@@ -47,7 +44,8 @@
   doesn't count as a line with an unknown label.
 - Labels are compared exactly, so `\TX` is unknown, and so is a backslash alone. The caller's other
   labels are never refused, and listing one of the six changes nothing.
-- A `-` or `=` inside a part or a meaning is counted as joining two, but the item isn't split.
+- A part or a meaning with a joiner inside it counts as two, but the item isn't split. Only the ASCII
+  `-`, `=` and `~` join, so a no-break hyphen doesn't.
 - A word that's all punctuation needs no parts. Nor does any word of a stack that has neither parts
   nor meanings yet. A symbol, such as `+`, counts as punctuation.
 - Whatever starts to the left of a line's first word goes to that word.

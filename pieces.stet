@@ -1,4 +1,4 @@
-// What the claims mean by splitting a text: into lines, into words, or at its hyphens.
+// What the claims mean by splitting a text: into lines, into words, or at its joiners.
 
 // The stretches of `text` between its separators, leaving out the empty ones.
 pub spec fn pieces(text: [u8], separators: AsciiSet) -> [[u8]] {

@@ -85,7 +85,9 @@ pub fn Word.doubt_columns(edit self) {
   if @flag is not some(:counts_differ) { @flag = :unclear_columns }
 }
 
-const joiners = ascii_set("-=")
+// As in the Leipzig glossing rules, these mark an affix, a clitic and reduplication.
+const joiners = ascii_set("-=~")
+
 const placeholder_marks = ascii_set("*?")
 
 // Returns true if the meaning, or one of those that it joins, is yet to be found, as in "1-***". A
@@ -98,7 +100,7 @@ fn has_placeholder(meaning: Str) -> Bool {
     or joined.any(piece => not piece.is_empty() and piece.all(byte => placeholder_marks.has(byte)))
 }
 
-// Counts the parts or meanings that are joined in one item. A hyphen at either end, as in "-pela",
+// Counts the parts or meanings that are joined in one item. A joiner at either end, as in "-pela",
 // only marks an affix.
 pub fn piece_count(item: Str) -> Int {
   claim result == max(1, pieces(item.bytes, joiners).size)

@@ -105,3 +105,18 @@ test "a reduplicated word has two parts" {
   expect reports_of(above + "\\ge talk") == ["1: word 1, \"toktok\", has 2 parts but 1 meaning"]
   expect reports_of(above + each("\\ge RED~talk", "\\ge RED-talk")).is_empty()
 }
+
+fn translations_of(text: Str) -> List<Text> {
+  read_notes(text).stories[0].sentences.map(sentence => sentence.translation)
+}
+
+test "a translation may come first only after a reference" {
+  bare = "\\ft one\n\\tx aa\n\\ft two\n\\tx bb"
+  expect translations_of(bare) == ["one two", ""]
+  expect reports_of(bare)
+    == ["1: this translation comes before its words, in a sentence with no reference line"]
+
+  numbered = "\\ref 1\n\\ft one\n\\tx aa\n\\ref 2\n\\ft two\n\\tx bb"
+  expect translations_of(numbered) == ["one", "two"]
+  expect reports_of(numbered).is_empty()
+}

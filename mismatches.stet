@@ -29,6 +29,9 @@ pub type Problem =
   // This is the first line with a label that isn't known, and may be mistyped. Such lines are kept
   // as fields, so they aren't printed.
   | unknown_label(UnknownLabel)
+  // A translation comes before the words of a sentence that has no reference line. Nothing then
+  // shows where the sentence ends, so it may have been given the next one's translation too.
+  | early_translation
 
 // `line` is a line of the notes, where the first is 1.
 pub data Mismatch { line: Int, problem: Problem }
@@ -52,6 +55,8 @@ export fn Mismatch.describe(self) -> Text {
       lines = unknown.line_count.with_noun("line", "lines")
       "the label \"{unknown.label}\" is unknown, and is on {lines}"
     }
+    :early_translation =>
+      "this translation comes before its words, in a sentence with no reference line"
   }
 }
 

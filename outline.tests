@@ -76,3 +76,37 @@ expect problems("|/t a|/m a|/g A")
 
 expect Labels {}.are_usable()
 expect not Labels { words: each("", "mb", "\\tx", "t x", "t\n") }.are_usable()
+
+table SampleLine    | text: Str {
+  story             | "/id A"
+  reference         | "/ref 1"
+  empty_reference   | "/ref"
+  words             | "/tx a"
+  empty_words       | "/tx"
+  parts             | "/mb a"
+  translation       | "/ft x"
+  empty_translation | "/ft"
+  note              | "/nt y"
+  unlabeled         | "b"
+}
+
+test "in any order of lines, a translation is reported just if it's first and has no reference" (
+  samples: [SampleLine],
+) {
+  notes = notes_of(samples.map(sample => sample.text).join("|"))
+  outline = Outline.of(split_lines(notes), Labels {})
+  var expected = List<Int>()
+  for story in outline.stories {
+    for sentence in story.sentences {
+      first_stack = sentence.stacks.first() else continue
+      before_words = samples[sentence.line - 1..first_stack.words.number - 1]
+      if before_words.any(sample => sample is :reference | :empty_reference) { continue }
+      at = before_words.find_where(sample => sample is :translation | :empty_translation)
+        else continue
+      expected.push(sentence.line + at)
+    }
+  }
+
+  reported = outline.mismatches.filter(found => found.problem is :early_translation)
+  expect reported.map(found => found.line) == expected
+}

@@ -8,8 +8,6 @@
 - **Is each of her files aligned in just one way?** The reader doesn't suppose so. A stack that fits
   two countings equally well is flagged, even if all the others fit only one. For a file that she
   knows, the caller can give the counting, and those flags go.
-- **Does a translation ever come first, with no `\ref`?** Each one after the first would go to the
-  sentence before its own, with no report.
 
 ## Rules that must always hold
 1. The speaker's words come back, and are printed, character for character and in order.
@@ -51,6 +49,8 @@
 - Whatever starts to the left of a line's first word goes to that word.
 - A sentence ends at the next `\ref` or `\id`, or at a `\tx` that follows its words and their
   translation. So sentences with neither `\ref` nor `\ft` between them are read as one.
+- An empty `\ref` lets a translation come first, and an empty `\ft` that comes first without one is
+  reported. A translation whose sentence has no words is only reported for that.
 - Several `\ft` lines in a sentence are joined by a space, and so is a line with no label that
   follows a title, a translation or a field. Any other line with no label is kept and reported.
 - A line of parts or meanings with no words to go under is kept as a field, and reported.

@@ -58,6 +58,7 @@ pub data SentenceOutline {
   stacks: List<Stack> = [],
   translation: Text = "",
   fields: List<Field> = [],
+  begins_with_translation: Bool = false,
 }
 
 pub data StoryOutline {
@@ -113,7 +114,7 @@ pub fn Outline.of(lines: [Line], labels: Labels) -> Outline {
 
   proof all_stacks(reader.outline.stories)
   reader.outline.mismatches.append(check_labels(lines, labels))
-  reader.report_missing_words(lines)
+  reader.report_faulty_sentences(lines)
   take reader.outline
 }
 
@@ -168,7 +169,11 @@ fn Reader.add(edit self, line: Line, label: Str, labels: Labels) {
     :words => @open_stack = @add_words(line)
     :parts | :meanings => @add_under_words(line, label, kind)
     :translation => {
-      if not @is_in_sentence() { @begin_sentence(line) }
+      if not @is_in_sentence() {
+        @begin_sentence(line)
+        @last_sentence().begins_with_translation = true
+      }
+
       append(edit @last_sentence().translation, line.content())
       @is_translated = not @last_sentence().stacks.is_empty()
     }
@@ -299,7 +304,7 @@ fn Reader.report(edit self, line: Int, problem: Problem) {
   @outline.mismatches.push(Mismatch { line, problem })
 }
 
-fn Reader.report_missing_words(edit self, lines: [Line]) {
+fn Reader.report_faulty_sentences(edit self, lines: [Line]) {
   claim (old @outline.mismatches).is_prefix_of(@outline.mismatches)
 
   if lines.first() is some(first) and @outline.stories.all(story => story.sentences.is_empty()) {
@@ -310,6 +315,8 @@ fn Reader.report_missing_words(edit self, lines: [Line]) {
     for sentence in story.sentences {
       if sentence.stacks.is_empty() {
         @outline.mismatches.push(Mismatch { line: sentence.line, problem: :no_words })
+      } else if sentence.begins_with_translation {
+        @outline.mismatches.push(Mismatch { line: sentence.line, problem: :early_translation })
       }
     }
   }

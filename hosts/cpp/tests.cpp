@@ -1,6 +1,8 @@
 // Checks that records, failures and text cross between C++ and the library intact.
 #include <cstdlib>
 #include <iostream>
+#include <type_traits>
+#include <utility>
 #include <vector>
 
 #include "interlinear.hpp"
@@ -24,6 +26,26 @@ template <typename Call> static std::string error_of(Call call) {
   }
   return "";
 }
+
+// Each way to borrow memory has to work on a variable, and be refused on a temporary.
+template <typename Owner, typename Borrow> constexpr bool needs_a_variable(Borrow) {
+  return std::is_invocable_v<Borrow, Owner &> && !std::is_invocable_v<Borrow, Owner> &&
+         !std::is_invocable_v<Borrow, const Owner>;
+}
+
+#define AS_PASSED(owner) std::forward<decltype(owner)>(owner)
+
+constexpr auto by_star = [](auto &&owner) -> decltype(void(*AS_PASSED(owner))) {};
+constexpr auto by_arrow = [](auto &&owner) -> decltype(void(AS_PASSED(owner).operator->())) {};
+constexpr auto by_lending = [](auto &&owner) -> decltype(void(lend(AS_PASSED(owner)))) {};
+
+static_assert(needs_a_variable<decltype(wrap_words({}, 1))>(by_star));
+static_assert(needs_a_variable<decltype(wrap_words({}, 1))>(by_arrow));
+static_assert(needs_a_variable<decltype(write_booklet({}, 1))>(by_star));
+static_assert(needs_a_variable<decltype(write_booklet({}, 1))>(by_arrow));
+static_assert(needs_a_variable<Notes>(by_arrow));
+static_assert(needs_a_variable<std::string>(by_lending));
+static_assert(needs_a_variable<std::vector<interlinear_Text>>(by_lending));
 
 // This is aligned by bytes, and "-a" has no meaning.
 static const std::string by_bytes =

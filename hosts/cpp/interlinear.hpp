@@ -25,6 +25,9 @@ inline std::string_view view(const interlinear_Text &text) { return {text.data, 
 // Lends a string to the library. It has to outlive the call that it's passed to.
 inline interlinear_Text lend(std::string_view text) { return {text.data(), text.size(), 0}; }
 
+// A temporary string would be gone by then. This is a template so that a literal doesn't match it.
+template <typename Char> void lend(const std::basic_string<Char> &&) = delete;
+
 // Lends a list of lent strings in the same way. The library only reads it.
 inline interlinear_TextList lend(std::vector<interlinear_Text> &texts) { return {texts.data(), texts.size(), 0}; }
 
@@ -40,8 +43,8 @@ template <typename List> auto items(const List &list) {
 }
 
 // A result of the library's, with the memory that it points into. Each has a heap to itself,
-// because a call that stops loses everything in its heap. As with a unique_ptr, keep it in a
-// variable while you loop over anything in it.
+// because a call that stops loses everything in its heap. Only a variable can be looked into,
+// since a temporary in the head of a `for` loop is freed before the loop runs.
 template <typename Value> class Owned {
  public:
   // `call` is given a heap and a place for its result, and returns the library's status.
@@ -51,8 +54,10 @@ template <typename Value> class Owned {
     return owned;
   }
 
-  const Value &operator*() const { return value_; }
-  const Value *operator->() const { return &value_; }
+  const Value &operator*() const & { return value_; }
+  const Value *operator->() const & { return &value_; }
+  const Value &operator*() const && = delete;   // Keep the result in a variable first.
+  const Value *operator->() const && = delete;  // Keep the result in a variable first.
 
  private:
   struct FreeHeap {
@@ -68,13 +73,15 @@ template <typename Value> class Owned {
 };
 
 inline std::string describe(const interlinear_Mismatch &mismatch) {
-  return std::string(view(*Owned<interlinear_Text>::from(
-      [&](auto heap, auto text) { return interlinear_try_Mismatch_describe(heap, &mismatch, text); })));
+  auto description = Owned<interlinear_Text>::from(
+      [&](auto heap, auto text) { return interlinear_try_Mismatch_describe(heap, &mismatch, text); });
+  return std::string(view(*description));
 }
 
 inline std::string describe(const interlinear_ReadError &error) {
-  return std::string(view(*Owned<interlinear_Text>::from(
-      [&](auto heap, auto text) { return interlinear_try_ReadError_describe(heap, &error, text); })));
+  auto description = Owned<interlinear_Text>::from(
+      [&](auto heap, auto text) { return interlinear_try_ReadError_describe(heap, &error, text); });
+  return std::string(view(*description));
 }
 
 // Toolbox's labels, with the counting detected. Change a label with `lend`.
@@ -94,7 +101,8 @@ class Notes {
     if (result_->kind == interlinear_NotesOrReadError_failed) throw Error(describe(result_->failed));
   }
 
-  const interlinear_Notes *operator->() const { return &result_->ok; }
+  const interlinear_Notes *operator->() const & { return &result_->ok; }
+  const interlinear_Notes *operator->() const && = delete;  // Keep the notes in a variable first.
 
  private:
   using Result = Owned<interlinear_NotesOrReadError>;

@@ -115,12 +115,14 @@ static void bad_input_throws_and_harms_nothing_else() {
   EXPECT(error_of([&] { Notes("", options); }).rfind("the labels must differ", 0) == 0);
 
   EXPECT(!error_of([&] { write_booklet(notes->stories, 0); }).empty());
-  EXPECT(write_booklet(notes->stories, 72)->long_lines.size == 0);
+  auto booklet = write_booklet(notes->stories, 72);
+  EXPECT(booklet->long_lines.size == 0);
 }
 
 static void empty_notes_are_fine() {
   Notes notes{std::string_view()};
-  EXPECT(notes->stories.size == 0 && view(write_booklet(notes->stories, 72)->text).empty());
+  auto booklet = write_booklet(notes->stories, 72);
+  EXPECT(notes->stories.size == 0 && view(booklet->text).empty());
 }
 
 int main() {

@@ -1,13 +1,7 @@
 # Notes
 
 ## Open questions
-- **Which labels do her files use?** The spec names none. The defaults are those of SIL's Toolbox
-  (`\id`, `\ref`, `\tx`, `\mb`, `\ge`, `\ft`), and the caller can give others.
-- **Are all of her files UTF-8?** A file in an older encoding is refused with the number of its
-  first bad line, since a guess at the encoding could change the speaker's words.
-- **Is each of her files aligned in just one way?** The reader doesn't suppose so. A stack that fits
-  two countings equally well is flagged, even if all the others fit only one. For a file that she
-  knows, the caller can give the counting, and those flags go.
+None.
 
 ## Rules that must always hold
 1. The speaker's words come back, and are printed, character for character and in order.
@@ -24,8 +18,11 @@
 9. Every word with a placeholder among its meanings is flagged, unless it's all punctuation.
 
 ## Other rules
+- Text that isn't UTF-8 is refused with the number of its first bad line, since a guess at the
+  encoding could change the speaker's words.
 - If two countings fit a stack equally well, it's linked by the one that the rest of the file
-  favors, and the words that they'd link differently are flagged all the same.
+  favors. A file may be aligned in more than one way, so the words that they'd link differently are
+  flagged all the same, unless the caller gives the counting.
 - A stack that lines up exactly is linked so. Its words are still flagged if the file favors another
   counting, by which the stack just has some extra meanings and they read differently.
 - A stack that fits no counting is linked by the one that gives the most words as many meanings as

@@ -157,3 +157,8 @@ test "a placeholder may be one piece of a meaning, and punctuation may have one"
     """
   expect linked(stack) == ["mipela: mi-pela=1-*** !unknown_meaning", "?: ?=?"]
 }
+
+test "only a word that's all punctuation or symbols may have a placeholder" {
+  expect linked("go? + ?!\ngo  + ?!\n?   ? ***")
+    == ["go?: go=? !unknown_meaning", "+: +=?", "?!: ?!=***"]
+}

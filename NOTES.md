@@ -4,8 +4,11 @@
 None.
 
 ## Rules that must always hold
+A rule about meanings, here or below, holds for second meanings too, with the second flag.
+
 1. The speaker's words come back, and are printed, character for character and in order.
-2. A word, its parts and their meanings always wrap to the next block together, and stay lined up.
+2. Whichever lines are chosen, all that's shown of a word wraps to the next block together, and
+   stays lined up.
 3. A word whose parts and meanings differ in number is flagged.
 4. A meaning stays with the part that it was written under. A missing or extra one never shifts
    the later ones over.
@@ -16,6 +19,8 @@ None.
    reported and never cut.
 8. No line is left out of the booklet for its label without a report, unless that label is known.
 9. Every word with a placeholder among its meanings is flagged, unless it's all punctuation.
+10. The languages never mix. Nothing on a `\gn` line changes a word's parts, first meanings or first
+    flag, and nothing is returned or printed as the other language's.
 
 ## Other rules
 - Text that isn't UTF-8 is refused with the number of its first bad line, since a guess at the
@@ -30,28 +35,42 @@ None.
   they in a stack that has an extra meaning, but no more meanings than parts.
 - A word that's out of line keeps that flag when its counting is in doubt too.
 - When the three aligned labels differ in length, columns are tried both from the edge of the screen
-  and from the end of the label.
+  and from the end of the label. For second meanings those three are `\tx`, `\mb` and `\gn`.
+- A `\gn` line is compared with the parts, and each word keeps its place among those, even if it has
+  none. Only in a stack with no `\mb` is it compared with the words themselves.
+- For a `\gn` line, the file favors the counting that its `\gn` lines fit best, and then the stack's
+  own. No screen counts bytes, so they're never favored over that of a stack that rules them out.
+- If it can't be told which word a part belongs to, the words get both flags.
 - Only spaces and tabs separate items. A tab is read as moving to the next multiple of 8 columns.
   It flags every word of a glossed stack, unless it's at the end of its line, or next to the label in
   the same way on each line.
 - If a line of a stack goes on without a label, the stack's last word that has parts is flagged.
+- A tab or a break on `\ge` only gives first flags, and one on `\gn` only second flags. On `\tx` or
+  `\mb` it gives both.
 - A line with an invisible character in or before its label is read as it stands, and reported. It
   doesn't count as a line with an unknown label.
 - Labels are compared exactly, so `\TX` is unknown, and so is a backslash alone. The caller's other
-  labels are never refused, and listing one of the six changes nothing.
+  labels are never refused, and listing one of the eight changes nothing.
 - A part or a meaning with a joiner inside it counts as two, but the item isn't split. Only the ASCII
   `-`, `=` and `~` join, so a no-break hyphen doesn't.
 - A word that's all punctuation needs no parts. Nor does any word of a stack that has neither parts
   nor meanings yet. A symbol, such as `+`, counts as punctuation.
 - Whatever starts to the left of a line's first word goes to that word.
-- A sentence ends at the next `\ref` or `\id`, or at a `\tx` that follows its words and their
-  translation. So sentences with neither `\ref` nor `\ft` between them are read as one.
+- A sentence ends at the next `\ref` or `\id`, or at a `\tx` that follows its words and either
+  translation. So sentences with no `\ref`, `\ft` or `\ftn` between them are read as one.
 - An empty `\ref` lets a translation come first, and an empty `\ft` that comes first without one is
   reported. A translation whose sentence has no words is only reported for that.
-- Several `\ft` lines in a sentence are joined by a space, and so is a line with no label that
-  follows a title, a translation or a field. Any other line with no label is kept and reported.
-- A line of parts or meanings with no words to go under is kept as a field, and reported.
+- If both translations come first with no `\ref`, each is reported. A sentence gets at most one
+  report for having a translation label on both sides of its words, and an empty line counts.
+- Several `\ft` lines in a sentence are joined by a space, as are several `\ftn` lines. So is a line
+  with no label that follows a title, a translation or a field. Any other line with no label is kept
+  and reported.
+- A line of parts or meanings with no words to go under is kept as a field, and reported. An extra
+  `\mb` or `\ge` ends its stack. An extra `\gn` doesn't, because of rule 10.
 - A sentence with no words is reported, and so are notes with no sentences, unless they're blank.
 - Lines may end with LF, CR LF or CR. Blank lines, and a byte order mark at the start, are ignored.
 - The booklet has two spaces between words and one between parts. It leaves a gap for a missing
   meaning, leaves out a line that would be empty, and puts a translation in single quotes.
+- The names for `--show` stay the same if the caller changes the labels.
+- What a sentence lacks is listed in the default order of the lines. A placeholder, or a meaning with
+  no part over it, counts as something on its line.

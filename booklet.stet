@@ -22,8 +22,8 @@ pub data Booklet {
   long_lines: List<Int>,
 }
 
-// Writes each story's title, and then each sentence's reference, blocks and translation. Fields are
-// the linguist's own, and are left out.
+// Writes each story's title, and then each sentence's reference, blocks and translations. Fields
+// are the linguist's own, and are left out.
 export fn write_booklet(stories: [Story], layout: Layout = Layout {}) -> Booklet {
   spec are_well_formed = stories.all(story => has_well_formed_words(story))
 
@@ -65,7 +65,8 @@ spec fn sections_of(story: Story, layout: Layout) -> [[u8]] {
 spec fn printed_sentence(sentence: Sentence, layout: Layout) -> [u8] {
   printed_lines(reference_lines(sentence, layout.width))
     + set_apart(wrap_words(sentence.words, layout.width).map(block => printed_block(block, layout)))
-    + printed_lines(translation_lines(sentence, layout.width))
+    + printed_lines(translation_lines(sentence.translation, layout.width))
+    + printed_lines(translation_lines(sentence.second_translation, layout.width))
 }
 
 spec fn printed_block(block: Block, layout: Layout) -> [u8] {
@@ -134,7 +135,8 @@ fn Page.add_sentence(edit self, sentence: Sentence) {
 
   @add_lines(reference_lines(sentence, @layout.width))
   @add_blocks(wrap_words(sentence.words, @layout.width))
-  @add_lines(translation_lines(sentence, @layout.width))
+  @add_lines(translation_lines(sentence.translation_in(:first), @layout.width))
+  @add_lines(translation_lines(sentence.translation_in(:second), @layout.width))
 }
 
 fn Page.add_blocks(edit self, blocks: [Block]) {

@@ -90,3 +90,8 @@ test "any words are printed as they were written" (words: [Text], width: SmallPa
 }
 
 fn items(line: Str) -> List<Str> { line.split_in(ascii_set(" \t")).filter(item => item != "") }
+
+test "the second translation follows the first, in its own quotes" {
+  expect booklet_of("\\tx aa\n\\ftn wan\n\\ft one\n\\tx bb\n\\ftn tu", Layout {}).text
+    == "aa\n‘one’\n‘wan’\n\nbb\n‘tu’\n"
+}

@@ -6,6 +6,7 @@ import ./lines { Line, as_written, is_blank }
 import ./mismatches { Mismatch, Problem }
 import ./stacking { Stacking, WrittenStack, ends_in_words }
 import ./unknown_labels { check_labels, is_known_or_reported }
+import ./words { Language }
 
 // The label of each kind of line, without its backslash.
 pub data Labels {
@@ -20,11 +21,12 @@ pub data Labels {
   // The labels of the caller's own fields, which aren't to be reported as unknown. "nt", "dt" and
   // those that begin with "_" needn't be listed.
   others: List<Text> = [],
+  second_translation: Text = "ftn",
 }
 
-// Returns true if each of the six labels could be written on a line, and means only one thing.
+// Returns true if each kind of line has a label that could be written, and means only one thing.
 pub fn Labels.are_usable(self) -> Bool {
-  spec labels = [@story, @reference, @words, @parts, @meanings, @translation]
+  spec labels = [@story, @reference, @words, @parts, @meanings, @translation, @second_translation]
   claim result == every label in labels {
     label.size > 0
       and (every byte in label.bytes { byte > ' ' and byte != '\\' })
@@ -32,8 +34,11 @@ pub fn Labels.are_usable(self) -> Bool {
   }
 
   claim if result { @translation != @story and @translation != @reference }
+  claim if result {
+    @second_translation != @story and @second_translation != @reference
+  }
 
-  all = [@story, @reference, @words, @parts, @meanings, @translation]
+  all = [@story, @reference, @words, @parts, @meanings, @translation, @second_translation]
   all.all(label => {
     is_one_item = not label.is_empty() and label.bytes.all(byte => byte > ' ' and byte != '\\')
     is_one_item and all.count(other => other == label) == 1
@@ -57,8 +62,25 @@ pub data SentenceOutline {
   reference: Text = "",
   stacks: List<Stack> = [],
   translation: Text = "",
+  second_translation: Text = "",
   fields: List<Field> = [],
   begins_with_translation: Bool = false,
+  // The first line of each translation that comes before the words.
+  early_translations: List<TranslationLine> = [],
+}
+
+pub data TranslationLine { line: Int, language: Language }
+
+fn SentenceOutline.translation_in(self, language: Language) -> edit Text {
+  if language is :first { @translation } else { @second_translation }
+}
+
+fn SentenceOutline.add_translation(edit self, line: Line, language: Language) {
+  append(edit @translation_in(language), line.content())
+  came_early = @early_translations.any(early => early.language == language)
+  if @stacks.is_empty() and not came_early {
+    @early_translations.push(TranslationLine { line: line.number, language })
+  }
 }
 
 pub data StoryOutline {
@@ -118,13 +140,14 @@ pub fn Outline.of(lines: [Line], labels: Labels) -> Outline {
   take reader.outline
 }
 
-type Kind = story | reference | words | parts | meanings | translation | other
+type Kind = story | reference | words | parts | meanings | translation(Language) | other
 
 fn Labels.kind_of(self, label: Str) -> Kind {
   if label == @words { return :words }
   if label == @parts { return :parts }
   if label == @meanings { return :meanings }
-  if label == @translation { return :translation }
+  if label == @translation { return :translation(:first) }
+  if label == @second_translation { return :translation(:second) }
   if label == @reference { return :reference }
   if label == @story { :story } else { :other }
 }
@@ -168,13 +191,13 @@ fn Reader.add(edit self, line: Line, label: Str, labels: Labels) {
     }
     :words => @open_stack = @add_words(line)
     :parts | :meanings => @add_under_words(line, label, kind)
-    :translation => {
+    :translation(language) => {
       if not @is_in_sentence() {
         @begin_sentence(line)
         @last_sentence().begins_with_translation = true
       }
 
-      append(edit @last_sentence().translation, line.content())
+      @last_sentence().add_translation(line, language)
       @is_translated = not @last_sentence().stacks.is_empty()
     }
     :other => @add_field(line, label)
@@ -194,7 +217,8 @@ fn Reader.add_unlabeled(edit self, line: Line) {
 
   match @previous {
     some(:story) => append(edit @last_story().title, line.content())
-    some(:translation) => append(edit @last_sentence().translation, line.content())
+    some(:translation(language)) =>
+      append(edit @last_sentence().translation_in(language), line.content())
     some(:other) => {
       edit field = @fields().last() else panic("the line before was a field")
       append(edit field.text, line.content())
@@ -316,7 +340,9 @@ fn Reader.report_faulty_sentences(edit self, lines: [Line]) {
       if sentence.stacks.is_empty() {
         @outline.mismatches.push(Mismatch { line: sentence.line, problem: :no_words })
       } else if sentence.begins_with_translation {
-        @outline.mismatches.push(Mismatch { line: sentence.line, problem: :early_translation })
+        for early in sentence.early_translations {
+          @outline.mismatches.push(Mismatch { line: early.line, problem: :early_translation })
+        }
       }
     }
   }

@@ -29,14 +29,14 @@ pub fn reference_lines(sentence: Sentence, page: PageWidth) -> List<Text> {
   if sentence.reference.is_empty() { [] } else { wrap_prose("({sentence.reference})", page) }
 }
 
-pub fn translation_lines(sentence: Sentence, page: PageWidth) -> List<Text> {
-  claim if sentence.translation.size == 0 {
+pub fn translation_lines(translation: Str, page: PageWidth) -> List<Text> {
+  claim if translation.size == 0 {
     result.size == 0
   } else {
-    is_wrapped_as("‘".bytes + sentence.translation.bytes + "’".bytes, result, page)
+    is_wrapped_as("‘".bytes + translation.bytes + "’".bytes, result, page)
   }
 
-  if sentence.translation.is_empty() { [] } else { wrap_prose("‘{sentence.translation}’", page) }
+  if translation.is_empty() { [] } else { wrap_prose("‘{translation}’", page) }
 }
 
 // The lines have the text's words, whole and in order, and each fits unless it's a single word.

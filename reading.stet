@@ -153,6 +153,7 @@ fn link_sentence(
     line: outline.line,
     reference: outline.reference,
     translation: outline.translation,
+    second_translation: outline.second_translation,
     fields: outline.fields,
   }
 

@@ -120,3 +120,31 @@ test "a translation may come first only after a reference" {
   expect translations_of(numbered) == ["one", "two"]
   expect reports_of(numbered).is_empty()
 }
+
+fn both_translations_of(text: Str, labels: Labels = Labels {}) -> List<(Text, Text)> {
+  read_notes(text, ReadOptions { labels }).stories[0].sentences
+    .map(sentence => (sentence.translation, sentence.second_translation))
+}
+
+test "a second translation ends its sentence as the first does" {
+  text = "\\tx aa\n\\ftn wan\n\\tx bb\n\\ftn tu"
+  expect both_translations_of(text) == [("", "wan"), ("", "tu")]
+  expect reports_of(text).is_empty()
+}
+
+test "each translation is joined from its own lines" {
+  text = "\\tx aa\n\\ftn wan\ntu\n\\ft one\ntwo\n\\ftn tri"
+  expect both_translations_of(text) == [("one two", "wan tu tri")]
+  expect reports_of(text).is_empty()
+}
+
+test "the caller can choose the second translation's label" {
+  expect both_translations_of("\\tx aa\n\\tp wan\n\\ftn tu", Labels { second_translation: "tp" })
+    == [("", "wan")]
+  expect both_translations_of("", Labels { second_translation: each("", "ft") }) fails :bad_labels
+}
+
+test "each translation that comes first with no reference is reported" {
+  expect read_notes("\\ftn wan\n\\ftn tu\n\\ft one\n\\tx aa").mismatches
+    == [1, 3].map(line => Mismatch { line, problem: :early_translation })
+}

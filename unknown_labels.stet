@@ -48,15 +48,16 @@ pub spec fn is_known_or_reported(
 }
 
 spec fn is_known(label: [u8], labels: Labels) -> Bool {
-  six = [
+  interpreted = [
     labels.story,
     labels.reference,
     labels.words,
     labels.parts,
     labels.meanings,
     labels.translation,
+    labels.second_translation,
   ]
-  (any known in six { known.bytes == label })
+  (any known in interpreted { known.bytes == label })
     or label == "nt"
     or label == "dt"
     or label.first() == '_'

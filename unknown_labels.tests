@@ -2,23 +2,24 @@ import ./mismatches { UnknownLabel }
 import ./reading { ReadOptions, read_notes }
 
 // These are for a caller whose words are labeled "t", and who lists no others.
-table Sample  | label: Str   | needs_listing: Bool {
-  story       | "id"         | false
-  reference   | "ref"        | false
-  words       | "t"          | false
-  parts       | "mb"         | false
-  meanings    | "ge"         | false
-  translation | "ft"         | false
-  note        | "nt"         | false
-  date        | "dt"         | false
-  header      | "_sh"        | false
-  hidden      | "sp\u{200b}" | false
-  replaced    | "tx"         | true
-  speaker     | "sp"         | true
-  capitals    | "NT"         | true
-  longer      | "nt_"        | true
-  foreign     | "ŋ"          | true
-  empty       | ""           | true
+table Sample         | label: Str   | needs_listing: Bool {
+  story              | "id"         | false
+  reference          | "ref"        | false
+  words              | "t"          | false
+  parts              | "mb"         | false
+  meanings           | "ge"         | false
+  translation        | "ft"         | false
+  second_translation | "ftn"        | false
+  note               | "nt"         | false
+  date               | "dt"         | false
+  header             | "_sh"        | false
+  hidden             | "sp\u{200b}" | false
+  replaced           | "tx"         | true
+  speaker            | "sp"         | true
+  capitals           | "NT"         | true
+  longer             | "nt_"        | true
+  foreign            | "ŋ"          | true
+  empty              | ""           | true
 }
 
 test "each unknown label is reported once, with its first line and its number of lines" (
@@ -41,7 +42,7 @@ test "each unknown label is reported once, with its first line and its number of
   notes = read_notes(text, ReadOptions { labels })
   expect notes.mismatches.filter(found => found.problem is :unknown_label(_)) == expected
 
-  // Listing a label changes nothing that's read, even if it's one of the six.
+  // Listing a label changes nothing that's read, even if it's one that the reader interprets.
   unlisted = read_notes(text, ReadOptions { labels: Labels { words: "t" } })
   expect notes.header == unlisted.header and notes.stories == unlisted.stories
 }

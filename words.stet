@@ -3,6 +3,9 @@
 import unicode
 import ./pieces { count_with_next_byte, pieces, pieces_of_trimmed }
 
+// Which of the two languages a meaning or a translation is in.
+pub type Language = first | second
+
 // One part of a word, with the meanings that were written under it. It should have exactly one.
 pub data Part { text: Text, meanings: List<Text> }
 

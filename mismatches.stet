@@ -32,6 +32,9 @@ pub type Problem =
   // A translation comes before the words of a sentence that has no reference line. Nothing then
   // shows where the sentence ends, so it may have been given the next one's translation too.
   | early_translation
+  // A sentence has the same translation label before and after its words. The lines are joined, but
+  // this one may belong to a next sentence whose reference line was forgotten.
+  | repeated_translation
 
 // `line` is a line of the notes, where the first is 1.
 pub data Mismatch { line: Int, problem: Problem }
@@ -57,6 +60,7 @@ export fn Mismatch.describe(self) -> Text {
     }
     :early_translation =>
       "this translation comes before its words, in a sentence with no reference line"
+    :repeated_translation => "this sentence has a translation both before and after its words"
   }
 }
 

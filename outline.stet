@@ -67,6 +67,8 @@ pub data SentenceOutline {
   begins_with_translation: Bool = false,
   // The first line of each translation that comes before the words.
   early_translations: List<TranslationLine> = [],
+  // The first line after the words that adds to one of those.
+  repeated_translation: Int? = none,
 }
 
 pub data TranslationLine { line: Int, language: Language }
@@ -80,6 +82,8 @@ fn SentenceOutline.add_translation(edit self, line: Line, language: Language) {
   came_early = @early_translations.any(early => early.language == language)
   if @stacks.is_empty() and not came_early {
     @early_translations.push(TranslationLine { line: line.number, language })
+  } else if not @stacks.is_empty() and came_early and @repeated_translation is none {
+    @repeated_translation = line.number
   }
 }
 
@@ -343,6 +347,8 @@ fn Reader.report_faulty_sentences(edit self, lines: [Line]) {
         for early in sentence.early_translations {
           @outline.mismatches.push(Mismatch { line: early.line, problem: :early_translation })
         }
+      } else if sentence.repeated_translation is some(line) {
+        @outline.mismatches.push(Mismatch { line, problem: :repeated_translation })
       }
     }
   }

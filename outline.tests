@@ -86,9 +86,17 @@ table SampleLine    | text: Str {
   parts             | "/mb a"
   translation       | "/ft x"
   empty_translation | "/ft"
+  second            | "/ftn z"
+  empty_second      | "/ftn"
   note              | "/nt y"
   unlabeled         | "b"
 }
+
+// The lines that give each of the two translations.
+const translation_samples: [[SampleLine; 2]; 2] = [
+  [:translation, :empty_translation],
+  [:second, :empty_second],
+]
 
 test "in any order of lines, a translation is reported just if it's first and has no reference" (
   samples: [SampleLine],
@@ -101,12 +109,43 @@ test "in any order of lines, a translation is reported just if it's first and ha
       first_stack = sentence.stacks.first() else continue
       before_words = samples[sentence.line - 1..first_stack.words.number - 1]
       if before_words.any(sample => sample is :reference | :empty_reference) { continue }
-      at = before_words.find_where(sample => sample is :translation | :empty_translation)
-        else continue
-      expected.push(sentence.line + at)
+      for alike in translation_samples {
+        at = before_words.find_where(sample => alike.has(sample)) else continue
+        expected.push(sentence.line + at)
+      }
     }
   }
 
   reported = outline.mismatches.filter(found => found.problem is :early_translation)
+  expect reported.map(found => found.line) == expected.sorted()
+}
+
+test "in any order of lines, a sentence is reported once for a label on both sides of its words" (
+  samples: [SampleLine],
+) {
+  notes = notes_of(samples.map(sample => sample.text).join("|"))
+  outline = Outline.of(split_lines(notes), Labels {})
+  var expected = List<Int>()
+  for sentence in outline.stories.flat_map(story => story.sentences) {
+    words_line = sentence.stacks.first()?.words.number else continue
+    before_words = samples[sentence.line - 1..words_line - 1]
+    if before_words.first() is not some(:reference | :empty_reference) { continue }
+
+    var is_translated = false
+    for at in words_line..samples.size {
+      if samples[at] is :story | :reference | :empty_reference { break }
+      if samples[at] is :words and is_translated { break }
+      alike = translation_samples.first_where(pair => pair.has(samples[at])) else continue
+      is_translated = true
+      if before_words.any(sample => alike.has(sample)) {
+        expected.push(at + 1)
+        break
+      }
+    }
+  }
+
+  reported = outline.mismatches.filter(found => found.problem is :repeated_translation)
   expect reported.map(found => found.line) == expected
 }
+
+expect problems("/ref 1|/ft x|/ftn z|/tx a|/ftn z|/ft x|/ftn z") == [(5, :repeated_translation)]

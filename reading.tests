@@ -148,3 +148,10 @@ test "each translation that comes first with no reference is reported" {
   expect read_notes("\\ftn wan\n\\ftn tu\n\\ft one\n\\tx aa").mismatches
     == [1, 3].map(line => Mismatch { line, problem: :early_translation })
 }
+
+test "a translation on both sides of the words is reported, unless the languages differ" {
+  text = "\\ref 1\n\\ft one\n\\tx aa\n\\ft two\n\\tx bb"
+  expect translations_of(text) == ["one two", ""]
+  expect reports_of(text) == ["4: this sentence has a translation both before and after its words"]
+  expect reports_of(text.replace("\\ft one", "\\ftn wan")).is_empty()
+}

@@ -11,6 +11,10 @@ pub data FlaggedWord {
   meaning_count: Int,
 }
 
+pub fn FlaggedWord.of(word: Word, position: Int, flag: Flag, meaning_count: Int) -> FlaggedWord {
+  FlaggedWord { text: word.text, position, flag, part_count: word.part_count(), meaning_count }
+}
+
 // A label, without its backslash, and how many lines of the notes have it.
 pub data UnknownLabel { label: Text, line_count: Int }
 
@@ -35,21 +39,29 @@ pub type Problem =
   // A sentence has the same translation label before and after its words. The lines are joined, but
   // this one may belong to a next sentence whose reference line was forgotten.
   | repeated_translation
+  // A word has a second flag. The count of meanings is that of its second meanings.
+  | second_flagged_word(FlaggedWord)
 
 // `line` is a line of the notes, where the first is 1.
 pub data Mismatch { line: Int, problem: Problem }
 
-// If the word is flagged, a mismatch names it and its flag.
+// For each flag that the word has, a mismatch names the word, that flag and its language.
 pub spec fn is_reported(word: Word, mismatches: [Mismatch]) -> Bool {
-  word.flag is none or any mismatch in mismatches {
+  (word.flag is none or any mismatch in mismatches {
     mismatch.problem is :flagged_word(named) and named.text == word.text and word.flag == named.flag
-  }
+  })
+    and (word.second_flag is none or any mismatch in mismatches {
+      mismatch.problem is :second_flagged_word(named)
+        and named.text == word.text
+        and word.second_flag == named.flag
+    })
 }
 
 // Says what's wrong in a sentence, without the line's number.
 export fn Mismatch.describe(self) -> Text {
   match @problem {
-    :flagged_word(word) => "word {word.position}, \"{word.text}\", {word.complaint()}"
+    :flagged_word(word) => word.describe()
+    :second_flagged_word(word) => "in the second meanings, {word.describe()}"
     :stray_line => "these parts or meanings have no line of words above them"
     :missing_label => "this line has no label"
     :no_words => "no line of words follows"
@@ -63,6 +75,8 @@ export fn Mismatch.describe(self) -> Text {
     :repeated_translation => "this sentence has a translation both before and after its words"
   }
 }
+
+fn FlaggedWord.describe(self) -> Text { "word {@position}, \"{@text}\", {@complaint()}" }
 
 fn FlaggedWord.complaint(self) -> Text {
   match @flag {

@@ -34,7 +34,7 @@ pub data Notes {
   // The fields that come before the first story.
   header: List<Field>,
   stories: List<Story>,
-  // In the order of their lines. Each flagged word has one.
+  // In the order of their lines. A word has one for each of its flags.
   mismatches: List<Mismatch>,
 }
 

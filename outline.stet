@@ -21,12 +21,22 @@ pub data Labels {
   // The labels of the caller's own fields, which aren't to be reported as unknown. "nt", "dt" and
   // those that begin with "_" needn't be listed.
   others: List<Text> = [],
+  second_meanings: Text = "gn",
   second_translation: Text = "ftn",
 }
 
 // Returns true if each kind of line has a label that could be written, and means only one thing.
 pub fn Labels.are_usable(self) -> Bool {
-  spec labels = [@story, @reference, @words, @parts, @meanings, @translation, @second_translation]
+  spec labels = [
+    @story,
+    @reference,
+    @words,
+    @parts,
+    @meanings,
+    @translation,
+    @second_meanings,
+    @second_translation,
+  ]
   claim result == every label in labels {
     label.size > 0
       and (every byte in label.bytes { byte > ' ' and byte != '\\' })
@@ -38,7 +48,16 @@ pub fn Labels.are_usable(self) -> Bool {
     @second_translation != @story and @second_translation != @reference
   }
 
-  all = [@story, @reference, @words, @parts, @meanings, @translation, @second_translation]
+  all = [
+    @story,
+    @reference,
+    @words,
+    @parts,
+    @meanings,
+    @translation,
+    @second_meanings,
+    @second_translation,
+  ]
   all.all(label => {
     is_one_item = not label.is_empty() and label.bytes.all(byte => byte > ' ' and byte != '\\')
     is_one_item and all.count(other => other == label) == 1
@@ -55,6 +74,14 @@ pub data Stack {
   meanings: Line? = none,
   // Whether one of those goes on in a line with no label, whose columns can't be known.
   is_broken: Bool = false,
+  second_meanings: Line? = none,
+  // The same, for the words, the parts and the second meanings.
+  is_second_broken: Bool = false,
+}
+
+// The stack with its second meanings in place of the first.
+pub fn Stack.in_second_language(self) -> Stack {
+  Stack { words: @words, parts: @parts, meanings: @second_meanings, is_broken: @is_second_broken }
 }
 
 pub data SentenceOutline {
@@ -100,6 +127,7 @@ pub spec fn Stack.written(self) -> WrittenStack {
     words: @words.written(),
     parts: if @parts is some(line) { line.written() } else { none },
     meanings: if @meanings is some(line) { line.written() } else { none },
+    second_meanings: if @second_meanings is some(line) { line.written() } else { none },
   }
 }
 
@@ -144,12 +172,21 @@ pub fn Outline.of(lines: [Line], labels: Labels) -> Outline {
   take reader.outline
 }
 
-type Kind = story | reference | words | parts | meanings | translation(Language) | other
+type Kind =
+  | story
+  | reference
+  | words
+  | parts
+  | meanings
+  | second_meanings
+  | translation(Language)
+  | other
 
 fn Labels.kind_of(self, label: Str) -> Kind {
   if label == @words { return :words }
   if label == @parts { return :parts }
   if label == @meanings { return :meanings }
+  if label == @second_meanings { return :second_meanings }
   if label == @translation { return :translation(:first) }
   if label == @second_translation { return :translation(:second) }
   if label == @reference { return :reference }
@@ -167,7 +204,7 @@ pub fn Labels.knows(self, label: Str) -> Bool {
 
 type Reader {
   outline: Outline,
-  // The kind of the last line that had a label.
+  // The kind of the last line that had a label, unless that was a stray line of second meanings.
   previous: Kind? = none,
   // Which stack of the last sentence can still take parts and meanings.
   open_stack: Int? = none,
@@ -195,6 +232,7 @@ fn Reader.add(edit self, line: Line, label: Str, labels: Labels) {
     }
     :words => @open_stack = @add_words(line)
     :parts | :meanings => @add_under_words(line, label, kind)
+    :second_meanings => @add_second_meanings(line, label)
     :translation(language) => {
       if not @is_in_sentence() {
         @begin_sentence(line)
@@ -217,8 +255,7 @@ fn Reader.add_unlabeled(edit self, line: Line) {
   claim @stacking()
     == if @previous == :words { earlier.with_words(line.written()) } else { earlier }
 
-  if @previous is some(:words | :parts | :meanings) { @note_break() }
-
+  @note_break()
   match @previous {
     some(:story) => append(edit @last_story().title, line.content())
     some(:translation(language)) =>
@@ -231,7 +268,7 @@ fn Reader.add_unlabeled(edit self, line: Line) {
       _ = @add_words(line)
       @report(line.number, :missing_label)
     }
-    some(:reference | :parts | :meanings) | none => {
+    some(:reference | :parts | :meanings | :second_meanings) | none => {
       @add_field(line, "")
       @report(line.number, :missing_label)
     }
@@ -242,7 +279,11 @@ fn Reader.note_break(edit self) {
   proved require @is_valid()
   claim @stacks_like(old self)
 
-  if @open_stack is some(index) { @last_sentence().stacks[index].is_broken = true }
+  index = @open_stack else return
+  kind = @previous else return
+  edit stack = @last_sentence().stacks[index]
+  if kind is :words | :parts | :meanings { stack.is_broken = true }
+  if kind is :words | :parts | :second_meanings { stack.is_second_broken = true }
 }
 
 fn append(edit text: Text, more: Str) {
@@ -291,6 +332,27 @@ fn Reader.add_under_words(edit self, line: Line, label: Str, kind: Kind) {
   // The words that this line was under are missing, so the lines after it aren't the stack's
   // either.
   @open_stack = none
+  @add_field(line, label)
+  @report(line.number, :stray_line)
+}
+
+fn Reader.add_second_meanings(edit self, line: Line, label: Str) {
+  from line
+  proved require @is_valid(), @previous != :words
+  claim @is_valid() and @previous != :words
+  claim @stacking() == (old self).stacking().with_second_meanings(line.written())
+
+  if line.content().is_empty() { return }
+  if @open_stack is some(index) {
+    edit stack = @last_sentence().stacks[index]
+    if stack.second_meanings is none {
+      stack.second_meanings = line
+      return
+    }
+  }
+
+  // The stack stays open, or this line would take away the parts and first meanings that follow it.
+  @previous = none
   @add_field(line, label)
   @report(line.number, :stray_line)
 }

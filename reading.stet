@@ -182,15 +182,14 @@ fn report_flags(words: [Word], line: Int, edit mismatches: List<Mismatch>) {
   claim (old mismatches).is_prefix_of(mismatches)
 
   for at, word in words {
-    flag = word.flag else continue
-    flagged = FlaggedWord {
-      text: word.text,
-      position: at + 1,
-      flag,
-      part_count: word.part_count(),
-      meaning_count: word.meaning_count(),
+    if word.flag is some(flag) {
+      flagged = FlaggedWord.of(word, at + 1, flag, word.meaning_count())
+      mismatches.push(Mismatch { line, problem: :flagged_word(flagged) })
     }
 
-    mismatches.push(Mismatch { line, problem: :flagged_word(flagged) })
+    if word.second_flag is some(flag) {
+      flagged = FlaggedWord.of(word, at + 1, flag, word.second_meaning_count())
+      mismatches.push(Mismatch { line, problem: :second_flagged_word(flagged) })
+    }
   }
 }

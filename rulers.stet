@@ -182,6 +182,13 @@ pub fn Survey.link(self, stack: Stack) -> (List<Word>, Counting) {
   prove every at, grid in grids { grid.placement() == @rulers[at].place(stack.written()) }
   prove grids[chosen].placement().is_linked_as(words)
 
+  if stack.second_meanings is not none {
+    second_stack = stack.in_second_language()
+    var seconds = @rulers[chosen].grid(second_stack).link()
+    doubt_unknown_columns(edit seconds, second_stack)
+    for at, linked in seconds { words[at].set_second_meanings(linked) }
+  }
+
   (words, @rulers[chosen].counting)
 }
 

@@ -20,7 +20,12 @@ pub spec fn ends_in_words(lines: [WrittenLine], labels: Labels) -> Bool {
   label == labels.words.bytes
 }
 
-pub spec data WrittenStack { words: WrittenLine, parts: WrittenLine?, meanings: WrittenLine? }
+pub spec data WrittenStack {
+  words: WrittenLine,
+  parts: WrittenLine?,
+  meanings: WrittenLine?,
+  second_meanings: WrittenLine?,
+}
 
 pub spec fn WrittenStack.spoken(self) -> [[u8]] { pieces(@words.rest, blanks) }
 
@@ -47,6 +52,8 @@ pub spec fn Stacking.with_labeled(
     }
   } else if label == labels.parts.bytes or label == labels.meanings.bytes {
     @with_line_under(line, label == labels.parts.bytes)
+  } else if label == labels.second_meanings.bytes {
+    @with_second_meanings(line)
   } else if label == labels.story.bytes or label == labels.reference.bytes {
     @closed()
   } else {
@@ -56,7 +63,8 @@ pub spec fn Stacking.with_labeled(
 
 pub spec fn Stacking.with_words(self, line: WrittenLine) -> Stacking {
   if is_blank(line.rest) { return self }
-  Stacking { ..self, stacks: @stacks + [WrittenStack { words: line, parts: none, meanings: none }] }
+  stack = WrittenStack { words: line, parts: none, meanings: none, second_meanings: none }
+  Stacking { ..self, stacks: @stacks + [stack] }
 }
 
 // A stack has one line of each kind, and a second one closes it.
@@ -70,6 +78,17 @@ pub spec fn Stacking.with_line_under(self, line: WrittenLine, is_parts: Bool) ->
     Stacking { ..self, stacks: @stacks.with_item_at(at, WrittenStack { ..stack, meanings: line }) }
   } else {
     @closed()
+  }
+}
+
+// An extra line of second meanings changes nothing.
+pub spec fn Stacking.with_second_meanings(self, line: WrittenLine) -> Stacking {
+  at = @open else return self
+  stack = @stacks.get(at) else return self
+  if is_blank(line.rest) or stack.second_meanings is not none { return self }
+  Stacking {
+    ..self,
+    stacks: @stacks.with_item_at(at, WrittenStack { ..stack, second_meanings: line }),
   }
 }
 

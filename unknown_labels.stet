@@ -55,6 +55,7 @@ spec fn is_known(label: [u8], labels: Labels) -> Bool {
     labels.parts,
     labels.meanings,
     labels.translation,
+    labels.second_meanings,
     labels.second_translation,
   ]
   (any known in interpreted { known.bytes == label })

@@ -9,6 +9,7 @@ table Sample         | label: Str   | needs_listing: Bool {
   parts              | "mb"         | false
   meanings           | "ge"         | false
   translation        | "ft"         | false
+  second_meanings    | "gn"         | false
   second_translation | "ftn"        | false
   note               | "nt"         | false
   date               | "dt"         | false

@@ -6,8 +6,13 @@ import ./pieces { count_with_next_byte, pieces, pieces_of_trimmed }
 // Which of the two languages a meaning or a translation is in.
 pub type Language = first | second
 
-// One part of a word, with the meanings that were written under it. It should have exactly one.
-pub data Part { text: Text, meanings: List<Text> }
+// One part of a word, with the meanings that were written under it. It should have exactly one in
+// each language.
+pub data Part { text: Text, meanings: List<Text>, second_meanings: List<Text> = [] }
+
+pub fn Part.meanings_in(self, language: Language) -> [Text] {
+  if language is :first { @meanings } else { @second_meanings }
+}
 
 // Why a word needs to be looked at. A word gets the first of these that applies, except that doubt
 // about the counting doesn't replace `out_of_line`.
@@ -31,6 +36,26 @@ pub data Word {
   // Meanings that were written under this word, but before any of its parts.
   unlinked_meanings: List<Text> = [],
   flag: Flag? = none,
+  unlinked_second_meanings: List<Text> = [],
+  // The flag for its second meanings. It's none if its stack has no line of those.
+  second_flag: Flag? = none,
+}
+
+pub fn Word.unlinked_in(self, language: Language) -> [Text] {
+  if language is :first { @unlinked_meanings } else { @unlinked_second_meanings }
+}
+
+pub fn Word.flag_in(self, language: Language) -> Flag? {
+  if language is :first { @flag } else { @second_flag }
+}
+
+// `linked` is the same word, linked to the line of second meanings as if that were its only one.
+pub fn Word.set_second_meanings(edit self, linked: Word) {
+  require linked.parts.size == @parts.size
+
+  for at in 0..@parts.size { @parts[at].second_meanings = linked.parts[at].meanings }
+  @unlinked_second_meanings = linked.unlinked_meanings
+  @second_flag = linked.flag
 }
 
 // How many parts the word has, where "mi-pela" counts as two.
@@ -39,6 +64,12 @@ export fn Word.part_count(self) -> Int { @parts.sum(part => piece_count(part.tex
 // How many meanings the word has, where "1-PL" counts as two.
 export fn Word.meaning_count(self) -> Int {
   @unlinked_meanings.sum(piece_count) + @parts.sum(part => part.meanings.sum(piece_count))
+}
+
+// How many second meanings the word has, counted in the same way.
+export fn Word.second_meaning_count(self) -> Int {
+  @unlinked_second_meanings.sum(piece_count)
+    + @parts.sum(part => part.second_meanings.sum(piece_count))
 }
 
 pub spec fn Word.is_flagged_by_meanings(self) -> Bool {

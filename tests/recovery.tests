@@ -68,6 +68,8 @@ type Scrap =
   | words
   | parts
   | meanings
+  | second_meanings
+  | second_translation
   | reference
   | story
   | translation
@@ -79,18 +81,20 @@ type Scrap =
   | eng
 
 table scrap_text(scrap: Scrap) -> Str {
-  :words       => "\n\\tx "
-  :parts       => "\n\\mb "
-  :meanings    => "\n\\ge "
-  :reference   => "\n\\ref "
-  :story       => "\n\\id "
-  :translation => "\n\\ft "
-  :note        => "\n\\nt "
-  :line_end    => "\n"
-  :space       => " "
-  :tab         => "\t"
-  :letter      => "q"
-  :eng         => "ŋ"
+  :words              => "\n\\tx "
+  :parts              => "\n\\mb "
+  :meanings           => "\n\\ge "
+  :second_meanings    => "\n\\gn "
+  :second_translation => "\n\\ftn "
+  :reference          => "\n\\ref "
+  :story              => "\n\\id "
+  :translation        => "\n\\ft "
+  :note               => "\n\\nt "
+  :line_end           => "\n"
+  :space              => " "
+  :tab                => "\t"
+  :letter             => "q"
+  :eng                => "ŋ"
 }
 
 test "however jumbled the lines are, none of their text is lost" (scraps: [Scrap]) {
@@ -101,11 +105,13 @@ test "however jumbled the lines are, none of their text is lost" (scraps: [Scrap
     kept.push(story.title)
     for field in story.fields { kept.push(field.text) }
     for sentence in story.sentences {
-      kept.push(sentence.reference + sentence.translation)
+      kept.push(sentence.reference + sentence.translation + sentence.second_translation)
       for field in sentence.fields { kept.push(field.text) }
       for word in sentence.words {
-        kept.push(word.text + word.unlinked_meanings.join(""))
-        for part in word.parts { kept.push(part.text + part.meanings.join("")) }
+        kept.push(word.text + (word.unlinked_meanings + word.unlinked_second_meanings).join(""))
+        for part in word.parts {
+          kept.push(part.text + (part.meanings + part.second_meanings).join(""))
+        }
       }
     }
   }

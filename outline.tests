@@ -126,17 +126,15 @@ test "in any order of lines, a sentence is reported once for a label on both sid
   notes = notes_of(samples.map(sample => sample.text).join("|"))
   outline = Outline.of(split_lines(notes), Labels {})
   var expected = List<Int>()
-  for sentence in outline.stories.flat_map(story => story.sentences) {
+  sentences = outline.stories.flat_map(story => story.sentences)
+  for index, sentence in sentences {
     words_line = sentence.stacks.first()?.words.number else continue
     before_words = samples[sentence.line - 1..words_line - 1]
     if before_words.first() is not some(:reference | :empty_reference) { continue }
 
-    var is_translated = false
     for at in words_line..samples.size {
-      if samples[at] is :story | :reference | :empty_reference { break }
-      if samples[at] is :words and is_translated { break }
+      if sentences.get(index + 1)?.line == at + 1 { break }
       alike = translation_samples.first_where(pair => pair.has(samples[at])) else continue
-      is_translated = true
       if before_words.any(sample => alike.has(sample)) {
         expected.push(at + 1)
         break

@@ -8,7 +8,12 @@ import ./words { Language, Word }
 
 // How one line of words, and the lines under it, were aligned. Where the counting makes no
 // difference, as on plain ASCII, it's the one that the rest of the notes favor, or else characters.
-pub data Alignment { line: Int, counting: Counting }
+pub data Alignment {
+  line: Int,
+  counting: Counting,
+  // How its second meanings were aligned under the parts, if it has a line of those.
+  second_counting: Counting? = none,
+}
 
 // A reference or a translation that's missing is empty.
 pub data Sentence {

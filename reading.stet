@@ -13,7 +13,8 @@ import ./outline {
   Labels, Outline, SentenceOutline, StoryOutline, stacks_of_sentences, stacks_of_stories,
 }
 import ./placement { are_texts_of, before_all, is_made_of, share_of, under }
-import ./rulers { Ruler, Survey, candidate_rulers, is_read_as }
+import ./rulers { Ruler, candidate_rulers, is_read_as }
+import ./second_meanings { Surveys }
 import ./stacking { Stacking, WrittenStack, spoken_words, stacks_hold_the_spoken_words }
 import ./typesetting { are_items, is_well_formed }
 import ./unknown_labels { is_known_or_reported }
@@ -58,7 +59,7 @@ export fn read_notes(text: [u8], options: ReadOptions = ReadOptions {}) -> Notes
       Stacking.of(written, options.labels).stacks,
       all_words(result.stories),
       all_alignments(result.stories),
-      candidate_rulers(options.labels, options.counting),
+      candidate_rulers(options.labels, options.counting, :first),
     )
   }
 
@@ -86,22 +87,26 @@ export fn read_notes(text: [u8], options: ReadOptions = ReadOptions {}) -> Notes
   if not options.labels.are_usable() { fail :bad_labels }
   lines = split_lines(text) catch e { fail ReadError.not_utf8(e.line) }
   outline = Outline.of(lines, options.labels)
-  survey = Survey.of(outline, candidate_rulers(options.labels, options.counting))
+  surveys = Surveys.of(
+    outline,
+    candidate_rulers(options.labels, options.counting, :first),
+    candidate_rulers(options.labels, options.counting, :second),
+  )
 
   spec outlines = outline.stories
   var mismatches = outline.mismatches
   stories = outline.stories.map(story => Story {
     title: story.title,
     fields: story.fields,
-    sentences: story.sentences.map(sentence => link_sentence(sentence, survey, edit mismatches)),
+    sentences: story.sentences.map(sentence => link_sentence(sentence, surveys, edit mismatches)),
   })
 
-  proof stories_are_read(outlines, stories, survey.rulers)
+  proof stories_are_read(outlines, stories, surveys.first.rulers)
   proof words_are_spoken(
     stacks_of_stories(outlines),
     all_words(stories),
     all_alignments(stories),
-    survey.rulers,
+    surveys.first.rulers,
   )
   proof stacks_hold_the_spoken_words(written, options.labels)
 
@@ -138,7 +143,7 @@ spec fn are_read_as(
 
 fn link_sentence(
   outline: SentenceOutline,
-  survey: Survey,
+  surveys: Surveys,
   edit mismatches: List<Mismatch>,
 ) -> Sentence {
   claim every word in result.words {
@@ -147,7 +152,7 @@ fn link_sentence(
 
   claim (old mismatches).is_prefix_of(mismatches)
   claim every word in result.words { is_well_formed(word) }
-  claim are_read_as(outline.written_stacks(), result.words, result.alignments, survey.rulers)
+  claim are_read_as(outline.written_stacks(), result.words, result.alignments, surveys.first.rulers)
 
   var sentence = Sentence {
     line: outline.line,
@@ -163,14 +168,14 @@ fn link_sentence(
       outline.written_stacks()[..at],
       sentence.words,
       sentence.alignments,
-      survey.rulers,
+      surveys.first.rulers,
     )
 
-    (words, counting) = survey.link(stack)
-    proof stack_is_spoken(stack.written(), words, counting, survey.rulers)
-    proof stack_is_well_formed(stack.written(), words, counting, survey.rulers)
+    (words, alignment) = surveys.link(stack)
+    proof stack_is_spoken(stack.written(), words, alignment.counting, surveys.first.rulers)
+    proof stack_is_well_formed(stack.written(), words, alignment.counting, surveys.first.rulers)
     report_flags(words, stack.words.number, edit mismatches)
-    sentence.alignments.push(Alignment { line: stack.words.number, counting })
+    sentence.alignments.push(alignment)
     sentence.words.append(words)
   }
 

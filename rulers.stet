@@ -10,25 +10,25 @@ import ./links { Fit, Grid }
 import ./outline { Labels, Outline, Stack }
 import ./placement { Placement }
 import ./stacking { WrittenStack }
-import ./words { Word }
+import ./words { Language, Word }
 
 // One way of numbering columns. Toolbox counts from the end of a line's label, and a person counts
 // from the edge of the screen.
 pub data Ruler { counting: Counting, counts_label: Bool }
 
 // Lists the rulers to try. Of two that the file favors equally, the earlier is preferred.
-pub fn candidate_rulers(labels: Labels, counting: Counting?) -> List<Ruler> {
+pub fn candidate_rulers(labels: Labels, counting: Counting?, language: Language) -> List<Ruler> {
   claim every ruler: Ruler {
     result.has(ruler)
       == ((counting is none or counting == ruler.counting)
-        and (ruler.counts_label or are_uneven(labels, ruler.counting)))
+        and (ruler.counts_label or are_uneven(labels, ruler.counting, language)))
   }
 
   var rulers = List<Ruler>()
   for candidate in Counting.all {
     if counting is some(given) and given != candidate { continue }
     rulers.push(Ruler { counting: candidate, counts_label: true })
-    if are_uneven(labels, candidate) {
+    if are_uneven(labels, candidate, language) {
       rulers.push(Ruler { counting: candidate, counts_label: false })
     }
   }
@@ -37,14 +37,16 @@ pub fn candidate_rulers(labels: Labels, counting: Counting?) -> List<Ruler> {
 }
 
 // Labels of one length move every line alike.
-fn are_uneven(labels: Labels, counting: Counting) -> Bool {
+fn are_uneven(labels: Labels, counting: Counting, language: Language) -> Bool {
+  spec third = if language is :first { labels.meanings } else { labels.second_meanings }
   claim result
     == not (counting.columns_of(labels.words.bytes)
       == counting.columns_of(labels.parts.bytes)
-      == counting.columns_of(labels.meanings.bytes))
+      == counting.columns_of(third.bytes))
 
+  meanings = if language is :first { labels.meanings } else { labels.second_meanings }
   width = counting.width(labels.words)
-  counting.width(labels.parts) != width or counting.width(labels.meanings) != width
+  counting.width(labels.parts) != width or counting.width(meanings) != width
 }
 
 // Where the stack's items are, by this ruler.
@@ -65,7 +67,7 @@ pub spec fn Ruler.first_column(self, line: WrittenLine) -> Int {
   if @counts_label { items_on(line.prefix, 0, @counting).last()?.end else 0 } else { 0 }
 }
 
-fn Ruler.grid(self, stack: Stack) -> Grid {
+pub fn Ruler.grid(self, stack: Stack) -> Grid {
   claim result.is_left_to_right()
   claim result.placement() == @place(stack.written())
 
@@ -85,24 +87,29 @@ fn Ruler.tokens(self, line: Line) -> List<Token> {
 pub type Survey {
   pub readonly rulers: List<Ruler>,
   // How often each ruler fits a stack better than another ruler does.
-  wins: List<Int>,
+  pub readonly wins: List<Int>,
 }
 
 pub fn Survey.of(outline: Outline, rulers: [Ruler]) -> Survey {
   claim result.rulers == rulers
 
-  var survey = Survey { rulers, wins: List.filled(rulers.size, 0) }
+  var survey = Survey.new(rulers)
   for story in outline.stories {
     for sentence in story.sentences {
-      for stack in sentence.stacks { survey.add(stack) }
+      for stack in sentence.stacks { survey.add(ruler => ruler.grid(stack).fit()) }
     }
   }
 
   survey
 }
 
-fn Survey.add(edit self, stack: Stack) {
-  misfits = @rulers.map(ruler => ruler.grid(stack).fit().misfit_count)
+pub fn Survey.new(rulers: [Ruler]) -> Survey {
+  Survey { rulers, wins: List.filled(rulers.size, 0) }
+}
+
+// Counts one stack.
+pub fn Survey.add(edit self, fit_by: fn(Ruler) -> Fit) {
+  misfits = @rulers.map(ruler => fit_by(ruler).misfit_count)
   for at, own in misfits { @wins[at] += misfits.count(other => own < other) }
 }
 
@@ -134,10 +141,10 @@ spec fn agree_or_are_flagged(words: [Word], placement: Placement) -> Bool {
   every at, word in words { placement.has_word(at, word) or word.flag is not none }
 }
 
-// Links a stack by the ruler that fits it best, and says what that one counts.
-pub fn Survey.link(self, stack: Stack) -> (List<Word>, Counting) {
+// Links a stack's first meanings by the ruler that fits them best, and says which that is.
+pub fn Survey.link(self, stack: Stack) -> (List<Word>, Verdict) {
   claim every word in result.0 { word.is_flagged_by_meanings() }
-  claim is_read_as(stack.written(), result.0, result.1, @rulers)
+  claim is_read_as(stack.written(), result.0, @rulers[result.1.chosen].counting, @rulers)
 
   // A tie is flagged even if the stack lines up badly.
   spec scores = @rulers.map(ruler => ruler.grid(stack).fit().misfit_count)
@@ -147,68 +154,68 @@ pub fn Survey.link(self, stack: Stack) -> (List<Word>, Counting) {
     }
   }
 
-  grids = @rulers.map(ruler => ruler.grid(stack))
+  verdict = @judge(stack)
+  words = verdict.link(stack)
+  (words, verdict)
+}
+
+pub fn Survey.judge(self, stack: Stack) -> Verdict {
+  Verdict.of(@rulers.map(ruler => ruler.grid(stack)), @wins)
+}
+
+// How each ruler does on one stack, and the index of the one that it's linked by.
+pub data Verdict { grids: List<Grid>, fits: List<Fit>, are_ruled_out: List<Bool>, chosen: Int }
+
+// `favor` has a number for each grid, which is higher for a ruler that's likelier in this file.
+pub fn Verdict.of(take grids: List<Grid>, favor: [Int]) -> Verdict {
   fits = grids.map(grid => grid.fit())
-  ranks = List.filled_by(grids.size, at => rank_of(fits[at], @wins[at]))
+  ranks = List.filled_by(grids.size, at => rank_of(fits[at], favor[at]))
   chosen = ranks.find_min_by(rank => rank) else panic("there's always a ruler to try")
-
-  var words = grids[chosen].link()
-  prove every at, grid in grids {
-    grid.placement().words.map(item => item.text) == stack.written().spoken()
-  } by {
-    items_are_pieces(
-      stack.words.rest.bytes,
-      @rulers[at].first_column(stack.words.written()),
-      @rulers[at].counting,
-    )
-  }
-
   are_ruled_out = List.filled_by(
     grids.size,
-    at => rules_out(fits[chosen], fits[at], is_favored: @wins[chosen] >= @wins[at]),
+    at => rules_out(fits[chosen], fits[at], is_favored: favor[chosen] >= favor[at]),
   )
 
-  for rival, grid in grids {
+  Verdict { grids, fits, are_ruled_out, chosen }
+}
+
+// Links the stack by the chosen ruler, and flags the words that this leaves in doubt.
+pub fn Verdict.link(self, stack: Stack) -> List<Word> {
+  var words = @grids[@chosen].link()
+  for rival, grid in @grids {
     invariant every at in 0..rival {
-      are_ruled_out[at] or agree_or_are_flagged(words, grids[at].placement())
+      @are_ruled_out[at] or agree_or_are_flagged(words, @grids[at].placement())
     }
 
-    if are_ruled_out[rival] or grid == grids[chosen] { continue }
-    doubt_differences(edit words, grid)
+    if @is_rival(rival) { doubt_differences(edit words, grid) }
   }
 
-  if grids[chosen].is_glossed() { doubt_unknown_columns(edit words, stack) }
+  if @grids[@chosen].is_glossed() { doubt_unknown_columns(edit words, stack) }
+  words
+}
 
-  prove every at, grid in grids { grid.placement() == @rulers[at].place(stack.written()) }
-  prove grids[chosen].placement().is_linked_as(words)
-
-  if stack.second_meanings is not none {
-    second_stack = stack.in_second_language()
-    var seconds = @rulers[chosen].grid(second_stack).link()
-    doubt_unknown_columns(edit seconds, second_stack)
-    for at, linked in seconds { words[at].set_second_meanings(linked) }
-  }
-
-  (words, @rulers[chosen].counting)
+// Returns true if the ruler with this index may be the right one, and gives other columns.
+pub fn Verdict.is_rival(self, at: Int) -> Bool {
+  not @are_ruled_out[at] and @grids[at] != @grids[@chosen]
 }
 
 // The ruler with the lowest rank is used. After a slip every item is a misfit by the right ruler,
 // so what tells then is whether the words still get a meaning for each part.
-fn rank_of(fit: Fit, wins: Int) -> (Bool, Int, Int) {
+fn rank_of(fit: Fit, favor: Int) -> (Bool, Int, Int) {
   has_slipped = not fit.is_in_columns
-  (has_slipped, if has_slipped { fit.unpaired_words } else { fit.misfit_count }, -wins)
+  (has_slipped, if has_slipped { fit.unpaired_words } else { fit.misfit_count }, -favor)
 }
 
 // Returns true if the chosen ruler fits so much better that the rival's links needn't be compared.
 // A lower score isn't enough, since one stray space can give a wrong ruler the lowest.
-fn rules_out(chosen: Fit, rival: Fit, is_favored: Bool) -> Bool {
+pub fn rules_out(chosen: Fit, rival: Fit, is_favored: Bool) -> Bool {
   if rival.misfit_count <= chosen.misfit_count { return false }
   if chosen.misfit_count == 0 { return is_favored or not rival.is_in_columns }
   chosen.is_in_columns and chosen.has_extra_meanings and not rival.is_in_columns
 }
 
 // Flags the words that `rival` would link differently, or would flag.
-fn doubt_differences(edit words: List<Word>, rival: Grid) {
+pub fn doubt_differences(edit words: List<Word>, rival: Grid) {
   proved require rival.is_left_to_right()
   proved require words.map(word => word.text.bytes)
     == rival.placement().words.map(item => item.text)

@@ -64,3 +64,49 @@ pub fn telling_sample() -> List<SampleWord> {
   stem = SamplePart { spelling: :nasal, meaning: :long }
   List.filled(2, SampleWord { spelling: :nasal, stem, affixes: [] })
 }
+
+// The sample with other meanings, which are taken from `meanings` in turn, over and over.
+pub fn retranslated(sample: [SampleWord], meanings: [Spelling?; 5]) -> List<SampleWord> {
+  var words = copy sample, count = 0
+  for edit word in words {
+    word.stem.meaning = meanings[count % meanings.size]
+    count += 1
+    for edit affix in word.affixes {
+      affix.meaning = meanings[count % meanings.size]
+      count += 1
+    }
+  }
+
+  words
+}
+
+// Writes one stack, with the meanings of `second` under its parts as `second_counting` shows them.
+// The columns are made wide enough for those.
+pub fn aligned_twice(
+  first: [SampleWord],
+  counting: Counting,
+  second: [SampleWord],
+  second_counting: Counting,
+) -> Text {
+  var words = Row { text: "\\tx" }, parts = Row { text: "\\mb" }, meanings = Row { text: "\\ge" }
+  var shown_parts = Row { text: "" }, seconds = Row { text: "\\gn" }
+  for index, word in first {
+    for at, part in word.parts() {
+      var end = max(meanings.width, parts.width + max(0, seconds.width - shown_parts.width))
+      if at == 0 {
+        end = max(end, words.width)
+        words.put(end + 1, word.spelling, counting)
+      }
+
+      shown_column = shown_parts.width + end + 1 - parts.width
+      parts.put(end + 1, part.spelling, counting)
+      shown_parts.put(shown_column, part.spelling, second_counting)
+      if part.meaning is some(meaning) { meanings.put(end + 1, meaning, counting) }
+      if second[index].parts()[at].meaning is some(meaning) {
+        seconds.put(shown_column, meaning, second_counting)
+      }
+    }
+  }
+
+  "{words.text}\n{parts.text}\n{meanings.text}\n{seconds.text}\n"
+}

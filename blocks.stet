@@ -6,10 +6,10 @@ import ./columns { Counting, Item, end_column, is_item, items_on, one_more_item,
 import ./placement { Placement }
 import ./typesetting {
   are_items, fits, full_width, is_well_formed, item_at, meanings_at, meanings_of_word, parts_at,
-  parts_of_word, room_for_parts, room_for_texts, room_for_words, texts_at, typeset,
-  typeset_reads_back, visible_width,
+  parts_of_word, room_for_part, room_for_parts, room_for_texts, room_for_unlinked, room_for_words,
+  texts_at, typeset, typeset_reads_back, visible_width,
 }
-import ./words { Part, Word }
+import ./words { Language, Part, Word }
 import ./wrapping { PageWidth, Run, break_into_runs, covers }
 
 // Some whole words, each over its parts and their meanings. No line ends with a space, and one
@@ -21,8 +21,13 @@ pub data Block {
   words: Text,
   parts: Text,
   meanings: Text,
-  // Carets under each flagged word, for proofreading.
+  // Carets under each word that has either flag, for proofreading.
   marks: Text,
+  second_meanings: Text,
+}
+
+pub fn Block.meanings_in(self, language: Language) -> Str {
+  if language is :first { @meanings } else { @second_meanings }
 }
 
 // Words are further apart than the parts of one word, so that a reader sees which go together.
@@ -54,11 +59,11 @@ export fn wrap_words(words: [Word], page: PageWidth) -> List<Block> {
 spec fn visible_items(line: [u8]) -> [Item] { items_on(line, 0, :visible_characters) }
 
 // What someone sees on the block's lines, and where.
-spec fn Block.placement(self) -> Placement {
+spec fn Block.placement(self, language: Language) -> Placement {
   Placement {
     words: visible_items(@words.bytes),
     parts: visible_items(@parts.bytes),
-    meanings: visible_items(@meanings.bytes),
+    meanings: visible_items(@meanings_in(language).bytes),
   }
 }
 
@@ -67,11 +72,14 @@ spec fn Block.placement(self) -> Placement {
 spec fn Block.is_lined_up(self, words: [Word]) -> Bool {
   if not @first_word <= @end_word <= words.size { return false }
   own = words[@first_word..@end_word]
-  @placement() == typeset(own) and @placement().is_linked_as(own)
+  every language: Language {
+    @placement(language) == typeset(own, language)
+      and @placement(language).is_linked_as(own, language)
+  }
 }
 
 spec fn Block.fits_or_has_one_word(self, page: Int) -> Bool {
-  fits(@placement(), page) or @end_word == @first_word + 1
+  @end_word == @first_word + 1 or every language: Language { fits(@placement(language), page) }
 }
 
 // Apart from blanks, the block's lines hold its own words, parts and meanings, and nothing else.
@@ -80,7 +88,9 @@ spec fn Block.shows_own_share(self, words: [Word]) -> Bool {
   own = words[@first_word..@end_word]
   without_blanks(@words.bytes) == own.flat_map(word => without_blanks(word.text.bytes))
     and without_blanks(@parts.bytes) == own.flat_map(word => ink_of_parts(word.parts))
-    and without_blanks(@meanings.bytes) == own.flat_map(word => ink_of_meanings(word))
+    and without_blanks(@meanings.bytes) == own.flat_map(word => ink_of_meanings(word, :first))
+    and without_blanks(@second_meanings.bytes)
+      == own.flat_map(word => ink_of_meanings(word, :second))
 }
 
 // A text's ink is all of it but the blanks.
@@ -90,8 +100,9 @@ spec fn ink_of_parts(parts: [Part]) -> [u8] {
   parts.flat_map(part => without_blanks(part.text.bytes))
 }
 
-spec fn ink_of_meanings(word: Word) -> [u8] {
-  ink_of(word.unlinked_meanings) + word.parts.flat_map(part => ink_of(part.meanings))
+spec fn ink_of_meanings(word: Word, language: Language) -> [u8] {
+  ink_of(word.unlinked_in(language))
+    + word.parts.flat_map(part => ink_of(part.meanings_in(language)))
 }
 
 fn Block.of(words: [Word], widths: [Size], run: Run) -> Block {
@@ -106,7 +117,9 @@ fn Block.of(words: [Word], widths: [Size], run: Run) -> Block {
   for at in run.from..run.to {
     invariant column == room_for_words(words[run.from..at])
     invariant if are_well_formed {
-      lines.is_clear_at(column) and lines.placement() == typeset(words[run.from..at])
+      lines.is_clear_at(column)
+        and lines.placement(:first) == typeset(words[run.from..at], :first)
+        and lines.placement(:second) == typeset(words[run.from..at], :second)
     }
 
     prove words[run.from..at + 1][..at - run.from] == words[run.from..at]
@@ -114,7 +127,8 @@ fn Block.of(words: [Word], widths: [Size], run: Run) -> Block {
     column += widths[at] + word_gap
   }
 
-  proof typeset_reads_back(words[run.from..run.to])
+  proof typeset_reads_back(words[run.from..run.to], :first)
+  proof typeset_reads_back(words[run.from..run.to], :second)
 
   Block {
     first_word: run.from,
@@ -123,6 +137,7 @@ fn Block.of(words: [Word], widths: [Size], run: Run) -> Block {
     parts: lines.parts.text,
     meanings: lines.meanings.text,
     marks: lines.marks.text,
+    second_meanings: lines.second_meanings.text,
   }
 }
 
@@ -140,9 +155,19 @@ fn meanings_span(meanings: [Text]) -> Int {
 }
 
 fn part_span(part: Part) -> Int {
-  claim result == max(visible_width(part.text.bytes) + 1, room_for_texts(part.meanings))
+  claim result == room_for_part(part)
 
-  max(width_of(part.text) + part_gap, meanings_span(part.meanings))
+  max(
+    width_of(part.text) + part_gap,
+    max(meanings_span(part.meanings), meanings_span(part.second_meanings)),
+  )
+}
+
+// Meanings that have no part come first, under a gap.
+fn unlinked_span(word: Word) -> Int {
+  claim result == room_for_unlinked(word)
+
+  max(meanings_span(word.unlinked_meanings), meanings_span(word.unlinked_second_meanings))
 }
 
 fn word_width(word: Word) -> Size {
@@ -151,45 +176,63 @@ fn word_width(word: Word) -> Size {
   // There's room for a caret under every word.
   claim result >= 1
 
-  max(
-    max(1, width_of(word.text)),
-    meanings_span(word.unlinked_meanings) + word.parts.sum(part_span) - part_gap,
-  )
+  max(max(1, width_of(word.text)), unlinked_span(word) + word.parts.sum(part_span) - part_gap)
 }
 
-type Lines { words: Row = Row {}, parts: Row = Row {}, meanings: Row = Row {}, marks: Row = Row {} }
+type Lines {
+  words: Row = Row {},
+  parts: Row = Row {},
+  meanings: Row = Row {},
+  second_meanings: Row = Row {},
+  marks: Row = Row {},
+}
 
 fn Lines.add(edit self, word: Word, first_column: Int, width: Int) {
   claim @words.ink() == (old @words).ink() + without_blanks(word.text.bytes)
   claim @parts.ink() == (old @parts).ink() + ink_of_parts(word.parts)
-  claim @meanings.ink() == (old @meanings).ink() + ink_of_meanings(word)
+  claim @meanings.ink() == (old @meanings).ink() + ink_of_meanings(word, :first)
+  claim @second_meanings.ink() == (old @second_meanings).ink() + ink_of_meanings(word, :second)
 
   spec is_ready = (old self).is_clear_at(first_column) and is_well_formed(word)
   claim if is_ready { @is_clear_at(first_column + full_width(word) + word_gap) }
   claim if is_ready {
     @words.items() == (old @words).items() + [item_at(word.text.bytes, first_column)]
       and @parts.items() == (old @parts).items() + parts_of_word(word, first_column)
-      and @meanings.items() == (old @meanings).items() + meanings_of_word(word, first_column)
+      and @meanings.items()
+        == (old @meanings).items() + meanings_of_word(word, first_column, :first)
+      and @second_meanings.items()
+        == (old @second_meanings).items() + meanings_of_word(word, first_column, :second)
   }
 
   @words.put(first_column, word.text)
-  if word.flag is not none { @marks.put(first_column, "^".repeat(width)) }
+  if word.flag is not none or word.second_flag is not none {
+    @marks.put(first_column, "^".repeat(width))
+  }
 
-  // Meanings that have no part come first, under a gap.
   @meanings.put_all(first_column, word.unlinked_meanings)
-  var column = first_column + meanings_span(word.unlinked_meanings)
+  @second_meanings.put_all(first_column, word.unlinked_second_meanings)
+  var column = first_column + unlinked_span(word)
   spec start = column
-  spec earlier_meanings = @meanings.items()
+  spec earlier_firsts = @meanings.items()
+  spec earlier_seconds = @second_meanings.items()
   for at, part in word.parts {
     invariant column == start + room_for_parts(word.parts[..at])
-    invariant if is_ready { @parts.is_clear_at(column) and @meanings.is_clear_at(column) }
+    invariant if is_ready {
+      @parts.is_clear_at(column)
+        and @meanings.is_clear_at(column)
+        and @second_meanings.is_clear_at(column)
+    }
+
     invariant if is_ready {
       @parts.items() == (old @parts).items() + parts_at(word.parts[..at], start)
-        and @meanings.items() == earlier_meanings + meanings_at(word.parts[..at], start)
+        and @meanings.items() == earlier_firsts + meanings_at(word.parts[..at], start, :first)
+        and @second_meanings.items()
+          == earlier_seconds + meanings_at(word.parts[..at], start, :second)
     }
 
     @parts.put(column, part.text)
     @meanings.put_all(column, part.meanings)
+    @second_meanings.put_all(column, part.second_meanings)
     column += part_span(part)
   }
 }

@@ -88,3 +88,22 @@ test "a flagged word has a caret even if it takes no room" {
     wrap_words(words_of("\\tx a \u{200b} b\n\\mb a   b\n\\ge A   B"), 40) else panic("it all fits")
   expect block.marks == "   ^"
 }
+
+// "-b" has no second meaning, and "v" has no part.
+const patchy = """
+  \\tx abc     de   f
+  \\mb a -b -c   -e f
+  \\ge A -B -C   -E F
+  \\gn x    -z v -w y
+  """
+
+test "second meanings leave their own gaps, and a second flag is marked too" {
+  [block] = wrap_words(words_of(patchy), 40) else panic("it all fits")
+  expect [block.words, block.parts, block.meanings, block.second_meanings, block.marks] == [
+    "abc      de    f",
+    "a -b -c    -e  f",
+    "A -B -C    -E  F",
+    "x    -z  v -w  y",
+    "^^^^^^^  ^^^^",
+  ]
+}

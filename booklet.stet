@@ -73,6 +73,7 @@ spec fn printed_block(block: Block, layout: Layout) -> [u8] {
   printed_line(block.words.bytes)
     + printed_line(block.parts.bytes)
     + printed_line(block.meanings.bytes)
+    + printed_line(block.second_meanings.bytes)
     + if layout.marks_flags { printed_line(block.marks.bytes) } else { [] }
 }
 
@@ -162,6 +163,7 @@ fn Page.add_block(edit self, block: Block) {
   @add_line(block.words)
   @add_line(block.parts)
   @add_line(block.meanings)
+  @add_line(block.second_meanings)
   if @layout.marks_flags { @add_line(block.marks) }
 }
 

@@ -1,4 +1,5 @@
 import ./columns { Counting }
+import ./helpers { two_languages }
 import ./reading { read_notes }
 import ./tests/samples { SampleWord, aligned }
 
@@ -94,4 +95,18 @@ fn items(line: Str) -> List<Str> { line.split_in(ascii_set(" \t")).filter(item =
 test "the second translation follows the first, in its own quotes" {
   expect booklet_of("\\tx aa\n\\ftn wan\n\\ft one\n\\tx bb\n\\ftn tu", Layout {}).text
     == "aa\n‘one’\n‘wan’\n\nbb\n‘tu’\n"
+}
+
+test "both languages are printed in one order, however they were written" {
+  var lines = two_languages.lines()
+  lines.swap(4, each(3, 4))
+  expect booklet_of(lines.join("\n"), Layout {}).text.lines() == [
+    "(1)",
+    "Kapa       amnak.",
+    "kapa       am       -nak",
+    "cassowary  walk     -PST",
+    "muruk      wokabaut -pinis",
+    "‘The cassowary walked.’",
+    "‘Muruk i wokabaut pinis.’",
+  ]
 }

@@ -21,7 +21,7 @@ pub fn Grid.link(self) -> List<Word> {
     word.text == @words[at].text and word.is_flagged_by_meanings()
   }
 
-  claim if @is_left_to_right() { @placement().is_linked_as(result) }
+  claim if @is_left_to_right() { @placement().is_linked_as(result, :first) }
 
   @cells().map(cell => cell.link(@is_glossed()))
 }
@@ -152,7 +152,7 @@ data Cell { word: Token, parts: [Token], meanings: [Token], next: Int? }
 fn Cell.link(self, expects_gloss: Bool) -> Word {
   claim result.text == @word.text and result.is_flagged_by_meanings()
   claim if is_left_to_right(@parts) and is_left_to_right(@meanings) {
-    is_made_of(result, as_items(@parts), as_items(@meanings))
+    is_made_of(result, as_items(@parts), as_items(@meanings), :first)
   }
 
   first_linked = if @parts.is_empty() {

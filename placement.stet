@@ -1,21 +1,21 @@
 // What the claims mean by a part standing under a word, and a meaning under a part.
 
 import ./columns { Item }
-import ./words { Word }
+import ./words { Language, Word }
 
 // What's written on three stacked lines, and where.
 pub spec data Placement { words: List<Item>, parts: List<Item>, meanings: List<Item> }
 
 // These are its words, and each has just the parts and meanings in its own columns, whatever is in
-// the others.
-pub spec fn Placement.is_linked_as(self, words: [Word]) -> Bool {
-  words.size == @words.size and every at, word in words { @has_word(at, word) }
+// the others. The third line holds the meanings in `language`.
+pub spec fn Placement.is_linked_as(self, words: [Word], language: Language) -> Bool {
+  words.size == @words.size and every at, word in words { @has_word(at, word, language) }
 }
 
-pub spec fn Placement.has_word(self, at: Int, word: Word) -> Bool {
+pub spec fn Placement.has_word(self, at: Int, word: Word, language: Language) -> Bool {
   0 <= at < @words.size
     and word.text.bytes == @words[at].text
-    and is_made_of(word, share_of(@parts, @words, at), share_of(@meanings, @words, at))
+    and is_made_of(word, share_of(@parts, @words, at), share_of(@meanings, @words, at), language)
 }
 
 // This is how an aligner leaves a stack, even if some of its meanings or words were skipped.
@@ -94,11 +94,12 @@ spec fn end_before(items: [Item], next: Int?) -> Bool {
 }
 
 // The word has these parts, and each part has just the meanings in its own columns.
-pub spec fn is_made_of(word: Word, parts: [Item], meanings: [Item]) -> Bool {
+pub spec fn is_made_of(word: Word, parts: [Item], meanings: [Item], language: Language) -> Bool {
   word.parts.size == parts.size
-    and are_texts_of(word.unlinked_meanings, before_all(meanings, parts))
+    and are_texts_of(word.unlinked_in(language), before_all(meanings, parts))
     and every at, part in word.parts {
-      part.text.bytes == parts[at].text and are_texts_of(part.meanings, under(meanings, parts, at))
+      part.text.bytes == parts[at].text
+        and are_texts_of(part.meanings_in(language), under(meanings, parts, at))
     }
 }
 

@@ -125,7 +125,7 @@ pub spec fn is_read_as(
 ) -> Bool {
   (any ruler in rulers {
     ruler.counting == counting
-      and ruler.place(stack).is_linked_as(words)
+      and ruler.place(stack).is_linked_as(words, :first)
       and (ruler.place(stack).is_lined_up() or every other in rulers {
         if other.place(stack).is_in_columns() or not ruler.place(stack).is_in_columns() {
           agree_or_are_flagged(words, other.place(stack))
@@ -138,7 +138,9 @@ pub spec fn is_read_as(
 }
 
 spec fn agree_or_are_flagged(words: [Word], placement: Placement) -> Bool {
-  every at, word in words { placement.has_word(at, word) or word.flag is not none }
+  every at, word in words {
+    placement.has_word(at, word, :first) or word.flag is not none
+  }
 }
 
 // Links a stack's first meanings by the ruler that fits them best, and says which that is.

@@ -4,13 +4,16 @@ part proofs/typesetting
 
 import ./columns { Counting, Item, is_item }
 import ./placement { Placement, are_texts_of, before_all, is_made_of, share_of, under }
-import ./words { Part, Word }
+import ./words { Language, Part, Word }
 
 // None of the word's texts is empty or has a blank. That's so of every word that the reader gives.
 pub spec fn is_well_formed(word: Word) -> Bool {
   is_item(word.text.bytes)
     and are_items(word.unlinked_meanings)
-    and every part in word.parts { is_item(part.text.bytes) and are_items(part.meanings) }
+    and are_items(word.unlinked_second_meanings)
+    and every part in word.parts {
+      is_item(part.text.bytes) and are_items(part.meanings) and are_items(part.second_meanings)
+    }
 }
 
 pub spec fn are_items(texts: [Text]) -> Bool {
@@ -18,27 +21,27 @@ pub spec fn are_items(texts: [Text]) -> Bool {
 }
 
 // Each word starts two columns after all that belongs to the one before. Its parts start with it,
-// unless it has unlinked meanings, which come first.
-pub spec fn typeset(words: [Word]) -> Placement {
+// unless it has unlinked meanings, which come first. The third line is that of `language`.
+pub spec fn typeset(words: [Word], language: Language) -> Placement {
   claim result.words.size == words.size and fits(result, room_for_words(words) - 2)
 
   word = words.last() else return Placement { words: [], parts: [], meanings: [] }
-  earlier = typeset(words[..words.size - 1])
+  earlier = typeset(words[..words.size - 1], language)
   column = room_for_words(words[..words.size - 1])
   Placement {
     words: earlier.words + [item_at(word.text.bytes, column)],
     parts: earlier.parts + parts_of_word(word, column),
-    meanings: earlier.meanings + meanings_of_word(word, column),
+    meanings: earlier.meanings + meanings_of_word(word, column, language),
   }
 }
 
 pub spec fn parts_of_word(word: Word, column: Int) -> [Item] {
-  parts_at(word.parts, column + room_for_texts(word.unlinked_meanings))
+  parts_at(word.parts, column + room_for_unlinked(word))
 }
 
-pub spec fn meanings_of_word(word: Word, column: Int) -> [Item] {
-  texts_at(word.unlinked_meanings, column)
-    + meanings_at(word.parts, column + room_for_texts(word.unlinked_meanings))
+pub spec fn meanings_of_word(word: Word, column: Int, language: Language) -> [Item] {
+  texts_at(word.unlinked_in(language), column)
+    + meanings_at(word.parts, column + room_for_unlinked(word), language)
 }
 
 pub spec fn parts_at(parts: [Part], column: Int) -> [Item] {
@@ -51,13 +54,14 @@ pub spec fn parts_at(parts: [Part], column: Int) -> [Item] {
   parts_at(earlier, column) + [item_at(part.text.bytes, column + room_for_parts(earlier))]
 }
 
-// A part's meanings start in the same column as it does.
-pub spec fn meanings_at(parts: [Part], column: Int) -> [Item] {
+// A part's meanings start in the same column as it does, in either language.
+pub spec fn meanings_at(parts: [Part], column: Int, language: Language) -> [Item] {
   claim lie_within(result, column, column + room_for_parts(parts))
 
   part = parts.last() else return []
   earlier = parts[..parts.size - 1]
-  meanings_at(earlier, column) + texts_at(part.meanings, column + room_for_parts(earlier))
+  meanings_at(earlier, column, language)
+    + texts_at(part.meanings_in(language), column + room_for_parts(earlier))
 }
 
 pub spec fn texts_at(texts: [Text], column: Int) -> [Item] {
@@ -88,7 +92,18 @@ pub spec fn room_for_texts(texts: [Text]) -> Int {
 pub spec fn room_for_parts(parts: [Part]) -> Int {
   claim result >= 0
 
-  parts.sum(part => max(visible_width(part.text.bytes) + 1, room_for_texts(part.meanings)))
+  parts.sum(part => room_for_part(part))
+}
+
+pub spec fn room_for_part(part: Part) -> Int {
+  max(
+    visible_width(part.text.bytes) + 1,
+    max(room_for_texts(part.meanings), room_for_texts(part.second_meanings)),
+  )
+}
+
+pub spec fn room_for_unlinked(word: Word) -> Int {
+  max(room_for_texts(word.unlinked_meanings), room_for_texts(word.unlinked_second_meanings))
 }
 
 pub spec fn room_for_words(words: [Word]) -> Int {
@@ -101,7 +116,7 @@ pub spec fn room_for_words(words: [Word]) -> Int {
 pub spec fn full_width(word: Word) -> Int {
   max(
     max(1, visible_width(word.text.bytes)),
-    room_for_texts(word.unlinked_meanings) + room_for_parts(word.parts) - 1,
+    room_for_unlinked(word) + room_for_parts(word.parts) - 1,
   )
 }
 
@@ -117,16 +132,16 @@ pub spec fn fits(placement: Placement, width: Int) -> Bool {
 
 // Someone who reads such a block by its columns finds each part under its own word, and each
 // meaning under its own part.
-pub proof fn typeset_reads_back(words: [Word]) {
-  claim typeset(words).is_linked_as(words)
+pub proof fn typeset_reads_back(words: [Word], language: Language) {
+  claim typeset(words, language).is_linked_as(words, language)
 
   if words.last() is some(word) {
-    spec earlier = typeset(words[..words.size - 1])
+    spec earlier = typeset(words[..words.size - 1], language)
     spec column = room_for_words(words[..words.size - 1])
     spec head = item_at(word.text.bytes, column)
-    typeset_reads_back(words[..words.size - 1])
-    word_reads_back(word, column)
+    typeset_reads_back(words[..words.size - 1], language)
+    word_reads_back(word, column, language)
     one_more_head(earlier.parts, earlier.words, parts_of_word(word, column), head)
-    one_more_head(earlier.meanings, earlier.words, meanings_of_word(word, column), head)
+    one_more_head(earlier.meanings, earlier.words, meanings_of_word(word, column, language), head)
   }
 }

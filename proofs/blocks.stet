@@ -9,11 +9,15 @@ spec fn Row.is_clear_at(self, column: Int) -> Bool {
 }
 
 spec fn Lines.is_clear_at(self, column: Int) -> Bool {
-  @words.is_clear_at(column) and @parts.is_clear_at(column) and @meanings.is_clear_at(column)
+  @words.is_clear_at(column)
+    and @parts.is_clear_at(column)
+    and @meanings.is_clear_at(column)
+    and @second_meanings.is_clear_at(column)
 }
 
-spec fn Lines.placement(self) -> Placement {
-  Placement { words: @words.items(), parts: @parts.items(), meanings: @meanings.items() }
+spec fn Lines.placement(self, language: Language) -> Placement {
+  meanings = if language is :first { @meanings.items() } else { @second_meanings.items() }
+  Placement { words: @words.items(), parts: @parts.items(), meanings }
 }
 
 proof fn room_is_sum_of_widths(words: [Word], widths: [Size]) {

@@ -4,7 +4,8 @@ proof fn stack_is_spoken(stack: WrittenStack, words: [Word], counting: Counting,
   require is_read_as(stack, words, counting, rulers)
   claim words.map(word => word.text.bytes) == stack.spoken()
 
-  if rulers.first_where(each_ruler => each_ruler.place(stack).is_linked_as(words)) is some(ruler) {
+  if rulers.first_where(each_ruler => each_ruler.place(stack).is_linked_as(words, :first))
+      is some(ruler) {
     items_are_pieces(stack.words.rest, ruler.first_column(stack.words), ruler.counting)
   }
 }
@@ -127,7 +128,8 @@ proof fn stack_is_well_formed(
   require is_read_as(stack, words, counting, rulers)
   claim every word in words { is_well_formed(word) }
 
-  if rulers.first_where(each_ruler => each_ruler.place(stack).is_linked_as(words)) is some(ruler) {
+  if rulers.first_where(each_ruler => each_ruler.place(stack).is_linked_as(words, :first))
+      is some(ruler) {
     spec placed = ruler.place(stack)
     prove every at, word in words { is_well_formed(word) } by {
       word_is_well_formed(
@@ -140,7 +142,7 @@ proof fn stack_is_well_formed(
 }
 
 proof fn word_is_well_formed(word: Word, parts: [Item], meanings: [Item]) {
-  require is_item(word.text.bytes), is_made_of(word, parts, meanings)
+  require is_item(word.text.bytes), is_made_of(word, parts, meanings, :first)
   require every part in parts { is_item(part.text) }
   require every meaning in meanings { is_item(meaning.text) }
   claim is_well_formed(word)

@@ -19,32 +19,40 @@ proof fn one_more_head(items: [Item], heads: [Item], more: [Item], head: Item) {
   claim share_of(all_items, all_heads, heads.size) == more
 }
 
-proof fn parts_read_back(parts: [Part], column: Int) {
+proof fn parts_read_back(parts: [Part], column: Int, language: Language) {
   claim every at, part in parts {
-    are_texts_of(part.meanings, under(meanings_at(parts, column), parts_at(parts, column), at))
+    are_texts_of(
+      part.meanings_in(language),
+      under(meanings_at(parts, column, language), parts_at(parts, column), at),
+    )
   }
 
   if parts.last() is some(last) {
     spec earlier = parts[..parts.size - 1]
     spec start = column + room_for_parts(earlier)
-    parts_read_back(earlier, column)
+    parts_read_back(earlier, column, language)
     one_more_head(
-      meanings_at(earlier, column),
+      meanings_at(earlier, column, language),
       parts_at(earlier, column),
-      texts_at(last.meanings, start),
+      texts_at(last.meanings_in(language), start),
       item_at(last.text.bytes, start),
     )
   }
 }
 
-proof fn word_reads_back(word: Word, column: Int) {
-  claim is_made_of(word, parts_of_word(word, column), meanings_of_word(word, column))
+proof fn word_reads_back(word: Word, column: Int, language: Language) {
+  claim is_made_of(
+    word,
+    parts_of_word(word, column),
+    meanings_of_word(word, column, language),
+    language,
+  )
 
-  spec start = column + room_for_texts(word.unlinked_meanings)
+  spec start = column + room_for_unlinked(word)
   spec parts = parts_at(word.parts, start)
-  spec unlinked = texts_at(word.unlinked_meanings, column)
-  spec linked = meanings_at(word.parts, start)
-  parts_read_back(word.parts, start)
+  spec unlinked = texts_at(word.unlinked_in(language), column)
+  spec linked = meanings_at(word.parts, start, language)
+  parts_read_back(word.parts, start, language)
   prove before_all(unlinked, parts) == unlinked and before_all(linked, parts) == []
   prove every at in 0..parts.size {
     under(unlinked + linked, parts, at) == under(linked, parts, at)

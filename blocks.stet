@@ -2,12 +2,13 @@
 
 part proofs/blocks
 
+import ./choices { LineChoice, ShownRows }
 import ./columns { Counting, Item, end_column, is_item, items_on, one_more_item, without_blanks }
 import ./placement { Placement }
 import ./typesetting {
   are_items, fits, full_width, is_well_formed, item_at, meanings_at, meanings_of_word, parts_at,
-  parts_of_word, room_for_part, room_for_parts, room_for_texts, room_for_unlinked, room_for_words,
-  texts_at, typeset, typeset_reads_back, visible_width,
+  parts_of_word, room_for_meanings, room_for_part, room_for_parts, room_for_texts,
+  room_for_unlinked, room_for_words, texts_at, typeset, typeset_reads_back, visible_width,
 }
 import ./words { Language, Part, Word }
 import ./wrapping { PageWidth, Run, break_into_runs, covers }
@@ -26,34 +27,33 @@ pub data Block {
   second_meanings: Text,
 }
 
-pub fn Block.meanings_in(self, language: Language) -> Str {
-  if language is :first { @meanings } else { @second_meanings }
-}
-
 // Words are further apart than the parts of one word, so that a reader sees which go together.
 const word_gap = 2
 const part_gap = 1
 
 // Wraps words into blocks that are at most `page` columns wide. A word that's wider than that, with
-// its parts and meanings, gets a block to itself and isn't cut.
-export fn wrap_words(words: [Word], page: PageWidth) -> List<Block> {
+// its parts and meanings, gets a block to itself and isn't cut. With no choice, every line is
+// shown. One that isn't shown is empty, and takes no room.
+export fn wrap_words(words: [Word], page: PageWidth, choice: LineChoice? = none) -> List<Block> {
+  spec rows = ShownRows.of(choice)
   claim covers(result.map(block => Run { from: block.first_word, to: block.end_word }), words.size)
-  claim every block in result { block.shows_own_share(words) }
+  claim every block in result { block.shows_own_share(words, rows) }
   claim if words.all(word => is_well_formed(word)) {
     every block in result {
-      block.is_lined_up(words) and block.fits_or_has_one_word(page)
+      block.is_lined_up(words, rows) and block.fits_or_has_one_word(page)
     }
   }
 
-  widths = words.map(word => word_width(word))
+  shown = ShownRows.of(choice)
+  widths = words.map(word => word_width(word, shown))
   runs = break_into_runs(widths, word_gap, page)
   prove every run in runs {
-    run.to == run.from + 1 or room_for_words(words[run.from..run.to]) - 2 <= page
+    run.to == run.from + 1 or room_for_words(words[run.from..run.to], shown) - 2 <= page
   } by {
-    room_is_sum_of_widths(words[run.from..run.to], widths[run.from..run.to])
+    room_is_sum_of_widths(words[run.from..run.to], widths[run.from..run.to], shown)
   }
 
-  runs.map(run => Block.of(words, widths, run))
+  runs.map(run => Block.of(words, widths, run, shown))
 }
 
 spec fn visible_items(line: [u8]) -> [Item] { items_on(line, 0, :visible_characters) }
@@ -63,18 +63,22 @@ spec fn Block.placement(self, language: Language) -> Placement {
   Placement {
     words: visible_items(@words.bytes),
     parts: visible_items(@parts.bytes),
-    meanings: visible_items(@meanings_in(language).bytes),
+    meanings: visible_items(
+      if language is :first { @meanings.bytes } else { @second_meanings.bytes }
+    ),
   }
 }
 
 // Each item is whole and in its proper column, so that read by columns, the block gives its own
-// words back, with each meaning under its own part.
-spec fn Block.is_lined_up(self, words: [Word]) -> Bool {
+// words back, with each meaning under its own part, if both are shown.
+spec fn Block.is_lined_up(self, words: [Word], shown: ShownRows) -> Bool {
   if not @first_word <= @end_word <= words.size { return false }
   own = words[@first_word..@end_word]
   every language: Language {
-    @placement(language) == typeset(own, language)
-      and @placement(language).is_linked_as(own, language)
+    @placement(language) == typeset(own, language, shown)
+      and (not shown.parts
+        or not shown.has_meanings_in(language)
+        or @placement(language).is_linked_as(own, language))
   }
 }
 
@@ -83,14 +87,22 @@ spec fn Block.fits_or_has_one_word(self, page: Int) -> Bool {
 }
 
 // Apart from blanks, the block's lines hold its own words, parts and meanings, and nothing else.
-spec fn Block.shows_own_share(self, words: [Word]) -> Bool {
+// A line that isn't shown holds nothing.
+spec fn Block.shows_own_share(self, words: [Word], shown: ShownRows) -> Bool {
   if not @first_word <= @end_word <= words.size { return false }
   own = words[@first_word..@end_word]
   without_blanks(@words.bytes) == own.flat_map(word => without_blanks(word.text.bytes))
-    and without_blanks(@parts.bytes) == own.flat_map(word => ink_of_parts(word.parts))
-    and without_blanks(@meanings.bytes) == own.flat_map(word => ink_of_meanings(word, :first))
-    and without_blanks(@second_meanings.bytes)
-      == own.flat_map(word => ink_of_meanings(word, :second))
+    and holds(@parts.bytes, own.flat_map(word => ink_of_parts(word.parts)), shown.parts)
+    and holds(@meanings.bytes, own.flat_map(word => ink_of_meanings(word, :first)), shown.meanings)
+    and holds(
+      @second_meanings.bytes,
+      own.flat_map(word => ink_of_meanings(word, :second)),
+      shown.second_meanings,
+    )
+}
+
+spec fn holds(line: [u8], ink: [u8], is_shown: Bool) -> Bool {
+  if is_shown { without_blanks(line) == ink } else { line.size == 0 }
 }
 
 // A text's ink is all of it but the blanks.
@@ -105,30 +117,32 @@ spec fn ink_of_meanings(word: Word, language: Language) -> [u8] {
     + word.parts.flat_map(part => ink_of(part.meanings_in(language)))
 }
 
-fn Block.of(words: [Word], widths: [Size], run: Run) -> Block {
+fn Block.of(words: [Word], widths: [Size], run: Run, shown: ShownRows) -> Block {
   require run.from <= run.to <= words.size, widths.size == words.size
-  proved require every at, word in words { widths[at] == full_width(word) }
+  proved require every at, word in words { widths[at] == full_width(word, shown) }
   spec are_well_formed = words.all(word => is_well_formed(word))
   claim result.first_word == run.from and result.end_word == run.to
-  claim result.shows_own_share(words)
-  claim if are_well_formed { result.is_lined_up(words) }
+  claim result.shows_own_share(words, shown)
+  claim if are_well_formed { result.is_lined_up(words, shown) }
 
   var lines = Lines {}, column = 0
   for at in run.from..run.to {
-    invariant column == room_for_words(words[run.from..at])
+    invariant column == room_for_words(words[run.from..at], shown)
     invariant if are_well_formed {
       lines.is_clear_at(column)
-        and lines.placement(:first) == typeset(words[run.from..at], :first)
-        and lines.placement(:second) == typeset(words[run.from..at], :second)
+        and lines.placement(:first) == typeset(words[run.from..at], :first, shown)
+        and lines.placement(:second) == typeset(words[run.from..at], :second, shown)
     }
 
     prove words[run.from..at + 1][..at - run.from] == words[run.from..at]
-    lines.add(words[at], column, widths[at])
+    lines.add(words[at], column, widths[at], shown)
     column += widths[at] + word_gap
   }
 
-  proof typeset_reads_back(words[run.from..run.to], :first)
-  proof typeset_reads_back(words[run.from..run.to], :second)
+  proof if shown.parts {
+    if shown.meanings { typeset_reads_back(words[run.from..run.to], :first, shown) }
+    if shown.second_meanings { typeset_reads_back(words[run.from..run.to], :second, shown) }
+  }
 
   Block {
     first_word: run.from,
@@ -154,29 +168,42 @@ fn meanings_span(meanings: [Text]) -> Int {
   meanings.sum(meaning => width_of(meaning) + part_gap)
 }
 
-fn part_span(part: Part) -> Int {
-  claim result == room_for_part(part)
+// The same, for meanings in both languages that start in one column.
+fn stacked_span(firsts: [Text], seconds: [Text], shown: ShownRows) -> Int {
+  claim result == room_for_meanings(firsts, seconds, shown)
 
   max(
-    width_of(part.text) + part_gap,
-    max(meanings_span(part.meanings), meanings_span(part.second_meanings)),
+    if shown.meanings { meanings_span(firsts) } else { 0 },
+    if shown.second_meanings { meanings_span(seconds) } else { 0 },
+  )
+}
+
+fn part_span(part: Part, shown: ShownRows) -> Int {
+  claim result == room_for_part(part, shown)
+
+  max(
+    if shown.parts { width_of(part.text) + part_gap } else { 0 },
+    stacked_span(part.meanings, part.second_meanings, shown),
   )
 }
 
 // Meanings that have no part come first, under a gap.
-fn unlinked_span(word: Word) -> Int {
-  claim result == room_for_unlinked(word)
+fn unlinked_span(word: Word, shown: ShownRows) -> Int {
+  claim result == room_for_unlinked(word, shown)
 
-  max(meanings_span(word.unlinked_meanings), meanings_span(word.unlinked_second_meanings))
+  stacked_span(word.unlinked_meanings, word.unlinked_second_meanings, shown)
 }
 
-fn word_width(word: Word) -> Size {
-  claim result == full_width(word)
+fn word_width(word: Word, shown: ShownRows) -> Size {
+  claim result == full_width(word, shown)
 
   // There's room for a caret under every word.
   claim result >= 1
 
-  max(max(1, width_of(word.text)), unlinked_span(word) + word.parts.sum(part_span) - part_gap)
+  max(
+    max(1, width_of(word.text)),
+    unlinked_span(word, shown) + word.parts.sum(part => part_span(part, shown)) - part_gap,
+  )
 }
 
 type Lines {
@@ -187,59 +214,110 @@ type Lines {
   marks: Row = Row {},
 }
 
-fn Lines.add(edit self, word: Word, first_column: Int, width: Int) {
+fn Lines.add(edit self, word: Word, first_column: Int, width: Int, shown: ShownRows) {
   claim @words.ink() == (old @words).ink() + without_blanks(word.text.bytes)
-  claim @parts.ink() == (old @parts).ink() + ink_of_parts(word.parts)
-  claim @meanings.ink() == (old @meanings).ink() + ink_of_meanings(word, :first)
-  claim @second_meanings.ink() == (old @second_meanings).ink() + ink_of_meanings(word, :second)
+  claim @parts.gains(old @parts, ink_of_parts(word.parts), shown.parts)
+  claim @meanings.gains(old @meanings, ink_of_meanings(word, :first), shown.meanings)
+  claim @second_meanings.gains(
+    old @second_meanings,
+    ink_of_meanings(word, :second),
+    shown.second_meanings,
+  )
 
   spec is_ready = (old self).is_clear_at(first_column) and is_well_formed(word)
-  claim if is_ready { @is_clear_at(first_column + full_width(word) + word_gap) }
+  claim if is_ready {
+    @is_clear_at(first_column + full_width(word, shown) + word_gap)
+  }
+
   claim if is_ready {
     @words.items() == (old @words).items() + [item_at(word.text.bytes, first_column)]
-      and @parts.items() == (old @parts).items() + parts_of_word(word, first_column)
-      and @meanings.items()
-        == (old @meanings).items() + meanings_of_word(word, first_column, :first)
-      and @second_meanings.items()
-        == (old @second_meanings).items() + meanings_of_word(word, first_column, :second)
+  }
+
+  claim if is_ready and shown.parts {
+    @parts.items() == (old @parts).items() + parts_of_word(word, first_column, shown)
+  }
+
+  claim if is_ready and shown.meanings {
+    @meanings.items()
+      == (old @meanings).items() + meanings_of_word(word, first_column, :first, shown)
+  }
+
+  claim if is_ready and shown.second_meanings {
+    @second_meanings.items()
+      == (old @second_meanings).items() + meanings_of_word(word, first_column, :second, shown)
   }
 
   @words.put(first_column, word.text)
-  if word.flag is not none or word.second_flag is not none {
-    @marks.put(first_column, "^".repeat(width))
+  if shown.parts { @parts.put_parts(first_column, word, shown) }
+  if shown.meanings { @meanings.put_meanings(first_column, word, :first, shown) }
+  if shown.second_meanings {
+    @second_meanings.put_meanings(first_column, word, :second, shown)
   }
 
-  @meanings.put_all(first_column, word.unlinked_meanings)
-  @second_meanings.put_all(first_column, word.unlinked_second_meanings)
-  var column = first_column + unlinked_span(word)
-  spec start = column
-  spec earlier_firsts = @meanings.items()
-  spec earlier_seconds = @second_meanings.items()
-  for at, part in word.parts {
-    invariant column == start + room_for_parts(word.parts[..at])
-    invariant if is_ready {
-      @parts.is_clear_at(column)
-        and @meanings.is_clear_at(column)
-        and @second_meanings.is_clear_at(column)
-    }
-
-    invariant if is_ready {
-      @parts.items() == (old @parts).items() + parts_at(word.parts[..at], start)
-        and @meanings.items() == earlier_firsts + meanings_at(word.parts[..at], start, :first)
-        and @second_meanings.items()
-          == earlier_seconds + meanings_at(word.parts[..at], start, :second)
-    }
-
-    @parts.put(column, part.text)
-    @meanings.put_all(column, part.meanings)
-    @second_meanings.put_all(column, part.second_meanings)
-    column += part_span(part)
+  if word.flag is not none or word.second_flag is not none {
+    @marks.put(first_column, "^".repeat(width))
   }
 }
 
 type Row { text: Text = "", width: Int = 0 }
 
 spec fn Row.ink(self) -> [u8] { without_blanks(@text.bytes) }
+
+fn Row.put_parts(edit self, first_column: Int, word: Word, shown: ShownRows) {
+  proved require shown.parts
+  claim @ink() == (old self).ink() + ink_of_parts(word.parts)
+
+  spec is_ready = (old self).is_clear_at(first_column) and is_well_formed(word)
+  claim if is_ready {
+    @items() == (old self).items() + parts_of_word(word, first_column, shown)
+      and @is_clear_at(first_column + full_width(word, shown) + 1)
+  }
+
+  var column = first_column + unlinked_span(word, shown)
+  spec start = column
+  for at, part in word.parts {
+    invariant column == start + room_for_parts(word.parts[..at], shown)
+    invariant if is_ready {
+      @items() == (old self).items() + parts_at(word.parts[..at], start, shown)
+        and @is_clear_at(column)
+    }
+
+    @put(column, part.text)
+    column += part_span(part, shown)
+  }
+}
+
+fn Row.put_meanings(
+  edit self,
+  first_column: Int,
+  word: Word,
+  language: Language,
+  shown: ShownRows,
+) {
+  proved require shown.has_meanings_in(language)
+  claim @ink() == (old self).ink() + ink_of_meanings(word, language)
+
+  spec is_ready = (old self).is_clear_at(first_column) and is_well_formed(word)
+  claim if is_ready {
+    @items() == (old self).items() + meanings_of_word(word, first_column, language, shown)
+      and @is_clear_at(first_column + full_width(word, shown) + 1)
+  }
+
+  @put_all(first_column, word.unlinked_in(language))
+  var column = first_column + unlinked_span(word, shown)
+  spec start = column
+  spec earlier = @items()
+  for at, part in word.parts {
+    invariant column == start + room_for_parts(word.parts[..at], shown)
+    invariant if is_ready {
+      @items() == earlier + meanings_at(word.parts[..at], start, language, shown)
+        and @is_clear_at(column)
+    }
+
+    @put_all(column, part.meanings_in(language))
+    column += part_span(part, shown)
+  }
+}
 
 fn Row.put(edit self, column: Int, item: Str) {
   claim @ink() == (old self).ink() + without_blanks(item.bytes)

@@ -1,7 +1,8 @@
 import unicode
-import ./columns { Counting }
+import ./choices { LineKind }
+import ./columns { Counting, measure }
 import ./reading { ReadOptions, read_notes }
-import ./tests/samples { SampleWord }
+import ./tests/samples { SampleWord, Spelling, aligned_twice, retranslated }
 
 fn words_of(text: Str, counting: Counting? = none) -> List<Word> {
   notes = read_notes(text, ReadOptions { counting })
@@ -107,3 +108,61 @@ test "second meanings leave their own gaps, and a second flag is marked too" {
     "^^^^^^^  ^^^^",
   ]
 }
+
+fn patchy_with(choice: LineChoice) -> List<Text> {
+  [block] = wrap_words(words_of(patchy), 40, choice) else panic("it all fits")
+  [block.words, block.parts, block.meanings, block.second_meanings, block.marks]
+}
+
+test "a part with nothing to show takes no room, and a hidden line's flag is still marked" {
+  expect patchy_with([:second_meanings]) == ["abc   de    f", "", "", "x -z  v -w  y", "^^^^  ^^^^"]
+  expect patchy_with([:meanings]) == ["abc      de  f", "", "A -B -C  -E  F", "", "^^^^^^^  ^^"]
+}
+
+test "whichever lines are chosen, a block is its words' own columns side by side" (
+  sample: [SampleWord],
+  meanings: [Spelling?; 5],
+  are_shown: [Bool; 3],
+  page: SmallPage,
+) {
+  words = words_of(aligned_twice(sample, :bytes, retranslated(sample, meanings), :bytes), :bytes)
+  var kinds: List<LineKind> = [:words]
+  for row, kind in [LineKind.parts, LineKind.meanings, LineKind.second_meanings] {
+    if are_shown[row] { kinds.push(kind) }
+  }
+
+  for block in wrap_words(words, page, LineChoice.of(kinds)) {
+    rows = side_by_side(words[block.first_word..block.end_word], are_shown)
+    expect [block.words, block.parts, block.meanings, block.second_meanings] == rows
+    expect widest(rows) <= page or block.end_word == block.first_word + 1
+    if block.end_word < words.size {
+      expect widest(side_by_side(words[block.first_word..block.end_word + 1], are_shown)) > page
+    }
+  }
+}
+
+// A slow model of a block's four lines, for words that have at most one meaning for each part.
+fn side_by_side(words: [Word], are_shown: [Bool; 3]) -> List<Text> {
+  var rows: List<Text> = ["", "", "", ""]
+  for at, word in words {
+    var column = if at == 0 { 0 } else { widest(rows) + 2 }
+    write_at(edit rows[0], column, word.text)
+    for part in word.parts {
+      start = column
+      cells: List<Text> = [part.text, part.meanings.join(""), part.second_meanings.join("")]
+      for row, cell in cells {
+        if cell.is_empty() or not are_shown[row] { continue }
+        write_at(edit rows[row + 1], start, cell)
+        column = max(column, unicode.display_width(rows[row + 1]) + 1)
+      }
+    }
+  }
+
+  rows
+}
+
+fn write_at(edit row: Text, column: Int, text: Str) {
+  row.add(" ".repeat(column - unicode.display_width(row)) + text)
+}
+
+fn widest(rows: [Text]) -> Int { rows.map(row => unicode.display_width(row)).max() else 0 }

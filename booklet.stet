@@ -4,6 +4,7 @@ part proofs/booklet
 
 import unicode
 import ./blocks { Block, wrap_words }
+import ./choices { LineChoice, LineKind, shown_lines }
 import ./notes { Sentence, Story, has_well_formed_words }
 import ./prose { reference_lines, title_lines, translation_lines }
 import ./typesetting { is_well_formed, visible_width }
@@ -11,8 +12,10 @@ import ./wrapping { PageWidth }
 
 pub data Layout {
   width: PageWidth = 72,
-  // Puts carets under each flagged word, for proofreading.
+  // Puts carets under each word that has either flag, for proofreading.
   marks_flags: Bool = false,
+  // The lines to show. If it's none, they all are.
+  choice: LineChoice? = none,
 }
 
 pub data Booklet {
@@ -64,17 +67,34 @@ spec fn sections_of(story: Story, layout: Layout) -> [[u8]] {
 
 spec fn printed_sentence(sentence: Sentence, layout: Layout) -> [u8] {
   printed_lines(reference_lines(sentence, layout.width))
-    + set_apart(wrap_words(sentence.words, layout.width).map(block => printed_block(block, layout)))
-    + printed_lines(translation_lines(sentence.translation, layout.width))
-    + printed_lines(translation_lines(sentence.second_translation, layout.width))
+    + set_apart(
+      wrap_words(sentence.words, layout.width, layout.choice)
+        .map(block => printed_block(block, layout))
+    )
+    + printed_translations(sentence, shown_lines(layout.choice), layout.width)
+}
+
+spec fn printed_translations(sentence: Sentence, kinds: [LineKind], page: PageWidth) -> [u8] {
+  kinds.flat_map(kind => match kind {
+    :translation => printed_lines(translation_lines(sentence.translation, page))
+    :second_translation => printed_lines(translation_lines(sentence.second_translation, page))
+    else => []
+  })
 }
 
 spec fn printed_block(block: Block, layout: Layout) -> [u8] {
   printed_line(block.words.bytes)
     + printed_line(block.parts.bytes)
-    + printed_line(block.meanings.bytes)
-    + printed_line(block.second_meanings.bytes)
+    + printed_meanings(block, shown_lines(layout.choice))
     + if layout.marks_flags { printed_line(block.marks.bytes) } else { [] }
+}
+
+spec fn printed_meanings(block: Block, kinds: [LineKind]) -> [u8] {
+  kinds.flat_map(kind => match kind {
+    :meanings => printed_line(block.meanings.bytes)
+    :second_meanings => printed_line(block.second_meanings.bytes)
+    else => []
+  })
 }
 
 spec fn printed_lines(lines: [Text]) -> [u8] { lines.flat_map(line => printed_line(line.bytes)) }
@@ -135,9 +155,24 @@ fn Page.add_sentence(edit self, sentence: Sentence) {
   }
 
   @add_lines(reference_lines(sentence, @layout.width))
-  @add_blocks(wrap_words(sentence.words, @layout.width))
-  @add_lines(translation_lines(sentence.translation_in(:first), @layout.width))
-  @add_lines(translation_lines(sentence.translation_in(:second), @layout.width))
+  @add_blocks(wrap_words(sentence.words, @layout.width, @layout.choice))
+  @add_translations(sentence)
+}
+
+fn Page.add_translations(edit self, sentence: Sentence) {
+  spec kinds = shown_lines(old @layout.choice)
+  claim @continues(old self, printed_translations(sentence, kinds, @layout.width))
+
+  for at, kind in copy shown_lines(@layout.choice) {
+    invariant @continues(old self, printed_translations(sentence, kinds[..at], @layout.width))
+
+    match kind {
+      :translation => @add_lines(translation_lines(sentence.translation, @layout.width))
+      :second_translation =>
+        @add_lines(translation_lines(sentence.second_translation, @layout.width))
+      else => {}
+    }
+  }
 }
 
 fn Page.add_blocks(edit self, blocks: [Block]) {
@@ -162,9 +197,23 @@ fn Page.add_block(edit self, block: Block) {
 
   @add_line(block.words)
   @add_line(block.parts)
-  @add_line(block.meanings)
-  @add_line(block.second_meanings)
+  @add_meanings(block)
   if @layout.marks_flags { @add_line(block.marks) }
+}
+
+fn Page.add_meanings(edit self, block: Block) {
+  spec kinds = shown_lines(old @layout.choice)
+  claim @continues(old self, printed_meanings(block, kinds))
+
+  for at, kind in copy shown_lines(@layout.choice) {
+    invariant @continues(old self, printed_meanings(block, kinds[..at]))
+
+    match kind {
+      :meanings => @add_line(block.meanings)
+      :second_meanings => @add_line(block.second_meanings)
+      else => {}
+    }
+  }
 }
 
 fn Page.add_lines(edit self, lines: [Text]) {

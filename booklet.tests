@@ -1,3 +1,4 @@
+import ./choices { parse_choice }
 import ./columns { Counting }
 import ./helpers { two_languages }
 import ./reading { read_notes }
@@ -110,3 +111,30 @@ test "both languages are printed in one order, however they were written" {
     "‘Muruk i wokabaut pinis.’",
   ]
 }
+
+fn shown(names: Str, width: PageWidth = 72) -> Booklet {
+  booklet_of(two_languages, Layout { width, choice: parse_choice(names) else panic("it's valid") })
+}
+
+test "spacing, wrapping and wide lines go by what's shown" {
+  expect shown("gn,ftn", 22).text
+    == "(1)\nKapa   amnak.\nmuruk  wokabaut -pinis\n‘Muruk i wokabaut\npinis.’\n"
+  expect shown("gn,ftn", 21).text
+    == "(1)\nKapa\nmuruk\n\namnak.\nwokabaut -pinis\n‘Muruk i wokabaut\npinis.’\n"
+  expect shown("ge", 9).long_lines == [] and shown("gn", 9).long_lines == [6]
+}
+
+test "the order of a choice only decides which language comes first" {
+  expect shown(each("ftn,gn,ft,ge", "gn,ge,ftn,tx,ft")).text.lines() == [
+    "(1)",
+    "Kapa       amnak.",
+    "muruk      wokabaut -pinis",
+    "cassowary  walk     -PST",
+    "‘Muruk i wokabaut pinis.’",
+    "‘The cassowary walked.’",
+  ]
+
+  expect shown("ft,ftn,ge,gn,mb,tx") == booklet_of(two_languages, Layout {})
+}
+
+expect shown("tx").text == "(1)\nKapa  amnak.\n"

@@ -4,7 +4,7 @@ import ./columns { Counting }
 import ./mismatches { Mismatch }
 import ./outline { Field }
 import ./typesetting { is_well_formed }
-import ./words { Language, Word }
+import ./words { Word }
 
 // How one line of words, and the lines under it, were aligned. Where the counting makes no
 // difference, as on plain ASCII, it's the one that the rest of the notes favor, or else characters.
@@ -26,10 +26,6 @@ pub data Sentence {
   // One for each line of words that it was written on.
   alignments: List<Alignment> = [],
   second_translation: Text = "",
-}
-
-pub fn Sentence.translation_in(self, language: Language) -> Str {
-  if language is :first { @translation } else { @second_translation }
 }
 
 // Sentences that come before any title are in a story whose title is empty.

@@ -19,40 +19,42 @@ proof fn one_more_head(items: [Item], heads: [Item], more: [Item], head: Item) {
   claim share_of(all_items, all_heads, heads.size) == more
 }
 
-proof fn parts_read_back(parts: [Part], column: Int, language: Language) {
+proof fn parts_read_back(parts: [Part], column: Int, language: Language, shown: ShownRows) {
+  require shown.parts, shown.has_meanings_in(language)
   claim every at, part in parts {
     are_texts_of(
       part.meanings_in(language),
-      under(meanings_at(parts, column, language), parts_at(parts, column), at),
+      under(meanings_at(parts, column, language, shown), parts_at(parts, column, shown), at),
     )
   }
 
   if parts.last() is some(last) {
     spec earlier = parts[..parts.size - 1]
-    spec start = column + room_for_parts(earlier)
-    parts_read_back(earlier, column, language)
+    spec start = column + room_for_parts(earlier, shown)
+    parts_read_back(earlier, column, language, shown)
     one_more_head(
-      meanings_at(earlier, column, language),
-      parts_at(earlier, column),
+      meanings_at(earlier, column, language, shown),
+      parts_at(earlier, column, shown),
       texts_at(last.meanings_in(language), start),
       item_at(last.text.bytes, start),
     )
   }
 }
 
-proof fn word_reads_back(word: Word, column: Int, language: Language) {
+proof fn word_reads_back(word: Word, column: Int, language: Language, shown: ShownRows) {
+  require shown.parts, shown.has_meanings_in(language)
   claim is_made_of(
     word,
-    parts_of_word(word, column),
-    meanings_of_word(word, column, language),
+    parts_of_word(word, column, shown),
+    meanings_of_word(word, column, language, shown),
     language,
   )
 
-  spec start = column + room_for_unlinked(word)
-  spec parts = parts_at(word.parts, start)
+  spec start = column + room_for_unlinked(word, shown)
+  spec parts = parts_at(word.parts, start, shown)
   spec unlinked = texts_at(word.unlinked_in(language), column)
-  spec linked = meanings_at(word.parts, start, language)
-  parts_read_back(word.parts, start, language)
+  spec linked = meanings_at(word.parts, start, language, shown)
+  parts_read_back(word.parts, start, language, shown)
   prove before_all(unlinked, parts) == unlinked and before_all(linked, parts) == []
   prove every at in 0..parts.size {
     under(unlinked + linked, parts, at) == under(linked, parts, at)

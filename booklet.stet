@@ -5,7 +5,8 @@ part proofs/booklet
 import unicode
 import ./blocks { Block, wrap_words }
 import ./choices { LineChoice, LineKind, shown_lines }
-import ./notes { Sentence, Story, has_well_formed_words }
+import ./incomplete { IncompleteSentence, find_incomplete, lists_what_is_lacking }
+import ./notes { Sentence, Story, all_sentences, has_well_formed_words }
 import ./prose { reference_lines, title_lines, translation_lines }
 import ./typesetting { is_well_formed, visible_width }
 import ./wrapping { PageWidth }
@@ -23,6 +24,8 @@ pub data Booklet {
   text: Text,
   // The lines of `text` that are wider than the page, because one word is. The first line is 1.
   long_lines: List<Int>,
+  // The sentences that lack a chosen line, in order. It's empty if no lines were chosen.
+  incomplete_sentences: List<IncompleteSentence> = [],
 }
 
 // Writes each story's title, and then each sentence's reference, blocks and translations. Fields
@@ -36,6 +39,11 @@ export fn write_booklet(stories: [Story], layout: Layout = Layout {}) -> Booklet
   }
 
   claim result.long_lines == long_lines_of(result.text.bytes.parts('\n'), layout.width)
+  claim if layout.choice is some(chosen) {
+    lists_what_is_lacking(result.incomplete_sentences, all_sentences(stories), chosen)
+  } else {
+    result.incomplete_sentences.size == 0
+  }
 
   var page = Page { layout }
   spec printed = stories.map(story => printed_story(story, layout))
@@ -46,7 +54,8 @@ export fn write_booklet(stories: [Story], layout: Layout = Layout {}) -> Booklet
   }
 
   long_lines = find_long_lines(page.text, layout.width)
-  Booklet { text: take page.text, long_lines }
+  incomplete_sentences = layout.choice.map(chosen => find_incomplete(stories, chosen)) else []
+  Booklet { text: take page.text, long_lines, incomplete_sentences }
 }
 
 // Puts a blank line between those that aren't empty.

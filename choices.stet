@@ -3,13 +3,13 @@
 import ./words { Language }
 
 // The kinds of line, in the order that they're printed by default.
-pub table LineKind   | short_name: Str {
-  words              | "tx"
-  parts              | "mb"
-  meanings           | "ge"
-  second_meanings    | "gn"
-  translation        | "ft"
-  second_translation | "ftn"
+pub table LineKind   | short_name: Str | description: Str {
+  words              | "tx"            | "words"
+  parts              | "mb"            | "parts"
+  meanings           | "ge"            | "meanings"
+  second_meanings    | "gn"            | "second meanings"
+  translation        | "ft"            | "a translation"
+  second_translation | "ftn"           | "a second translation"
 }
 
 // The lines to show. The words are shown in any case, and the order only decides which meanings

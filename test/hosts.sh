@@ -56,6 +56,21 @@ printf '%s\n' '\tx Mipela   go.' '\mb mi -pela go' '\ge 1  ***   go' >$out/place
 notebook 1 --proof $out/placeholder.txt
 printf '%s\n' 'Mipela    go.' 'mi -pela  go' '1  ***    go' '^^^^^^^^' | diff - $out/printed
 
+printf '%s\n' '\ref 1' '\tx Kapa      amnak.' '\mb kapa      am       -nak' '\ge cassowary walk     -PST' \
+  '\gn muruk     wokabaut -pinis' '\ft The cassowary walked.' '\ftn Muruk i wokabaut pinis.' \
+  '\ref 2' '\tx Amip.' '\ft He walks.' >$out/village.txt
+notebook 0 $out/village.txt
+notebook 0 --show ft $out/village.txt
+notebook 1 --show gn,ftn --width 22 $out/village.txt
+printf '%s\n' '(1)' 'Kapa   amnak.' 'muruk  wokabaut -pinis' '‘Muruk i wokabaut' 'pinis.’' '' '(2)' 'Amip.' |
+  diff - $out/printed
+echo "$out/village.txt:8: this sentence lacks second meanings and a second translation" | diff - $out/reported
+for refused in gn,gn nt ''; do
+  notebook 2 --show "$refused" $out/village.txt
+  [ ! -s $out/printed ]
+done
+notebook 2 $out/village.txt --show
+
 printf '\\tx caf\351\n' >$out/latin-1.txt
 notebook 2 $out/latin-1.txt
 echo "$out/latin-1.txt: line 1 isn't UTF-8" | diff - $out/reported
@@ -75,4 +90,8 @@ repeated() { printf '%s ' "$1"; yes "$2" | head -n 200000 | tr -d '\n'; echo; }
 { repeated '\tx' 'Ŋa '; repeated '\mb' 'ŋa '; repeated '\ge' 'A   '; } >$out/large.txt
 notebook 0 $out/large.txt
 [ "$(grep -o 'Ŋa' $out/printed | wc -l)" -eq 200000 ]
+
+repeated '\gn' 'em ' >>$out/large.txt
+notebook 0 --show gn $out/large.txt
+[ "$(grep -o 'em' $out/printed | wc -l)" -eq 200000 ]
 rm $out/large.txt

@@ -3,6 +3,7 @@
 #pragma once
 
 #include <memory>
+#include <optional>
 #include <stdexcept>
 #include <string>
 #include <string_view>
@@ -84,6 +85,12 @@ inline std::string describe(const interlinear_ReadError &error) {
   return std::string(view(*description));
 }
 
+inline std::string describe(const interlinear_IncompleteSentence &sentence) {
+  auto description = Owned<interlinear_Text>::from(
+      [&](auto heap, auto text) { return interlinear_try_IncompleteSentence_describe(heap, &sentence, text); });
+  return std::string(view(*description));
+}
+
 // Toolbox's labels, with the counting detected. Change a label with `lend`.
 inline interlinear_ReadOptions default_options() {
   static const auto defaults = Owned<interlinear_ReadOptions>::from(interlinear_try_default_options);
@@ -109,17 +116,37 @@ class Notes {
   Result result_;
 };
 
-inline Owned<interlinear_BlockList> wrap_words(const interlinear_WordList &words, int64_t width) {
+// The lines to print, or nothing for all of them. A call throws if the list is empty or has a repeat.
+using Choice = std::optional<std::vector<interlinear_LineKind>>;
+
+inline interlinear_LineKindListOrNone lend(Choice &choice) {
+  if (!choice) return {};
+  return {true, {choice->data(), choice->size(), 0}};
+}
+
+// Reads a list such as "gn,ftn", and throws if it's refused.
+inline Choice parse_choice(std::string_view names) {
+  auto parsed = Owned<interlinear_LineKindListOrNone>::from([&](auto heap, auto result) {
+    interlinear_Bytes bytes{reinterpret_cast<const uint8_t *>(names.data()), names.size()};
+    return interlinear_try_parse_choice(heap, bytes, result);
+  });
+  if (!parsed->is_some) throw Error("choose one or more of tx, mb, ge, gn, ft and ftn, once each, with commas between");
+  auto kinds = items(parsed->value);
+  return std::vector(kinds.begin(), kinds.end());
+}
+
+inline Owned<interlinear_BlockList> wrap_words(const interlinear_WordList &words, int64_t width, Choice choice = {}) {
   return Owned<interlinear_BlockList>::from([&](auto heap, auto blocks) {
-    return interlinear_try_wrap_words(heap, {words.data, words.size}, width, blocks);
+    return interlinear_try_wrap_words(heap, {words.data, words.size}, width, lend(choice), blocks);
   });
 }
 
 inline Owned<interlinear_Booklet> write_booklet(const interlinear_StoryList &stories, int64_t width,
-                                                bool marks_flags = false) {
+                                                bool marks_flags = false, Choice choice = {}) {
   interlinear_Layout layout{};
   layout.width = width;
   layout.marks_flags = marks_flags;
+  layout.choice = lend(choice);
   return Owned<interlinear_Booklet>::from([&](auto heap, auto booklet) {
     return interlinear_try_write_booklet(heap, {stories.data, stories.size}, &layout, booklet);
   });

@@ -15,6 +15,7 @@ struct Request {
   std::string path;
   int64_t width = 72;
   bool is_proof = false;
+  Choice choice;
   std::vector<interlinear_Text> other_labels;
 };
 
@@ -26,6 +27,13 @@ static std::optional<Request> parse_arguments(int count, char **arguments) {
       request.is_proof = true;
     } else if (argument == "--other" && at + 1 < count) {
       request.other_labels.push_back(lend(arguments[++at]));
+    } else if (argument == "--show" && at + 1 < count) {
+      try {
+        request.choice = parse_choice(arguments[++at]);
+      } catch (const Error &error) {
+        std::cerr << "--show: " << error.what() << "\n";
+        return {};
+      }
     } else if (argument == "--width" && at + 1 < count) {
       std::string_view number = arguments[++at];
       auto [end, error] = std::from_chars(number.data(), number.data() + number.size(), request.width);
@@ -53,12 +61,15 @@ static ExitCode print_booklet(Request request) {
   auto options = default_options();
   options.labels.others = lend(request.other_labels);
   Notes notes(read_file(request.path), options);
-  auto booklet = write_booklet(notes->stories, request.width, request.is_proof);
+  auto booklet = write_booklet(notes->stories, request.width, request.is_proof, request.choice);
   if (!(std::cout << view(booklet->text) << std::flush)) throw Error("the booklet couldn't be written");
 
   std::string report;
   for (const auto &mismatch : items(notes->mismatches)) {
     report += request.path + ":" + std::to_string(mismatch.line) + ": " + describe(mismatch) + "\n";
+  }
+  for (const auto &sentence : items(booklet->incomplete_sentences)) {
+    report += request.path + ":" + std::to_string(sentence.line) + ": " + describe(sentence) + "\n";
   }
   for (auto line : items(booklet->long_lines)) {
     report += "line " + std::to_string(line) + " of the booklet is wider than the page\n";
@@ -70,7 +81,7 @@ static ExitCode print_booklet(Request request) {
 int main(int count, char **arguments) {
   auto request = parse_arguments(count, arguments);
   if (!request) {
-    std::cerr << "usage: notebook [--width COLUMNS] [--proof] [--other LABEL]... FILE\n";
+    std::cerr << "usage: notebook [--width COLUMNS] [--proof] [--show LINES] [--other LABEL]... FILE\n";
     return failed;
   }
 

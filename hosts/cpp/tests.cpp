@@ -46,6 +46,7 @@ static_assert(needs_a_variable<decltype(write_booklet({}, 1))>(by_arrow));
 static_assert(needs_a_variable<Notes>(by_arrow));
 static_assert(needs_a_variable<std::string>(by_lending));
 static_assert(needs_a_variable<std::vector<interlinear_Text>>(by_lending));
+static_assert(needs_a_variable<Choice>(by_lending));
 
 // This is aligned by bytes, and "-a" has no meaning.
 static const std::string by_bytes =
@@ -119,6 +120,35 @@ static void bad_input_throws_and_harms_nothing_else() {
   EXPECT(booklet->long_lines.size == 0);
 }
 
+// The second meanings were typed under the parts as a screen shows them.
+static const std::string in_two_languages = by_bytes + "\\gn dok -? -s em\n\\ftn Ol dok.\n";
+
+static void languages_are_kept_apart() {
+  Notes notes(in_two_languages);
+  const auto &sentence = first_sentence(notes);
+  EXPECT(view(sentence.translation) == "Dogs." && view(sentence.second_translation) == "Ol dok.");
+  const auto &word = sentence.words.data[0];
+  const auto &stem = word.parts.data[0];
+  EXPECT(view(stem.meanings.data[0]) == "dog" && view(stem.second_meanings.data[0]) == "dok");
+  EXPECT(word.second_flag.is_some && word.second_flag.value == interlinear_Flag_unknown_meaning);
+  EXPECT(notes->mismatches.size == 2);
+  EXPECT(notes->mismatches.data[1].problem.kind == interlinear_Problem_second_flagged_word);
+}
+
+static void lines_can_be_chosen() {
+  Notes notes(in_two_languages);
+  const auto &words = first_sentence(notes).words;
+  auto blocks = wrap_words(words, 40, parse_choice("gn"));
+  EXPECT(view(blocks->data[0].second_meanings) == "dok -? -s  em");
+  EXPECT(view(blocks->data[0].parts).empty() && view(blocks->data[0].meanings).empty());
+
+  using Kinds = std::vector<interlinear_LineKind>;
+  for (const Kinds &refused : {Kinds{}, Kinds{interlinear_LineKind_parts, interlinear_LineKind_parts}, Kinds{6}}) {
+    EXPECT(!error_of([&] { wrap_words(words, 40, refused); }).empty());
+    EXPECT(!error_of([&] { write_booklet(notes->stories, 40, false, refused); }).empty());
+  }
+}
+
 static void empty_notes_are_fine() {
   Notes notes{std::string_view()};
   auto booklet = write_booklet(notes->stories, 72);
@@ -131,5 +161,7 @@ int main() {
   words_wrap_whole();
   options_are_used();
   bad_input_throws_and_harms_nothing_else();
+  languages_are_kept_apart();
+  lines_can_be_chosen();
   empty_notes_are_fine();
 }

@@ -113,8 +113,11 @@ spec fn ink_of_parts(parts: [Part]) -> [u8] {
 }
 
 spec fn ink_of_meanings(word: Word, language: Language) -> [u8] {
-  ink_of(word.unlinked_in(language))
-    + word.parts.flat_map(part => ink_of(part.meanings_in(language)))
+  ink_of(word.unlinked_in(language)) + ink_under_parts(word.parts, language)
+}
+
+spec fn ink_under_parts(parts: [Part], language: Language) -> [u8] {
+  parts.flat_map(part => ink_of(part.meanings_in(language)))
 }
 
 fn Block.of(words: [Word], widths: [Size], run: Run, shown: ShownRows) -> Block {
@@ -248,76 +251,57 @@ fn Lines.add(edit self, word: Word, first_column: Int, width: Int, shown: ShownR
   }
 
   @words.put(first_column, word.text)
-  if shown.parts { @parts.put_parts(first_column, word, shown) }
-  if shown.meanings { @meanings.put_meanings(first_column, word, :first, shown) }
-  if shown.second_meanings {
-    @second_meanings.put_meanings(first_column, word, :second, shown)
-  }
-
   if word.flag is not none or word.second_flag is not none {
     @marks.put(first_column, "^".repeat(width))
+  }
+
+  if shown.meanings { @meanings.put_all(first_column, word.unlinked_meanings) }
+  if shown.second_meanings {
+    @second_meanings.put_all(first_column, word.unlinked_second_meanings)
+  }
+
+  var column = first_column + unlinked_span(word, shown)
+  spec start = column
+  spec firsts = @meanings
+  spec seconds = @second_meanings
+  for at, part in word.parts {
+    invariant column == start + room_for_parts(word.parts[..at], shown)
+    invariant @parts.gains(old @parts, ink_of_parts(word.parts[..at]), shown.parts)
+    invariant @meanings.gains(firsts, ink_under_parts(word.parts[..at], :first), shown.meanings)
+    invariant @second_meanings.gains(
+      seconds,
+      ink_under_parts(word.parts[..at], :second),
+      shown.second_meanings,
+    )
+    invariant if is_ready {
+      @parts.is_clear_at(column)
+        and @meanings.is_clear_at(column)
+        and @second_meanings.is_clear_at(column)
+    }
+
+    invariant if is_ready and shown.parts {
+      @parts.items() == (old @parts).items() + parts_at(word.parts[..at], start, shown)
+    }
+
+    invariant if is_ready and shown.meanings {
+      @meanings.items() == firsts.items() + meanings_at(word.parts[..at], start, :first, shown)
+    }
+
+    invariant if is_ready and shown.second_meanings {
+      @second_meanings.items()
+        == seconds.items() + meanings_at(word.parts[..at], start, :second, shown)
+    }
+
+    if shown.parts { @parts.put(column, part.text) }
+    if shown.meanings { @meanings.put_all(column, part.meanings) }
+    if shown.second_meanings { @second_meanings.put_all(column, part.second_meanings) }
+    column += part_span(part, shown)
   }
 }
 
 type Row { text: Text = "", width: Int = 0 }
 
 spec fn Row.ink(self) -> [u8] { without_blanks(@text.bytes) }
-
-fn Row.put_parts(edit self, first_column: Int, word: Word, shown: ShownRows) {
-  proved require shown.parts
-  claim @ink() == (old self).ink() + ink_of_parts(word.parts)
-
-  spec is_ready = (old self).is_clear_at(first_column) and is_well_formed(word)
-  claim if is_ready {
-    @items() == (old self).items() + parts_of_word(word, first_column, shown)
-      and @is_clear_at(first_column + full_width(word, shown) + 1)
-  }
-
-  var column = first_column + unlinked_span(word, shown)
-  spec start = column
-  for at, part in word.parts {
-    invariant column == start + room_for_parts(word.parts[..at], shown)
-    invariant if is_ready {
-      @items() == (old self).items() + parts_at(word.parts[..at], start, shown)
-        and @is_clear_at(column)
-    }
-
-    @put(column, part.text)
-    column += part_span(part, shown)
-  }
-}
-
-fn Row.put_meanings(
-  edit self,
-  first_column: Int,
-  word: Word,
-  language: Language,
-  shown: ShownRows,
-) {
-  proved require shown.has_meanings_in(language)
-  claim @ink() == (old self).ink() + ink_of_meanings(word, language)
-
-  spec is_ready = (old self).is_clear_at(first_column) and is_well_formed(word)
-  claim if is_ready {
-    @items() == (old self).items() + meanings_of_word(word, first_column, language, shown)
-      and @is_clear_at(first_column + full_width(word, shown) + 1)
-  }
-
-  @put_all(first_column, word.unlinked_in(language))
-  var column = first_column + unlinked_span(word, shown)
-  spec start = column
-  spec earlier = @items()
-  for at, part in word.parts {
-    invariant column == start + room_for_parts(word.parts[..at], shown)
-    invariant if is_ready {
-      @items() == earlier + meanings_at(word.parts[..at], start, language, shown)
-        and @is_clear_at(column)
-    }
-
-    @put_all(column, part.meanings_in(language))
-    column += part_span(part, shown)
-  }
-}
 
 fn Row.put(edit self, column: Int, item: Str) {
   claim @ink() == (old self).ink() + without_blanks(item.bytes)

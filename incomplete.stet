@@ -29,9 +29,14 @@ pub fn find_incomplete(stories: [Story], chosen: [LineKind]) -> List<IncompleteS
   claim lists_what_is_lacking(result, all_sentences(stories), chosen)
 
   var found = List<IncompleteSentence>()
-  for story in stories {
-    for sentence in story.sentences {
-      lacks = LineKind.all.filter(kind => chosen.has(kind) and is_missing(kind, sentence))
+  for at, story in stories {
+    invariant lists_what_is_lacking(found, all_sentences(stories[..at]), chosen)
+
+    spec earlier = all_sentences(stories[..at])
+    for index, sentence in story.sentences {
+      invariant lists_what_is_lacking(found, earlier + story.sentences[..index], chosen)
+
+      lacks = missing_lines(sentence, chosen)
       if not lacks.is_empty() {
         found.push(IncompleteSentence { line: sentence.line, lacks })
       }
@@ -41,7 +46,15 @@ pub fn find_incomplete(stories: [Story], chosen: [LineKind]) -> List<IncompleteS
   found
 }
 
+fn missing_lines(sentence: Sentence, chosen: [LineKind]) -> List<LineKind> {
+  claim result == lacked_lines(sentence, chosen)
+
+  LineKind.all.filter(kind => chosen.has(kind) and is_missing(kind, sentence))
+}
+
 fn is_missing(kind: LineKind, sentence: Sentence) -> Bool {
+  claim result == not has_line(sentence, kind)
+
   match kind {
     :words => false
     :parts => any_spoken(sentence, word => word.parts.is_empty())
@@ -75,6 +88,8 @@ pub spec fn lists_what_is_lacking(
 }
 
 spec fn lacked_lines(sentence: Sentence, chosen: [LineKind]) -> [LineKind] {
+  opaque
+
   LineKind.all.filter(kind => chosen.has(kind) and not has_line(sentence, kind))
 }
 

@@ -18,7 +18,7 @@ pub fn Grid.is_glossed(self) -> Bool { not @parts.is_empty() or not @meanings.is
 pub fn Grid.link(self) -> List<Word> {
   claim result.size == @words.size
   claim every at, word in result {
-    word.text == @words[at].text and word.is_flagged_by_meanings()
+    word.text == @words[at].text and word.is_flagged_by_meanings() and word.has_one_language()
   }
 
   claim if @is_left_to_right() { @placement().is_linked_as(result, :first) }
@@ -150,7 +150,7 @@ fn skip_before(items: [Token], from: Int, column: Int) -> Int {
 data Cell { word: Token, parts: [Token], meanings: [Token], next: Int? }
 
 fn Cell.link(self, expects_gloss: Bool) -> Word {
-  claim result.text == @word.text and result.is_flagged_by_meanings()
+  claim result.text == @word.text and result.is_flagged_by_meanings() and result.has_one_language()
   claim if is_left_to_right(@parts) and is_left_to_right(@meanings) {
     is_made_of(result, as_items(@parts), as_items(@meanings), :first)
   }

@@ -2,7 +2,7 @@
 
 part proofs/reading
 
-import ./columns { Counting, Item, is_item, items_are_pieces }
+import ./columns { Counting, items_are_pieces }
 import ./lines { split_lines, written_lines }
 import ./mismatches { FlaggedWord, Mismatch, is_reported }
 import ./notes {
@@ -12,11 +12,10 @@ import ./notes {
 import ./outline {
   Labels, Outline, SentenceOutline, StoryOutline, stacks_of_sentences, stacks_of_stories,
 }
-import ./placement { are_texts_of, before_all, is_made_of, share_of, under }
 import ./rulers { Ruler, candidate_rulers, is_read_as }
-import ./second_meanings { Surveys }
+import ./second_meanings { Rulers, Surveys, has_second_meanings_of }
 import ./stacking { Stacking, WrittenStack, spoken_words, stacks_hold_the_spoken_words }
-import ./typesetting { are_items, is_well_formed }
+import ./typesetting { is_well_formed }
 import ./unknown_labels { is_known_or_reported }
 import ./words { Word }
 
@@ -53,13 +52,17 @@ export fn read_notes(text: [u8], options: ReadOptions = ReadOptions {}) -> Notes
     all_words(result.stories).map(word => word.text.bytes) == spoken_words(written, options.labels)
   }
 
-  // Each part and meaning is with what it was written under, so none shifts over.
+  // Each part and meaning is with what it was written under, so none shifts over. This covers
+  // second meanings too, and their flags.
   claim if succeeds {
     are_read_as(
       Stacking.of(written, options.labels).stacks,
       all_words(result.stories),
       all_alignments(result.stories),
-      candidate_rulers(options.labels, options.counting, :first),
+      Rulers {
+        first: candidate_rulers(options.labels, options.counting, :first),
+        second: candidate_rulers(options.labels, options.counting, :second),
+      },
     )
   }
 
@@ -101,12 +104,12 @@ export fn read_notes(text: [u8], options: ReadOptions = ReadOptions {}) -> Notes
     sentences: story.sentences.map(sentence => link_sentence(sentence, surveys, edit mismatches)),
   })
 
-  proof stories_are_read(outlines, stories, surveys.first.rulers)
+  proof stories_are_read(outlines, stories, surveys.rulers())
   proof words_are_spoken(
     stacks_of_stories(outlines),
     all_words(stories),
     all_alignments(stories),
-    surveys.first.rulers,
+    surveys.rulers(),
   )
   proof stacks_hold_the_spoken_words(written, options.labels)
 
@@ -126,13 +129,14 @@ spec fn are_read_as(
   stacks: [WrittenStack],
   words: [Word],
   alignments: [Alignment],
-  rulers: [Ruler],
+  rulers: Rulers,
 ) -> Bool {
   stack = stacks.last() else return words.size == 0 and alignments.size == 0
   alignment = alignments.last() else return false
   first = words.size - stack.spoken().size
   first >= 0
-    and is_read_as(stack, words[first..], alignment.counting, rulers)
+    and is_read_as(stack, words[first..], alignment.counting, rulers.first)
+    and has_second_meanings_of(stack, words[first..], alignment, rulers)
     and are_read_as(
       stacks[..stacks.size - 1],
       words[..first],
@@ -152,7 +156,7 @@ fn link_sentence(
 
   claim (old mismatches).is_prefix_of(mismatches)
   claim every word in result.words { is_well_formed(word) }
-  claim are_read_as(outline.written_stacks(), result.words, result.alignments, surveys.first.rulers)
+  claim are_read_as(outline.written_stacks(), result.words, result.alignments, surveys.rulers())
 
   var sentence = Sentence {
     line: outline.line,
@@ -168,12 +172,11 @@ fn link_sentence(
       outline.written_stacks()[..at],
       sentence.words,
       sentence.alignments,
-      surveys.first.rulers,
+      surveys.rulers(),
     )
 
     (words, alignment) = surveys.link(stack)
     proof stack_is_spoken(stack.written(), words, alignment.counting, surveys.first.rulers)
-    proof stack_is_well_formed(stack.written(), words, alignment.counting, surveys.first.rulers)
     report_flags(words, stack.words.number, edit mismatches)
     sentence.alignments.push(alignment)
     sentence.words.append(words)

@@ -137,7 +137,13 @@ pub spec fn is_read_as(
     }
 }
 
-spec fn agree_or_are_flagged(words: [Word], placement: Placement) -> Bool {
+// As in `is_read_as`, the stack may really stand as `other` says, though it was linked by `chosen`.
+pub spec fn is_still_possible(other: Placement, chosen: Placement) -> Bool {
+  other.is_lined_up()
+    or (not chosen.is_lined_up() and (other.is_in_columns() or not chosen.is_in_columns()))
+}
+
+pub spec fn agree_or_are_flagged(words: [Word], placement: Placement) -> Bool {
   every at, word in words {
     placement.has_word(at, word, :first) or word.flag is not none
   }
@@ -145,7 +151,9 @@ spec fn agree_or_are_flagged(words: [Word], placement: Placement) -> Bool {
 
 // Links a stack's first meanings by the ruler that fits them best, and says which that is.
 pub fn Survey.link(self, stack: Stack) -> (List<Word>, Verdict) {
-  claim every word in result.0 { word.is_flagged_by_meanings() }
+  claim every word in result.0 { word.is_flagged_by_meanings() and word.has_one_language() }
+  claim result.1.is_about(stack.written(), @rulers)
+  claim @rulers[result.1.chosen].place(stack.written()).is_linked_as(result.0, :first)
   claim is_read_as(stack.written(), result.0, @rulers[result.1.chosen].counting, @rulers)
 
   // A tie is flagged even if the stack lines up badly.
@@ -162,14 +170,39 @@ pub fn Survey.link(self, stack: Stack) -> (List<Word>, Verdict) {
 }
 
 pub fn Survey.judge(self, stack: Stack) -> Verdict {
+  claim result.is_sound() and result.is_about(stack.written(), @rulers)
+  claim result.fits == @rulers.map(ruler => ruler.grid(stack).fit())
+
   Verdict.of(@rulers.map(ruler => ruler.grid(stack)), @wins)
 }
 
 // How each ruler does on one stack, and the index of the one that it's linked by.
 pub data Verdict { grids: List<Grid>, fits: List<Fit>, are_ruled_out: List<Bool>, chosen: Int }
 
+// Only a ruler that fits worse than the chosen one, and isn't still possible, is ruled out.
+pub spec fn Verdict.is_sound(self) -> Bool {
+  0 <= @chosen < @grids.size
+    and @grids.size == @are_ruled_out.size == @fits.size
+    and every at, grid in @grids {
+      grid.is_left_to_right()
+        and (not @are_ruled_out[at]
+          or (@fits[@chosen].misfit_count < @fits[at].misfit_count
+            and not is_still_possible(grid.placement(), @grids[@chosen].placement())))
+    }
+}
+
+pub spec fn Verdict.is_about(self, stack: WrittenStack, rulers: [Ruler]) -> Bool {
+  0 <= @chosen < @grids.size == rulers.size and every at, grid in @grids {
+    grid.is_left_to_right() and grid.placement() == rulers[at].place(stack)
+  }
+}
+
 // `favor` has a number for each grid, which is higher for a ruler that's likelier in this file.
 pub fn Verdict.of(take grids: List<Grid>, favor: [Int]) -> Verdict {
+  proved require every grid in grids { grid.is_left_to_right() }
+  claim result.is_sound() and result.grids == old grids
+  claim result.fits == result.grids.map(grid => grid.fit())
+
   fits = grids.map(grid => grid.fit())
   ranks = List.filled_by(grids.size, at => rank_of(fits[at], favor[at]))
   chosen = ranks.find_min_by(rank => rank) else panic("there's always a ruler to try")
@@ -183,6 +216,13 @@ pub fn Verdict.of(take grids: List<Grid>, favor: [Int]) -> Verdict {
 
 // Links the stack by the chosen ruler, and flags the words that this leaves in doubt.
 pub fn Verdict.link(self, stack: Stack) -> List<Word> {
+  proved require @is_sound()
+  claim every word in result { word.is_flagged_by_meanings() and word.has_one_language() }
+  claim @grids[@chosen].placement().is_linked_as(result, :first)
+  claim every at, grid in @grids {
+    @are_ruled_out[at] or agree_or_are_flagged(result, grid.placement())
+  }
+
   var words = @grids[@chosen].link()
   for rival, grid in @grids {
     invariant every at in 0..rival {
@@ -219,8 +259,7 @@ pub fn rules_out(chosen: Fit, rival: Fit, is_favored: Bool) -> Bool {
 // Flags the words that `rival` would link differently, or would flag.
 pub fn doubt_differences(edit words: List<Word>, rival: Grid) {
   proved require rival.is_left_to_right()
-  proved require words.map(word => word.text.bytes)
-    == rival.placement().words.map(item => item.text)
+  require words.size == rival.words.size
   claim differ_only_in_doubt(words, old words)
   claim agree_or_are_flagged(words, rival.placement())
 
@@ -257,11 +296,13 @@ fn depends_on_tabs(stack: Stack) -> Bool {
 
 fn leading_blanks(text: Str) -> [u8] { text.bytes[..text.bytes.skip(0, blanks)] }
 
-spec fn differ_only_in_doubt(words: [Word], linked: [Word]) -> Bool {
+pub spec fn differ_only_in_doubt(words: [Word], linked: [Word]) -> Bool {
   words.size == linked.size and every at, word in words {
     word.text == linked[at].text
       and word.parts == linked[at].parts
       and word.unlinked_meanings == linked[at].unlinked_meanings
+      and word.unlinked_second_meanings == linked[at].unlinked_second_meanings
+      and word.second_flag == linked[at].second_flag
       and (word.flag == :counts_differ) == (linked[at].flag == :counts_differ)
       and (word.flag != :unknown_meaning or linked[at].flag == :unknown_meaning)
       and (word.flag is not none or linked[at].flag is none)

@@ -3,17 +3,27 @@
 // Their line may have been typed years later, under the parts as a screen showed them. So it gets a
 // ruler of its own, which measures both it and the parts. The words needn't line up by that one.
 
-import ./columns { Counting, Token }
-import ./links { Grid }
+part proofs/second_meanings
+
+import ./columns { Counting, Item, Token, as_items, is_item, is_left_to_right }
+import ./links { Fit, Grid }
 import ./notes { Alignment }
 import ./outline { Outline, Stack }
-import ./rulers { Ruler, Survey, Verdict, doubt_differences, rules_out }
-import ./words { Word }
+import ./placement { Placement, is_made_of, share_of }
+import ./rulers {
+  Ruler, Survey, Verdict, agree_or_are_flagged, differ_only_in_doubt, doubt_differences, is_read_as,
+  is_still_possible, rules_out,
+}
+import ./stacking { WrittenStack }
+import ./typesetting { is_well_formed }
+import ./words { Part, Word, pieces_of_parts, pieces_under_parts }
 
 // What a whole file shows about the rulers of each language.
 pub data Surveys { first: Survey, second: Survey }
 
 pub fn Surveys.of(outline: Outline, first_rulers: [Ruler], second_rulers: [Ruler]) -> Surveys {
+  claim result.first.rulers == first_rulers and result.second.rulers == second_rulers
+
   first = Survey.of(outline, first_rulers)
   var second = Survey.new(second_rulers)
   for story in outline.stories {
@@ -29,40 +39,180 @@ pub fn Surveys.of(outline: Outline, first_rulers: [Ruler], second_rulers: [Ruler
   Surveys { first, second }
 }
 
+// The rulers that are tried for each language.
+pub spec data Rulers { first: List<Ruler>, second: List<Ruler> }
+
+pub spec fn Surveys.rulers(self) -> Rulers {
+  Rulers { first: @first.rulers, second: @second.rulers }
+}
+
+// The words have the stack's second meanings, in the countings that the alignment reports. If the
+// stack has none, nor do they, and they have no second flags.
+pub spec fn has_second_meanings_of(
+  stack: WrittenStack,
+  words: [Word],
+  alignment: Alignment,
+  rulers: Rulers,
+) -> Bool {
+  opaque
+
+  if stack.second_meanings is none {
+    return alignment.second_counting is none and every word in words { word.has_one_language() }
+  }
+
+  any first in rulers.first {
+    first.counting == alignment.counting and any second in rulers.second {
+      alignment.second_counting == second.counting
+        and are_seconds_by(
+          stack,
+          words.map(word => word.in_second_language()),
+          first,
+          second,
+          rulers.second,
+        )
+    }
+  }
+}
+
+// The second meanings are linked by `second`, and flagged by the same rules as first meanings are.
+spec fn are_seconds_by(
+  stack: WrittenStack,
+  words: [Word],
+  first: Ruler,
+  second: Ruler,
+  others: [Ruler],
+) -> Bool {
+  opaque
+
+  chosen = place_second(stack, first, second)
+  chosen.is_linked_as(words, :first)
+    and (every word in words { word.is_flagged_by_meanings() })
+    and every other in others {
+      if is_still_possible(place_second(stack, first, other), chosen) {
+        agree_or_are_flagged(words, place_second(stack, first, other))
+      }
+    }
+}
+
+// Where the parts and second meanings are by `second`, with the words among the parts as by
+// `first`.
+spec fn place_second(stack: WrittenStack, first: Ruler, second: Ruler) -> Placement {
+  opaque
+
+  parts = second.items(stack.parts)
+  Placement {
+    words: if parts.size == 0 {
+      second.items(stack.words)
+    } else {
+      carried_words(first.items(stack.words), first.items(stack.parts), parts)
+    },
+    parts,
+    meanings: second.items(stack.second_meanings),
+  }
+}
+
+spec fn carried_words(words: [Item], before: [Item], after: [Item]) -> [Item] {
+  words.map(word => Item {
+    text: word.text,
+    start: carried(word.start, before, after),
+    end: carried(word.start, before, after),
+  })
+}
+
+spec fn carried(column: Int, before: [Item], after: [Item]) -> Int {
+  if not 0 < before.size == after.size { return column }
+  last = before.size - 1
+  next = before.find_where(part => part.start >= column)
+    else return max(after[last].end + column - before[last].end, after[last].start + 1)
+  moved = after[next].start - (before[next].start - column)
+  if next == 0 { moved } else { max(moved, after[next - 1].start + 1) }
+}
+
 // Links a stack in both languages.
 pub fn Surveys.link(self, stack: Stack) -> (List<Word>, Alignment) {
+  claim every word in result.0 { word.is_flagged_by_meanings() and is_well_formed(word) }
+  claim is_read_as(stack.written(), result.0, result.1.counting, @first.rulers)
+  claim has_second_meanings_of(stack.written(), result.0, result.1, @rulers())
+
   var (words, verdict) = @first.link(stack)
+  proof linked_words_are_well_formed(@first.rulers[verdict.chosen].place(stack.written()), words)
   var alignment = Alignment {
     line: stack.words.number,
     counting: @first.rulers[verdict.chosen].counting,
   }
 
   if stack.second_meanings is not none {
-    alignment.second_counting = @link_second(edit words, stack, verdict)
+    (seconds, ruler) = @link_second(stack, verdict)
+    spec firsts = words
+    add_second_meanings(edit words, seconds)
+    proof first_reading_stays(stack.written(), firsts, words, alignment.counting, @first.rulers)
+    alignment.second_counting = ruler.counting
   }
 
   (words, alignment)
 }
 
-// Gives `words`, which were linked as `first` says, the stack's second meanings and second flags.
-// Returns the counting that those are linked by.
-fn Surveys.link_second(self, edit words: List<Word>, stack: Stack, first: Verdict) -> Counting {
+fn add_second_meanings(edit words: List<Word>, seconds: [Word]) {
+  require words.size == seconds.size
+  proved require every word in words { is_well_formed(word) }
+  proved require every word in seconds { is_well_formed(word) and word.has_one_language() }
+  claim words.map(word => word.in_second_language()) == seconds
+  claim words.size == seconds.size and every at, word in words {
+    word.is_alike_in_first_language((old words)[at]) and is_well_formed(word)
+  }
+
+  for at, second in seconds {
+    invariant every done in 0..at {
+      words[done].is_alike_in_first_language((old words)[done])
+        and words[done].in_second_language() == seconds[done]
+    }
+
+    invariant every later in at..words.size { words[later] == (old words)[later] }
+
+    words[at].set_second_meanings(second)
+  }
+}
+
+// Links a stack as if its second meanings were its only ones, and says by which ruler. `first` is
+// the verdict on the rest of it.
+fn Surveys.link_second(self, stack: Stack, first: Verdict) -> (List<Word>, Ruler) {
+  proved require first.is_about(stack.written(), @first.rulers)
+  claim @second.rulers.has(result.1)
+  claim every word in result.0 { is_well_formed(word) and word.has_one_language() }
+  claim are_seconds_by(
+    stack.written(),
+    result.0,
+    @first.rulers[first.chosen],
+    result.1,
+    @second.rulers,
+  )
+
   grids = @second.rulers.map(ruler => second_grid(stack, first.grids[first.chosen], ruler))
   second = Verdict.of(grids, @second_favor(first))
-  var linked = second.link(stack.in_second_language())
+  prove every at, grid in second.grids {
+    grid.placement()
+      == place_second(stack.written(), @first.rulers[first.chosen], @second.rulers[at])
+  }
 
-  // If a part may be another word's, so may its second meaning.
+  var words = second.link(stack.in_second_language())
+  @doubt_owners(edit words, stack, first, second.fits[second.chosen])
+  proof linked_words_are_well_formed(second.grids[second.chosen].placement(), words)
+  (words, @second.rulers[second.chosen])
+}
+
+// If a part may be another word's, so may its second meaning. `fit` is how well those fit as
+// linked.
+fn Surveys.doubt_owners(self, edit words: List<Word>, stack: Stack, first: Verdict, fit: Fit) {
+  proved require every grid in first.grids { grid.is_left_to_right() }
+  claim differ_only_in_doubt(words, old words)
+
   for at, rival in first.grids {
     if not first.is_rival(at) { continue }
     for ruler in @second.rulers {
       grid = second_grid(stack, rival, ruler)
-      if rules_out(second.fits[second.chosen], grid.fit(), is_favored: true) { continue }
-      doubt_differences(edit linked, grid)
+      if not rules_out(fit, grid.fit(), is_favored: true) { doubt_differences(edit words, grid) }
     }
   }
-
-  for at, word in linked { words[at].set_second_meanings(word) }
-  @second.rulers[second.chosen].counting
 }
 
 // A ruler is favored for its wins on second meanings, and the stack's own counting breaks a tie.
@@ -94,21 +244,40 @@ fn Surveys.may_count_bytes(self, first: Verdict) -> Bool {
 // The parts and second meanings by this ruler, with the words standing among the parts as they do
 // in `first`. With no parts to go under, the second meanings were typed under the words.
 fn second_grid(stack: Stack, first: Grid, ruler: Ruler) -> Grid {
-  var grid = ruler.grid(stack.in_second_language())
-  if grid.parts.is_empty() { return grid }
+  proved require first.is_left_to_right()
+  claim result.is_left_to_right()
+  claim every other: Ruler {
+    if first.placement() == other.place(stack.written()) {
+      result.placement() == place_second(stack.written(), other, ruler)
+    }
+  }
 
-  grid.words = first.words.map(word => {
-    column = carry(word.start, first.parts, grid.parts)
-    Token { text: word.text, start: column, end: column }
-  })
+  var grid = ruler.grid(stack.in_second_language())
+  if not grid.parts.is_empty() {
+    grid.words = carry_words(first.words, first.parts, grid.parts)
+  }
 
   grid
+}
+
+fn carry_words(words: [Token], before: [Token], after: [Token]) -> List<Token> {
+  proved require is_left_to_right(words), is_left_to_right(before), is_left_to_right(after)
+  claim as_items(result) == carried_words(as_items(words), as_items(before), as_items(after))
+  claim is_left_to_right(result)
+
+  proof carried_words_keep_order(words, before, after)
+  words.map(word => {
+    column = carry(word.start, before, after)
+    Token { text: word.text, start: column, end: column }
+  })
 }
 
 // Converts a column from one ruler to another, given the same parts by each. It stays as far before
 // the next part, or else after the last, but never passes the start of the one on its left.
 fn carry(column: Int, before: [Token], after: [Token]) -> Int {
   require 0 < before.size == after.size
+  proved require is_left_to_right(before)
+  claim result == carried(column, as_items(before), as_items(after))
 
   next = before.partition_point(part => part.start < column)
   shift = if next < before.size {

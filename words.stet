@@ -49,9 +49,38 @@ pub fn Word.flag_in(self, language: Language) -> Flag? {
   if language is :first { @flag } else { @second_flag }
 }
 
+// The word as it would be if its second meanings were its only ones.
+pub spec fn Word.in_second_language(self) -> Word {
+  Word {
+    text: @text,
+    parts: @parts.map(part => Part { text: part.text, meanings: part.second_meanings }),
+    unlinked_meanings: @unlinked_second_meanings,
+    flag: @second_flag,
+  }
+}
+
+pub spec fn Word.has_one_language(self) -> Bool {
+  @second_flag is none
+    and @unlinked_second_meanings.size == 0
+    and every part in @parts { part.second_meanings.size == 0 }
+}
+
+pub spec fn Word.is_alike_in_first_language(self, other: Word) -> Bool {
+  @text == other.text
+    and @flag == other.flag
+    and @unlinked_meanings == other.unlinked_meanings
+    and @parts.size == other.parts.size
+    and every at, part in @parts {
+      part.text == other.parts[at].text and part.meanings == other.parts[at].meanings
+    }
+}
+
 // `linked` is the same word, linked to the line of second meanings as if that were its only one.
 pub fn Word.set_second_meanings(edit self, linked: Word) {
-  require linked.parts.size == @parts.size
+  require linked.text == @text, linked.parts.size == @parts.size
+  require every at, part in @parts { linked.parts[at].text == part.text }
+  claim @is_alike_in_first_language(old self)
+  claim if linked.has_one_language() { @in_second_language() == linked }
 
   for at in 0..@parts.size { @parts[at].second_meanings = linked.parts[at].meanings }
   @unlinked_second_meanings = linked.unlinked_meanings
@@ -59,10 +88,16 @@ pub fn Word.set_second_meanings(edit self, linked: Word) {
 }
 
 // How many parts the word has, where "mi-pela" counts as two.
-export fn Word.part_count(self) -> Int { @parts.sum(part => piece_count(part.text)) }
+export fn Word.part_count(self) -> Int {
+  claim result == pieces_of_parts(@parts)
+
+  @parts.sum(part => piece_count(part.text))
+}
 
 // How many meanings the word has, where "1-PL" counts as two.
 export fn Word.meaning_count(self) -> Int {
+  claim result == pieces_of_texts(@unlinked_meanings) + pieces_under_parts(@parts)
+
   @unlinked_meanings.sum(piece_count) + @parts.sum(part => part.meanings.sum(piece_count))
 }
 
@@ -80,7 +115,19 @@ pub spec fn Word.is_flagged_by_meanings(self) -> Bool {
 
 // The word is flagged for its counts exactly when they differ.
 spec fn Word.is_flagged_by_count(self) -> Bool {
-  (@flag == :counts_differ) == (@part_count() != @meaning_count())
+  (@flag == :counts_differ)
+    == (pieces_of_parts(@parts) != pieces_of_texts(@unlinked_meanings) + pieces_under_parts(@parts))
+}
+
+spec fn pieces_of_item(item: [u8]) -> Int { max(1, pieces(item, joiners).size) }
+spec fn pieces_of_texts(texts: [Text]) -> Int { texts.sum(text => pieces_of_item(text.bytes)) }
+
+pub spec fn pieces_of_parts(parts: [Part]) -> Int {
+  parts.sum(part => pieces_of_item(part.text.bytes))
+}
+
+pub spec fn pieces_under_parts(parts: [Part]) -> Int {
+  parts.sum(part => pieces_of_texts(part.meanings))
 }
 
 // A word with a placeholder has some flag, unless it's all punctuation, and only such a word has

@@ -14,14 +14,14 @@ proof fn words_are_spoken(
   stacks: [WrittenStack],
   words: [Word],
   alignments: [Alignment],
-  rulers: [Ruler],
+  rulers: Rulers,
 ) {
   require are_read_as(stacks, words, alignments, rulers)
   claim words.map(word => word.text.bytes) == stacks.flat_map(stack => stack.spoken())
 
   if stacks.last() is some(stack) and alignments.last() is some(alignment) {
     spec first = words.size - stack.spoken().size
-    stack_is_spoken(stack, words[first..], alignment.counting, rulers)
+    stack_is_spoken(stack, words[first..], alignment.counting, rulers.first)
     words_are_spoken(
       stacks[..stacks.size - 1],
       words[..first],
@@ -39,7 +39,7 @@ proof fn readings_join(
   more_stacks: [WrittenStack],
   more_words: [Word],
   more_alignments: [Alignment],
-  rulers: [Ruler],
+  rulers: Rulers,
 ) {
   require are_read_as(stacks, words, alignments, rulers)
   require are_read_as(more_stacks, more_words, more_alignments, rulers)
@@ -59,13 +59,13 @@ proof fn readings_join(
   }
 }
 
-spec fn are_each_read(outlines: [SentenceOutline], sentences: [Sentence], rulers: [Ruler]) -> Bool {
+spec fn are_each_read(outlines: [SentenceOutline], sentences: [Sentence], rulers: Rulers) -> Bool {
   outlines.size == sentences.size and every at, sentence in sentences {
     are_read_as(outlines[at].written_stacks(), sentence.words, sentence.alignments, rulers)
   }
 }
 
-proof fn sentences_are_read(outlines: [SentenceOutline], sentences: [Sentence], rulers: [Ruler]) {
+proof fn sentences_are_read(outlines: [SentenceOutline], sentences: [Sentence], rulers: Rulers) {
   require are_each_read(outlines, sentences, rulers)
   claim are_read_as(
     stacks_of_sentences(outlines),
@@ -89,7 +89,7 @@ proof fn sentences_are_read(outlines: [SentenceOutline], sentences: [Sentence], 
   }
 }
 
-proof fn stories_are_read(outlines: [StoryOutline], stories: [Story], rulers: [Ruler]) {
+proof fn stories_are_read(outlines: [StoryOutline], stories: [Story], rulers: Rulers) {
   require outlines.size == stories.size
   require every at, story in stories {
     are_each_read(outlines[at].sentences, story.sentences, rulers)
@@ -117,33 +117,4 @@ proof fn stories_are_read(outlines: [StoryOutline], stories: [Story], rulers: [R
       rulers,
     )
   }
-}
-
-proof fn stack_is_well_formed(
-  stack: WrittenStack,
-  words: [Word],
-  counting: Counting,
-  rulers: [Ruler],
-) {
-  require is_read_as(stack, words, counting, rulers)
-  claim every word in words { is_well_formed(word) }
-
-  if rulers.first_where(each_ruler => each_ruler.place(stack).is_linked_as(words, :first))
-      is some(ruler) {
-    spec placed = ruler.place(stack)
-    prove every at, word in words { is_well_formed(word) } by {
-      word_is_well_formed(
-        word,
-        share_of(placed.parts, placed.words, at),
-        share_of(placed.meanings, placed.words, at),
-      )
-    }
-  }
-}
-
-proof fn word_is_well_formed(word: Word, parts: [Item], meanings: [Item]) {
-  require is_item(word.text.bytes), is_made_of(word, parts, meanings, :first)
-  require every part in parts { is_item(part.text) }
-  require every meaning in meanings { is_item(meaning.text) }
-  claim is_well_formed(word)
 }

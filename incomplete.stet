@@ -30,8 +30,6 @@ pub fn find_incomplete(stories: [Story], chosen: [LineKind]) -> List<IncompleteS
 
   var found = List<IncompleteSentence>()
   for at, story in stories {
-    invariant lists_what_is_lacking(found, all_sentences(stories[..at]), chosen)
-
     spec earlier = all_sentences(stories[..at])
     for index, sentence in story.sentences {
       invariant lists_what_is_lacking(found, earlier + story.sentences[..index], chosen)

@@ -16,7 +16,7 @@ import ./rulers {
 }
 import ./stacking { WrittenStack }
 import ./typesetting { is_well_formed }
-import ./words { Part, Word, pieces_of_parts, pieces_under_parts }
+import ./words { Word }
 
 // What a whole file shows about the rulers of each language.
 pub data Surveys { first: Survey, second: Survey }
@@ -161,16 +161,7 @@ fn add_second_meanings(edit words: List<Word>, seconds: [Word]) {
     word.is_alike_in_first_language((old words)[at]) and is_well_formed(word)
   }
 
-  for at, second in seconds {
-    invariant every done in 0..at {
-      words[done].is_alike_in_first_language((old words)[done])
-        and words[done].in_second_language() == seconds[done]
-    }
-
-    invariant every later in at..words.size { words[later] == (old words)[later] }
-
-    words[at].set_second_meanings(second)
-  }
+  for at, second in seconds { words[at].set_second_meanings(second) }
 }
 
 // Links a stack as if its second meanings were its only ones, and says by which ruler. `first` is

@@ -122,11 +122,9 @@ spec fn Word.is_flagged_by_count(self) -> Bool {
 spec fn pieces_of_item(item: [u8]) -> Int { max(1, pieces(item, joiners).size) }
 spec fn pieces_of_texts(texts: [Text]) -> Int { texts.sum(text => pieces_of_item(text.bytes)) }
 
-pub spec fn pieces_of_parts(parts: [Part]) -> Int {
-  parts.sum(part => pieces_of_item(part.text.bytes))
-}
+spec fn pieces_of_parts(parts: [Part]) -> Int { parts.sum(part => pieces_of_item(part.text.bytes)) }
 
-pub spec fn pieces_under_parts(parts: [Part]) -> Int {
+spec fn pieces_under_parts(parts: [Part]) -> Int {
   parts.sum(part => pieces_of_texts(part.meanings))
 }
 

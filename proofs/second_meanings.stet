@@ -42,31 +42,11 @@ proof fn first_links_stay(placed: Placement, firsts: [Word], words: [Word]) {
   require every at, word in words { word.is_alike_in_first_language(firsts[at]) }
   claim placed.is_linked_as(words, :first) == placed.is_linked_as(firsts, :first)
   claim agree_or_are_flagged(words, placed) == agree_or_are_flagged(firsts, placed)
-
-  prove every at, word in words {
-    placed.has_word(at, word, :first) == placed.has_word(at, firsts[at], :first)
-  }
 }
 
 proof fn first_flag_stays(first: Word, word: Word) {
   require word.is_alike_in_first_language(first), first.is_flagged_by_meanings()
   claim word.is_flagged_by_meanings()
-
-  counts_stay(first.parts, word.parts)
-}
-
-proof fn counts_stay(firsts: [Part], parts: [Part]) {
-  require parts.size == firsts.size
-  require every at, part in parts {
-    part.text == firsts[at].text and part.meanings == firsts[at].meanings
-  }
-
-  claim pieces_of_parts(parts) == pieces_of_parts(firsts)
-  claim pieces_under_parts(parts) == pieces_under_parts(firsts)
-
-  if parts.size > 0 {
-    counts_stay(firsts[..parts.size - 1], parts[..parts.size - 1])
-  }
 }
 
 proof fn linked_words_are_well_formed(placed: Placement, words: [Word]) {

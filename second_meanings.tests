@@ -1,4 +1,3 @@
-import arrays
 import ./helpers { brief, only_in }
 import ./outline { Labels }
 import ./reading { ReadOptions, read_notes }
@@ -128,7 +127,7 @@ test "full second meanings are recovered in any pair of countings that can be to
   second_counting: Counting,
 ) {
   first = telling_sample() + sample
-  second = retranslated(first, arrays.map(meanings, meaning => some(meaning)))
+  second = retranslated(first, meanings.map(meaning => some(meaning)))
   text = aligned_twice(first, counting, second, second_counting)
   var found = seconds_of(text)
 
@@ -142,4 +141,11 @@ test "full second meanings are recovered in any pair of countings that can be to
   }
 
   expect found == second.map(word => word.expected())
+}
+
+test "second meanings have no say in a tie among first meanings" {
+  tie = "\\tx ŋŋ b c\n\\mb ŋŋ b c\n\\ge      X"
+  others = "\n\\tx ŋɨŋa\n\\mb ŋɨŋ -a\n\\gn dok    -em".repeat(5)
+  expect brief(read_notes(tie + others).stories[0].sentences[0].words)[2]
+    == "c: c=X !unclear_columns"
 }

@@ -115,3 +115,20 @@ test "no lines of second meanings, wherever they're put, change the first langua
 
   expect only_in(:first, words_of(lines.join("\n"))) == words_of(text)
 }
+
+test "however a stack is spaced and labeled, every second meaning is kept, in order" (
+  lines: [List<Stroke>; 4],
+  is_uneven: Bool,
+) {
+  labels = if is_uneven { Labels { parts: "ŋŋŋ", second_meanings: "p" } } else { Labels {} }
+  above =
+    "\\tx {text_of(lines[0])}w\n\\{labels.parts} {text_of(lines[1])}\n\\ge {text_of(lines[2])}"
+  meanings = text_of(lines[3])
+  words = words_of("{above}\n\\{labels.second_meanings} {meanings}", ReadOptions { labels })
+  expect only_in(:first, words) == words_of(above, ReadOptions { labels })
+
+  found = words.flat_map(
+    word => word.unlinked_second_meanings + word.parts.flat_map(part => part.second_meanings)
+  )
+  expect found.join(" ") == meanings.words().list().join(" ")
+}

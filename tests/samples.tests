@@ -66,7 +66,7 @@ pub fn telling_sample() -> List<SampleWord> {
 }
 
 // The sample with other meanings, which are taken from `meanings` in turn, over and over.
-pub fn retranslated(sample: [SampleWord], meanings: [Spelling?; 5]) -> List<SampleWord> {
+pub fn retranslated(sample: [SampleWord], meanings: [Spelling?]) -> List<SampleWord> {
   var words = copy sample, count = 0
   for edit word in words {
     word.stem.meaning = meanings[count % meanings.size]

@@ -2,10 +2,13 @@
 
 import random
 import /columns { Counting, measure }
+import /helpers { only_in }
 import /links { Grid }
 import /reading { ReadOptions, read_notes }
 import /words { Part, Word }
-import ./samples { SamplePart, SampleWord, Spelling, aligned, telling_sample }
+import ./samples {
+  SamplePart, SampleWord, Spelling, aligned, aligned_twice, retranslated, telling_sample,
+}
 
 fn words_of(text: Str, counting: Counting? = none) -> List<Word> {
   read_notes(text, ReadOptions { counting }).stories[0].sentences[0].words
@@ -126,5 +129,21 @@ test "with a slip or without, a placeholder changes no link and hides no other f
 
     lines = text.lines()
     expect words_of("{lines[0]}\n{lines[1]}\n{masked(lines[2])}") == expected
+  }
+}
+
+test "wherever a space is typed among second meanings, they're right or else flagged" (
+  seed: u32,
+  meanings: [Spelling; 5],
+  counting: Counting,
+  second_counting: Counting,
+) {
+  first = glossed_sample(seed)
+  second = retranslated(first, meanings.map(meaning => some(meaning)))
+  lines = aligned_twice(first, counting, second, second_counting).lines().map(line => copy line)
+  for slipped in slips_of(lines[3]) {
+    for at, word in only_in(:second, words_of("{lines[..3].join("\n")}\n{slipped}")) {
+      if word.flag is none { expect word == second[at].expected() }
+    }
   }
 }

@@ -8,19 +8,22 @@ A rule about meanings, here or below, holds for second meanings too, with the se
 
 1. The speaker's words come back, and are printed, character for character and in order.
 2. Whichever lines are chosen, all that's shown of a word wraps to the next block together, and
-   stays lined up.
+   stays lined up. So a block, with its carets, is never split between pages, even to save paper.
 3. A word whose parts and meanings differ in number is flagged.
 4. A meaning stays with the part that it was written under. A missing or extra one never shifts
    the later ones over.
 5. No part or meaning is lost, even if it can't be linked.
 6. Notes give the same links whether their alignment counted bytes or characters. Where the two
    can't be told apart and it matters, the word is flagged.
-7. The booklet stays within the page, except for a word that's too wide by itself, which is
-   reported and never cut.
+7. The booklet stays within the page, except for a word or a page number that's too wide by itself,
+   which is reported and never cut.
 8. No line is left out of the booklet for its label without a report, unless that label is known.
 9. Every word with a placeholder among its meanings is flagged, unless it's all punctuation.
 10. The languages never mix. Nothing on a `\gn` line changes a word's parts, first meanings or first
     flag, and nothing is returned or printed as the other language's.
+11. Pages lose, repeat and reorder nothing. But for blank lines and page numbers, the booklet has the
+    same lines as it has with no height.
+12. Every page is exactly as tall as was asked, and the numbers run from 1 with no gap.
 
 ## Other rules
 - Text that isn't UTF-8 is refused with the number of its first bad line, since a guess at the
@@ -71,6 +74,12 @@ A rule about meanings, here or below, holds for second meanings too, with the se
 - Lines may end with LF, CR LF or CR. Blank lines, and a byte order mark at the start, are ignored.
 - The booklet has two spaces between words and one between parts. It leaves a gap for a missing
   meaning, leaves out a line that would be empty, and puts a translation in single quotes.
+- A page may end between any two lines of a translation or a title, even just above the underline.
+  It may end within or after a reference only if the sentence has no words, or if no page could hold
+  the whole reference and the first block.
+- A story with no title, or an empty one, doesn't begin a new page.
+- A line feed in a caller's own records begins a line that counts toward the page's height. If that
+  makes a block too tall for any page, it runs on like a translation.
 - The names for `--show` stay the same if the caller changes the labels.
 - What a sentence lacks is listed in the default order of the lines. A placeholder, or a meaning with
   no part over it, counts as something on its line.

@@ -45,17 +45,17 @@ export fn write_booklet(stories: [Story], layout: Layout = Layout {}) -> Booklet
     result.incomplete_sentences.size == 0
   }
 
-  var page = Page { layout }
+  var galley = Galley { layout }
   spec printed = stories.map(story => printed_story(story, layout))
   for at, story in stories {
-    invariant if are_well_formed { page.text.bytes == set_apart(printed[..at]) }
+    invariant if are_well_formed { galley.text.bytes == set_apart(printed[..at]) }
 
-    page.add_story(story)
+    galley.add_story(story)
   }
 
-  long_lines = find_long_lines(page.text, layout.width)
+  long_lines = find_long_lines(galley.text, layout.width)
   incomplete_sentences = layout.choice.map(chosen => find_incomplete(stories, chosen)) else []
-  Booklet { text: take page.text, long_lines, incomplete_sentences }
+  Booklet { text: take galley.text, long_lines, incomplete_sentences }
 }
 
 // Puts a blank line between those that aren't empty.
@@ -134,14 +134,15 @@ fn find_long_lines(text: Str, page: PageWidth) -> List<Int> {
   numbers
 }
 
-type Page {
+// The booklet as one long text.
+type Galley {
   layout: Layout,
   text: Text = "",
   // Whether a blank line has to come before the next one that's added.
   needs_gap: Bool = false,
 }
 
-fn Page.add_story(edit self, story: Story) {
+fn Galley.add_story(edit self, story: Story) {
   proved require @is_between_sections()
   claim @layout == old @layout and @needs_gap
   claim if has_well_formed_words(story) { @adds(old self, printed_story(story, @layout)) }
@@ -157,7 +158,7 @@ fn Page.add_story(edit self, story: Story) {
   }
 }
 
-fn Page.add_sentence(edit self, sentence: Sentence) {
+fn Galley.add_sentence(edit self, sentence: Sentence) {
   claim @layout == old @layout
   claim if sentence.words.all(word => is_well_formed(word)) {
     @continues(old self, printed_sentence(sentence, @layout))
@@ -168,7 +169,7 @@ fn Page.add_sentence(edit self, sentence: Sentence) {
   @add_translations(sentence)
 }
 
-fn Page.add_translations(edit self, sentence: Sentence) {
+fn Galley.add_translations(edit self, sentence: Sentence) {
   spec kinds = shown_lines(old @layout.choice)
   claim @continues(old self, printed_translations(sentence, kinds, @layout.width))
 
@@ -184,7 +185,7 @@ fn Page.add_translations(edit self, sentence: Sentence) {
   }
 }
 
-fn Page.add_blocks(edit self, blocks: [Block]) {
+fn Galley.add_blocks(edit self, blocks: [Block]) {
   spec have_words = blocks.all(block => block.words.size > 0)
   spec printed = blocks.map(block => printed_block(block, old @layout))
   claim @layout == old @layout
@@ -201,7 +202,7 @@ fn Page.add_blocks(edit self, blocks: [Block]) {
   }
 }
 
-fn Page.add_block(edit self, block: Block) {
+fn Galley.add_block(edit self, block: Block) {
   claim @continues(old self, printed_block(block, @layout))
 
   @add_line(block.words)
@@ -210,7 +211,7 @@ fn Page.add_block(edit self, block: Block) {
   if @layout.marks_flags { @add_line(block.marks) }
 }
 
-fn Page.add_meanings(edit self, block: Block) {
+fn Galley.add_meanings(edit self, block: Block) {
   spec kinds = shown_lines(old @layout.choice)
   claim @continues(old self, printed_meanings(block, kinds))
 
@@ -225,7 +226,7 @@ fn Page.add_meanings(edit self, block: Block) {
   }
 }
 
-fn Page.add_lines(edit self, lines: [Text]) {
+fn Galley.add_lines(edit self, lines: [Text]) {
   claim @continues(old self, printed_lines(lines))
 
   for at, line in lines {
@@ -236,7 +237,7 @@ fn Page.add_lines(edit self, lines: [Text]) {
 }
 
 // An empty line is left out, so that only the gaps between blocks are blank.
-fn Page.add_line(edit self, line: Str) {
+fn Galley.add_line(edit self, line: Str) {
   claim @continues(old self, printed_line(line.bytes))
 
   if line.is_empty() { return }

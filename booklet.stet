@@ -7,6 +7,7 @@ import ./blocks { Block, wrap_words }
 import ./choices { LineChoice, LineKind, shown_lines }
 import ./incomplete { IncompleteSentence, find_incomplete, lists_what_is_lacking }
 import ./notes { Sentence, Story, all_sentences, has_well_formed_words }
+import ./pages { PageBreak, PageHeight, paginate, room_for_text }
 import ./prose { reference_lines, title_lines, translation_lines }
 import ./typesetting { is_well_formed, visible_width }
 import ./wrapping { PageWidth }
@@ -17,12 +18,15 @@ pub data Layout {
   marks_flags: Bool = false,
   // The lines to show. If it's none, they all are.
   choice: LineChoice? = none,
+  // The lines on each numbered page, from 8 to 1000. If it's none, the booklet is one long text.
+  height: PageHeight? = none,
 }
 
 pub data Booklet {
   // Each line ends with a line feed.
   text: Text,
-  // The lines of `text` that are wider than the page, because one word is. The first line is 1.
+  // The lines of `text` that are wider than the page, because one word or a page number is. The
+  // first line is 1.
   long_lines: List<Int>,
   // The sentences that lack a chosen line, in order. It's empty if no lines were chosen.
   incomplete_sentences: List<IncompleteSentence> = [],
@@ -34,7 +38,7 @@ export fn write_booklet(stories: [Story], layout: Layout = Layout {}) -> Booklet
   spec are_well_formed = stories.all(story => has_well_formed_words(story))
 
   // Nothing is left out, added or moved. `wrap_words` and `wrap_prose` claim what their lines hold.
-  claim if are_well_formed {
+  claim if are_well_formed and layout.height is none {
     result.text.bytes == set_apart(stories.map(story => printed_story(story, layout)))
   }
 
@@ -53,9 +57,15 @@ export fn write_booklet(stories: [Story], layout: Layout = Layout {}) -> Booklet
     galley.add_story(story)
   }
 
-  long_lines = find_long_lines(galley.text, layout.width)
+  text = if layout.height is some(height) {
+    paginate(galley.text, galley.breaks, height)
+  } else {
+    take galley.text
+  }
+
+  long_lines = find_long_lines(text, layout.width)
   incomplete_sentences = layout.choice.map(chosen => find_incomplete(stories, chosen)) else []
-  Booklet { text: take galley.text, long_lines, incomplete_sentences }
+  Booklet { text, long_lines, incomplete_sentences }
 }
 
 // Puts a blank line between those that aren't empty.
@@ -140,6 +150,8 @@ type Galley {
   text: Text = "",
   // Whether a blank line has to come before the next one that's added.
   needs_gap: Bool = false,
+  // One for each line of `text`, if the layout has a height.
+  breaks: List<PageBreak> = [],
 }
 
 fn Galley.add_story(edit self, story: Story) {
@@ -205,10 +217,12 @@ fn Galley.add_blocks(edit self, blocks: [Block]) {
 fn Galley.add_block(edit self, block: Block) {
   claim @continues(old self, printed_block(block, @layout))
 
+  first_line = @next_line()
   @add_line(block.words)
   @add_line(block.parts)
   @add_meanings(block)
   if @layout.marks_flags { @add_line(block.marks) }
+  @keep_together_from(first_line)
 }
 
 fn Galley.add_meanings(edit self, block: Block) {
@@ -241,8 +255,24 @@ fn Galley.add_line(edit self, line: Str) {
   claim @continues(old self, printed_line(line.bytes))
 
   if line.is_empty() { return }
-  if @needs_gap and not @text.is_empty() { @text.add("\n") }
+  start = @text.size
+  if @is_gap_due() { @text.add("\n") }
   @needs_gap = false
   @text.add(line)
   @text.add("\n")
+
+  // A caller's own records may have line feeds in them.
+  if @layout.height is not none { @breaks.grow_by(@text[start..].count("\n"), :allowed) }
+}
+
+fn Galley.is_gap_due(self) -> Bool { @needs_gap and not @text.is_empty() }
+
+// The index in `breaks` of the next line that's added.
+fn Galley.next_line(self) -> Int { @breaks.size + Int(@is_gap_due()) }
+
+// Keeps this line and those after it on one page, if a page can hold them.
+fn Galley.keep_together_from(edit self, first_line: Int) {
+  height = @layout.height else return
+  if @breaks.size - first_line > room_for_text(height) { return }
+  for line in first_line + 1..@breaks.size { @breaks[line] = :forbidden }
 }

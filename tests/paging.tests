@@ -1,0 +1,91 @@
+// Takes notes to a booklet on numbered pages.
+
+import /booklet { Booklet, Layout, write_booklet }
+import /choices { parse_choice }
+import /helpers { two_languages }
+import /notes { Sentence, Story }
+import /pages { PageHeight }
+import /reading { read_notes }
+import /words { Word }
+
+fn booklet_of(text: Str, layout: Layout) -> Booklet {
+  write_booklet(read_notes(text).stories, layout)
+}
+
+// Checks each page's height and number, and returns its text without the blank lines after it.
+fn pages_in(booklet: Booklet, height: PageHeight) -> List<Text> {
+  lines = booklet.text.split('\n').list()
+  expect lines.last() == "" and lines.size % height == 1
+
+  var pages = List<Text>()
+  for page in lines[..lines.size - 1].chunks(height) {
+    expect page[0] != "" and page[height - 2] == "" and page[height - 1] == "[{pages.size + 1}]"
+    pages.push(page[..height - 2].join("\n").trim_chars("\n"))
+  }
+
+  pages
+}
+
+fn pages_of(text: Str, height: PageHeight, layout: Layout = Layout {}) -> List<Text> {
+  pages_in(booklet_of(text, Layout { ..layout, height }), height)
+}
+
+fn walks(count: Size) -> Text {
+  List
+    .filled_by(count, at => "\\ref {at + 1}\n\\tx Kapa amnak.\n\\ft The cassowary walked.\n")
+    .join("")
+}
+
+const walk = "Kapa  amnak.\n‘The cassowary walked.’"
+
+test "a short booklet is filled out to one numbered page" {
+  expect booklet_of(walks(1), Layout { height: 8 })
+    == Booklet { text: "(1)\n{walk}\n\n\n\n\n[1]\n", long_lines: [] }
+  expect pages_of(walks(1), 1000) == ["(1)\n{walk}"]
+}
+
+expect booklet_of(each("", "\\id\n\\nt private"), Layout { height: 8 }).text == ""
+
+test "a blank line that would begin a page is dropped" {
+  expect pages_of(walks(3), 9) == ["(1)\n{walk}\n\n(2)\n{walk}", "(3)\n{walk}"]
+}
+
+test "a sentence runs on to the next page" {
+  expect pages_of(walks(3), 8)
+    == ["(1)\n{walk}\n\n(2)\nKapa  amnak.", "‘The cassowary walked.’\n\n(3)\n{walk}"]
+  expect pages_of("\\tx aa bb cc\n\\ft one two", 8, Layout { width: 4 })
+    == ["aa\n\nbb\n\ncc\n‘one", "two’"]
+}
+
+test "a line that isn't shown takes no room on a page" {
+  expect pages_of(walks(3), 10, Layout { choice: parse_choice("tx") })
+    == ["(1)\nKapa  amnak.\n\n(2)\nKapa  amnak.\n\n(3)\nKapa  amnak."]
+}
+
+test "a word is on the same page as its parts and its meanings in both languages" {
+  expect pages_of(two_languages, each(8, 9, 10, 11), Layout {
+    width: 15,
+    choice: parse_choice("mb,ge,gn"),
+  })
+    == [
+      "(1)\nKapa\nkapa\ncassowary\nmuruk",
+      "amnak.\nam       -nak\nwalk     -PST\nwokabaut -pinis",
+    ]
+}
+
+test "carets are on the same page as their word" {
+  notes = "\\tx aa\n\\ft one\n\\tx bb\n\\mb bb\n\\ge ??"
+  expect pages_of(notes, 8) == ["aa\n‘one’\n\nbb\nbb\n??"]
+  expect pages_of(notes, 8, Layout { marks_flags: true }) == ["aa\n‘one’", "bb\nbb\n??\n^^"]
+}
+
+test "a page number that's too wide is reported" {
+  expect booklet_of("\\tx a", Layout { width: 2, height: 8 }).long_lines == [8]
+  expect booklet_of("\\tx" + " a".repeat(30), Layout { width: 3, height: 8 }).long_lines == [80]
+}
+
+test "line feeds in a caller's own words count toward a page's height" {
+  sentence = Sentence { line: 1, words: [Word { text: "a\nb\nc\nd\ne\nf\n\ng\n" }] }
+  booklet = write_booklet([Story { sentences: [sentence] }], Layout { height: 8 })
+  expect pages_in(booklet, 8) == ["a\nb\nc\nd\ne\nf", "g"]
+}

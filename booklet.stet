@@ -160,7 +160,9 @@ fn Galley.add_story(edit self, story: Story) {
   claim if has_well_formed_words(story) { @adds(old self, printed_story(story, @layout)) }
 
   spec sections = sections_of(story, @layout)
+  first_line = @next_line()
   @add_lines(title_lines(story.title, @layout.width))
+  @begin_page_with(first_line)
   @needs_gap = true
   for at, sentence in story.sentences {
     invariant if has_well_formed_words(story) { @adds(old self, set_apart(sections[..at + 1])) }
@@ -176,8 +178,9 @@ fn Galley.add_sentence(edit self, sentence: Sentence) {
     @continues(old self, printed_sentence(sentence, @layout))
   }
 
+  first_line = @next_line()
   @add_lines(reference_lines(sentence, @layout.width))
-  @add_blocks(wrap_words(sentence.words, @layout.width, @layout.choice))
+  @add_blocks(wrap_words(sentence.words, @layout.width, @layout.choice), first_line)
   @add_translations(sentence)
 }
 
@@ -197,7 +200,8 @@ fn Galley.add_translations(edit self, sentence: Sentence) {
   }
 }
 
-fn Galley.add_blocks(edit self, blocks: [Block]) {
+// The first block is kept with the reference above it, which begins at `reference_line`.
+fn Galley.add_blocks(edit self, blocks: [Block], reference_line: Int) {
   spec have_words = blocks.all(block => block.words.size > 0)
   spec printed = blocks.map(block => printed_block(block, old @layout))
   claim @layout == old @layout
@@ -211,6 +215,7 @@ fn Galley.add_blocks(edit self, blocks: [Block]) {
 
     if at > 0 { @needs_gap = true }
     @add_block(block)
+    if at == 0 { @keep_together_from(reference_line) }
   }
 }
 
@@ -269,6 +274,11 @@ fn Galley.is_gap_due(self) -> Bool { @needs_gap and not @text.is_empty() }
 
 // The index in `breaks` of the next line that's added.
 fn Galley.next_line(self) -> Int { @breaks.size + Int(@is_gap_due()) }
+
+// Does nothing if the line was never added, as for an empty title.
+fn Galley.begin_page_with(edit self, line: Int) {
+  if line < @breaks.size { @breaks[line] = :required }
+}
 
 // Keeps this line and those after it on one page, if a page can hold them.
 fn Galley.keep_together_from(edit self, first_line: Int) {

@@ -89,3 +89,48 @@ test "line feeds in a caller's own words count toward a page's height" {
   booklet = write_booklet([Story { sentences: [sentence] }], Layout { height: 8 })
   expect pages_in(booklet, 8) == ["a\nb\nc\nd\ne\nf", "g"]
 }
+
+const two_stories = "\\id One\n\\tx aa\n\\id Two\n\\tx cassowary"
+
+test "a title begins a page" {
+  booklet = booklet_of(two_stories, Layout { height: 20 })
+  expect pages_in(booklet, 20) == ["One\n===\n\naa", "Two\n===\n\ncassowary"]
+  expect booklet.long_lines == []
+}
+
+test "a line that's too wide is reported by its place in the paged text" {
+  booklet = booklet_of(two_stories, Layout { width: 5, height: 8 })
+  expect pages_in(booklet, 8) == ["One\n===\n\naa", "Two\n===\n\ncassowary"]
+  expect booklet.long_lines == [12]
+}
+
+test "a story needs a title to begin a page, but no sentences" {
+  expect pages_of("\\tx aa\n\\id\n\\tx bb\n\\id One\n\\id\n\\id Two", 20)
+    == ["aa\n\nbb", "One\n===", "Two\n==="]
+}
+
+test "a title that's taller than a page runs on" {
+  expect pages_of("\\id a b c d e f g\n\\tx h", 8, Layout { width: 1 })
+    == ["a\nb\nc\nd\ne\nf", "g\n=\n\nh"]
+}
+
+test "a reference goes to the next page with its first words" {
+  expect pages_of(walks(3), 11) == ["(1)\n{walk}\n\n(2)\n{walk}", "(3)\n{walk}"]
+  expect pages_of("\\id One\n\\ref 1\n\\tx aa\n\\mb aa\n\\ge A", 8)
+    == ["One\n===", "(1)\naa\naa\nA"]
+}
+
+fn with_reference(reference: Str) -> List<Text> {
+  pages_of("\\tx aa\n\\ref {reference}\n\\tx bb\n\\mb bb\n\\ge B", 8, Layout { width: 2 })
+}
+
+test "a long reference is only kept with its first words if one page can hold both" {
+  expect with_reference("1 2 3") == ["aa", "(1\n2\n3)\nbb\nbb\nB"]
+  expect with_reference("1 2 3 4") == ["aa\n\n(1\n2\n3\n4)", "bb\nbb\nB"]
+  expect with_reference("1 2 3 4 5") == ["aa\n\n(1\n2\n3\n4", "5)\nbb\nbb\nB"]
+}
+
+test "a reference with no words may end a page" {
+  expect pages_of(walks(1) + "\\ref 2\n\\ft Lost.", 8, Layout { width: 15 })
+    == ["(1)\nKapa  amnak.\n‘The cassowary\nwalked.’\n\n(2)", "‘Lost.’"]
+}

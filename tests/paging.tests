@@ -1,12 +1,16 @@
 // Takes notes to a booklet on numbered pages.
 
+import unicode
+import /blocks { wrap_words }
 import /booklet { Booklet, Layout, write_booklet }
 import /choices { parse_choice }
 import /helpers { two_languages }
 import /notes { Sentence, Story }
 import /pages { PageHeight }
+import /prose { reference_lines, title_lines, translation_lines }
 import /reading { read_notes }
 import /words { Word }
+import ./samples { SampleWord, aligned_twice }
 
 fn booklet_of(text: Str, layout: Layout) -> Booklet {
   write_booklet(read_notes(text).stories, layout)
@@ -134,3 +138,110 @@ test "a reference with no words may end a page" {
   expect pages_of(walks(1) + "\\ref 2\n\\ft Lost.", 8, Layout { width: 15 })
     == ["(1)\nKapa  amnak.\n‘The cassowary\nwalked.’\n\n(2)", "‘Lost.’"]
 }
+
+// Prose is drawn as its number of words.
+type WordCount = Int where 0 <= it <= 8
+type SampleWords = List<SampleWord> where it.size <= 4
+data SampleSentence { reference: WordCount, words: SampleWords, translation: WordCount }
+type SampleSentences = List<SampleSentence> where it.size <= 5
+data SampleStory { title: WordCount, sentences: SampleSentences }
+type Collection = List<SampleStory> where it.size <= 3
+type SmallWidth = Int where 1 <= it <= 30
+type SmallHeight = Int where 8 <= it <= 16
+
+fn prose(count: WordCount) -> Text { " tok".repeat(count) }
+
+fn stories_of(collection: Collection) -> List<Story> {
+  var text = ""
+  for story in collection {
+    text.add("\\id{prose(story.title)}\n")
+    for sentence in story.sentences {
+      text.add("\\ref{prose(sentence.reference)}\n")
+      text.add(aligned_twice(sentence.words, :characters, sentence.words, :characters))
+      text.add("\\ft{prose(sentence.translation)}\n")
+    }
+  }
+
+  read_notes(text).stories
+}
+
+// A plain model of the rules, which puts each group of lines on the last page if there's room.
+type Model { room: Int, pages: List<List<Text>> = [], needs_gap: Bool = false }
+
+fn Model.place(edit self, group: [Text]) {
+  gap: List<Text> = if @needs_gap { [""] } else { [] }
+  @needs_gap = false
+  if edit @pages.last() is some(page) and page.size + gap.size + group.size <= @room {
+    page.extend(gap + group)
+  } else {
+    @pages.push(copy group)
+  }
+}
+
+fn Model.place_each(edit self, lines: [Text]) {
+  for line in lines { @place([line]) }
+}
+
+fn Model.add_story(edit self, story: Story, layout: Layout) {
+  for at, line in title_lines(story.title, layout.width) {
+    @needs_gap = false
+    if at == 0 { @pages.push([line]) } else { @place([line]) }
+  }
+
+  for sentence in story.sentences { @add_sentence(sentence, layout) }
+}
+
+fn Model.add_sentence(edit self, sentence: Sentence, layout: Layout) {
+  reference = reference_lines(sentence, layout.width)
+  var groups = wrap_words(sentence.words, layout.width, layout.choice).map(block => {
+    marks = if layout.marks_flags { block.marks } else { "" }
+    [block.words, block.parts, block.meanings, block.second_meanings, marks].filter(
+      line => line != ""
+    )
+  })
+
+  @needs_gap = true
+  if not groups.is_empty() and reference.size + groups[0].size <= @room {
+    groups[0] = reference + groups[0]
+  } else {
+    @place_each(reference)
+  }
+
+  for at, group in groups {
+    if at > 0 { @needs_gap = true }
+    @place(group)
+  }
+
+  @place_each(translation_lines(sentence.translation, layout.width))
+}
+
+test "pages end where the model ends them, and hold the lines of the unpaged booklet" (
+  collection: Collection,
+  width: SmallWidth,
+  height: SmallHeight,
+  marks_flags: Bool,
+  shows_all: Bool,
+) {
+  stories = stories_of(collection)
+  layout = Layout {
+    width,
+    marks_flags,
+    choice: if shows_all { none } else { parse_choice("gn,ft") },
+  }
+
+  paged = write_booklet(stories, Layout { ..layout, height })
+  pages = pages_in(paged, height)
+
+  var model = Model { room: height - 2 }
+  for story in stories { model.add_story(story, layout) }
+  expect pages == model.pages.map(page => page.join("\n"))
+
+  unpaged = write_booklet(stories, layout)
+  expect without_blank_lines(pages.join("\n")) == without_blank_lines(unpaged.text)
+  expect paged.incomplete_sentences == unpaged.incomplete_sentences
+  for at, line in paged.text.lines() {
+    expect (unicode.display_width(line) > width) == paged.long_lines.has(at + 1)
+  }
+}
+
+fn without_blank_lines(text: Str) -> Text { text.split('\n').filter(line => line != "").join("\n") }

@@ -71,6 +71,24 @@ for refused in gn,gn nt ''; do
 done
 notebook 2 $out/village.txt --show
 
+printf '%s\n' '\ref 1' '\tx Kapa amnak.' '\ft The cassowary walked.' >$out/walk.txt
+notebook 0 --height 8 $out/walk.txt
+printf '%s\n' '(1)' 'Kapa  amnak.' '‘The cassowary walked.’' '' '' '' '' '[1]' | diff - $out/printed
+for refused in 7 1001 0 x -8 8x '' 99999999999999999999; do
+  notebook 2 --height "$refused" $out/walk.txt
+  [ ! -s $out/printed ]
+done
+notebook 2 $out/walk.txt --height
+: >$out/empty.txt
+notebook 0 --height 8 $out/empty.txt
+[ ! -s $out/printed ]
+
+printf '%s\n' '\id One' '\tx aa' '\id Two' '\tx cassowary' >$out/titles.txt
+notebook 1 --height 8 --width 5 $out/titles.txt
+printf '%s\n' One === '' aa '' '' '' '[1]' Two === '' cassowary '' '' '' '[2]' | diff - $out/printed
+echo 'line 12 of the booklet is wider than the page' | diff - $out/reported
+notebook 0 --height 20 $out/titles.txt
+
 printf '\\tx caf\351\n' >$out/latin-1.txt
 notebook 2 $out/latin-1.txt
 echo "$out/latin-1.txt: line 1 isn't UTF-8" | diff - $out/reported
@@ -85,6 +103,16 @@ awk '{ story = story $0 "\n" } END { for (n = 0; n < 20000; n++) printf "%s", st
 notebook 1 $out/large.txt
 [ "$(grep -c '^dog  -ERG  cassowary  see  -SS -3SG  river -to  go -PST$' $out/printed)" = 20000 ]
 [ "$(wc -l <$out/reported)" -eq 20000 ]
+
+# On pages it has the same lines and reports, and each page ends with its number.
+notebook 1 --proof --show mb,ge,ftn $out/large.txt
+grep . $out/printed >$out/unpaged
+mv $out/reported $out/unpaged-reports
+for height in 8 1000; do
+  notebook 1 --proof --show mb,ge,ftn --height $height $out/large.txt
+  awk -v height=$height 'NR % height ? $0 != "" : $0 != "[" NR / height "]"' $out/printed | cmp - $out/unpaged
+  cmp $out/reported $out/unpaged-reports
+done
 
 repeated() { printf '%s ' "$1"; yes "$2" | head -n 200000 | tr -d '\n'; echo; }
 { repeated '\tx' 'Ŋa '; repeated '\mb' 'ŋa '; repeated '\ge' 'A   '; } >$out/large.txt

@@ -141,12 +141,15 @@ inline Owned<interlinear_BlockList> wrap_words(const interlinear_WordList &words
   });
 }
 
+// With a height, the booklet is on numbered pages of that many lines. It throws unless that's 8 to 1000.
 inline Owned<interlinear_Booklet> write_booklet(const interlinear_StoryList &stories, int64_t width,
-                                                bool marks_flags = false, Choice choice = {}) {
+                                                bool marks_flags = false, Choice choice = {},
+                                                std::optional<int64_t> height = {}) {
   interlinear_Layout layout{};
   layout.width = width;
   layout.marks_flags = marks_flags;
   layout.choice = lend(choice);
+  if (height) layout.height = {true, *height};
   return Owned<interlinear_Booklet>::from([&](auto heap, auto booklet) {
     return interlinear_try_write_booklet(heap, {stories.data, stories.size}, &layout, booklet);
   });

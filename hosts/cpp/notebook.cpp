@@ -14,10 +14,18 @@ enum ExitCode { all_well = 0, needs_checking = 1, failed = 2 };
 struct Request {
   std::string path;
   int64_t width = 72;
+  std::optional<int64_t> height;
   bool is_proof = false;
   Choice choice;
   std::vector<interlinear_Text> other_labels;
 };
+
+static std::optional<int64_t> parse_number(std::string_view text) {
+  int64_t number = 0;
+  auto [end, error] = std::from_chars(text.data(), text.data() + text.size(), number);
+  if (error != std::errc() || end != text.data() + text.size()) return {};
+  return number;
+}
 
 static std::optional<Request> parse_arguments(int count, char **arguments) {
   Request request;
@@ -35,9 +43,15 @@ static std::optional<Request> parse_arguments(int count, char **arguments) {
         return {};
       }
     } else if (argument == "--width" && at + 1 < count) {
-      std::string_view number = arguments[++at];
-      auto [end, error] = std::from_chars(number.data(), number.data() + number.size(), request.width);
-      if (error != std::errc() || end != number.data() + number.size() || request.width < 1) return {};
+      auto width = parse_number(arguments[++at]);
+      if (!width || *width < 1) return {};
+      request.width = *width;
+    } else if (argument == "--height" && at + 1 < count) {
+      request.height = parse_number(arguments[++at]);
+      if (!request.height || *request.height < 8 || *request.height > 1000) {
+        std::cerr << "--height: choose from 8 to 1000 lines\n";
+        return {};
+      }
     } else if (request.path.empty() && argument.substr(0, 1) != "-") {
       request.path = argument;
     } else {
@@ -61,7 +75,7 @@ static ExitCode print_booklet(Request request) {
   auto options = default_options();
   options.labels.others = lend(request.other_labels);
   Notes notes(read_file(request.path), options);
-  auto booklet = write_booklet(notes->stories, request.width, request.is_proof, request.choice);
+  auto booklet = write_booklet(notes->stories, request.width, request.is_proof, request.choice, request.height);
   if (!(std::cout << view(booklet->text) << std::flush)) throw Error("the booklet couldn't be written");
 
   std::string report;
@@ -81,7 +95,7 @@ static ExitCode print_booklet(Request request) {
 int main(int count, char **arguments) {
   auto request = parse_arguments(count, arguments);
   if (!request) {
-    std::cerr << "usage: notebook [--width COLUMNS] [--proof] [--show LINES] [--other LABEL]... FILE\n";
+    std::cerr << "usage: notebook [--width COLUMNS] [--height N] [--proof] [--show LINES] [--other LABEL]... FILE\n";
     return failed;
   }
 

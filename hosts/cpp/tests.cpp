@@ -149,6 +149,19 @@ static void lines_can_be_chosen() {
   }
 }
 
+static void a_height_gives_numbered_pages() {
+  Notes notes("\\tx go");
+  auto shortest = write_booklet(notes->stories, 72, false, {}, 8);
+  EXPECT(view(shortest->text) == "go\n\n\n\n\n\n\n[1]\n");
+  auto tallest = write_booklet(notes->stories, 72, false, {}, 1000);
+  EXPECT(view(tallest->text) == "go" + std::string(999, '\n') + "[1]\n");
+
+  for (int64_t refused : std::vector<int64_t>{-8, 0, 7, 1001, (int64_t{1} << 32) + 8}) {
+    EXPECT(!error_of([&] { write_booklet(notes->stories, 72, false, {}, refused); }).empty());
+    EXPECT(!error_of([&] { write_booklet({}, 72, false, {}, refused); }).empty());
+  }
+}
+
 static void empty_notes_are_fine() {
   Notes notes{std::string_view()};
   auto booklet = write_booklet(notes->stories, 72);
@@ -163,5 +176,6 @@ int main() {
   bad_input_throws_and_harms_nothing_else();
   languages_are_kept_apart();
   lines_can_be_chosen();
+  a_height_gives_numbered_pages();
   empty_notes_are_fine();
 }

@@ -7,7 +7,7 @@ import ./blocks { Block, wrap_words }
 import ./choices { LineChoice, LineKind, shown_lines }
 import ./incomplete { IncompleteSentence, find_incomplete, lists_what_is_lacking }
 import ./notes { Sentence, Story, all_sentences, has_well_formed_words }
-import ./pages { PageBreak, PageHeight, paginate, room_for_text }
+import ./pages { PageBreak, PageHeight, is_paged_as, paginate, room_for_text }
 import ./prose { reference_lines, title_lines, translation_lines }
 import ./typesetting { is_well_formed, visible_width }
 import ./wrapping { PageWidth }
@@ -38,8 +38,13 @@ export fn write_booklet(stories: [Story], layout: Layout = Layout {}) -> Booklet
   spec are_well_formed = stories.all(story => has_well_formed_words(story))
 
   // Nothing is left out, added or moved. `wrap_words` and `wrap_prose` claim what their lines hold.
-  claim if are_well_formed and layout.height is none {
-    result.text.bytes == set_apart(stories.map(story => printed_story(story, layout)))
+  spec unpaged = set_apart(stories.map(story => printed_story(story, layout)))
+  claim if are_well_formed {
+    if layout.height is some(height) {
+      is_paged_as(unpaged, result.text.bytes, height)
+    } else {
+      result.text.bytes == unpaged
+    }
   }
 
   claim result.long_lines == long_lines_of(result.text.bytes.parts('\n'), layout.width)

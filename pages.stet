@@ -117,9 +117,7 @@ fn end_of_page(breaks: [PageBreak], from: Size, height: PageHeight) -> Size {
 
   var latest: Size? = none
   for to in from + 1..from + 1 + room_for_text(height) {
-    invariant to == from + 1 or to <= breaks.size
-    invariant every at in from + 1..to { breaks[at] is not :required }
-    invariant if latest is some(end) { from < end < to and breaks[end] is :allowed }
+    // No later place to end the page has been passed.
     invariant every at in (latest else from) + 1..to { breaks[at] is :forbidden }
 
     if to == breaks.size or breaks[to] is :required { return to }
@@ -135,20 +133,15 @@ fn add_page(edit paged: Text, lines: [Str], number: Int, height: PageHeight) {
     every line in lines { not line.has('\n') }
   claim has_whole_lines(paged.bytes)
   claim lines_of(paged.bytes)
-    == lines_of((old paged).bytes)
-      + bytes_of(lines)
-      + blank_lines(height - 1 - lines.size)
-      + [page_number(number)]
+    == lines_of((old paged).bytes) + whole_page(bytes_of(lines), number, height)
 
   for at, line in lines {
-    invariant has_whole_lines(paged.bytes)
     invariant lines_of(paged.bytes) == lines_of((old paged).bytes) + bytes_of(lines[..at])
 
     add_line(edit paged, line)
   }
 
   for at in lines.size..height - 1 {
-    invariant has_whole_lines(paged.bytes)
     invariant lines_of(paged.bytes)
       == lines_of((old paged).bytes) + bytes_of(lines) + blank_lines(at - lines.size)
 

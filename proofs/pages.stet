@@ -25,20 +25,12 @@ proof fn one_more_page(earlier: [[u8]], lines: [[u8]], number: Int, height: Page
   claim text_on_pages(all, height) == text_on_pages(earlier, height) + without_blank_lines(lines)
 
   spec filling = blank_lines(height - 1 - lines.size)
-  prove all[..all.size - height] == earlier
   prove all[all.size - height..all.size - 1] == lines + filling
-  prove without_blank_lines(filling).size == 0
 }
 
 proof fn one_more_line(text: [u8], line: [u8]) {
   require has_whole_lines(text), not line.has('\n')
   claim lines_of(text + line + "\n") == lines_of(text) + [line]
 
-  parts_join(text + line, '\n', [])
-  parts_one(line, '\n')
-  if text.size > 0 {
-    prove text == text[..text.size - 1] + "\n"
-    parts_join(text[..text.size - 1], '\n', line)
-    parts_join(text[..text.size - 1], '\n', [])
-  }
+  if text.size > 0 { prove text == text[..text.size - 1] + "\n" }
 }

@@ -15,7 +15,7 @@ pub fn room_for_text(height: PageHeight) -> Int { height - 2 }
 // Each line of `text` ends with a line feed, and has one of the `breaks`. Lines that can't be
 // parted have to fit on one page.
 pub fn paginate(text: Str, breaks: [PageBreak], height: PageHeight) -> Text {
-  require text.is_empty() or text.ends_with("\n")
+  require text.is_empty() or text.ends_with("\n"), breaks.size == text.count("\n")
   claim is_paged_as(text.bytes, result.bytes, height)
 
   parts = text.split('\n').list()

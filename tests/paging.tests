@@ -245,3 +245,28 @@ test "pages end where the model ends them, and hold the lines of the unpaged boo
 }
 
 fn without_blank_lines(text: Str) -> Text { text.split('\n').filter(line => line != "").join("\n") }
+
+type OwnPiece = letter | space | line_feed
+
+fn own_text(pieces: [OwnPiece]) -> Text {
+  pieces.map(piece => ["a", " ", "\n"][Int(piece)]).join("")
+}
+
+test "a caller's own records give whole pages with the same lines, whatever blanks are in them" (
+  title: [OwnPiece],
+  reference: [OwnPiece],
+  words: [List<OwnPiece>],
+  width: SmallWidth,
+  height: SmallHeight,
+) {
+  sentence = Sentence {
+    line: 1,
+    reference: own_text(reference),
+    words: words.map(word => Word { text: own_text(word) }),
+  }
+
+  stories = List.filled(2, Story { title: own_text(title), sentences: [sentence, sentence] })
+  pages = pages_in(write_booklet(stories, Layout { width, height }), height)
+  unpaged = write_booklet(stories, Layout { width })
+  expect without_blank_lines(pages.join("\n")) == without_blank_lines(unpaged.text)
+}

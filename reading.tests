@@ -155,3 +155,11 @@ test "a translation on both sides of the words is reported, unless the languages
   expect reports_of(text) == ["4: this sentence has a translation both before and after its words"]
   expect reports_of(text.replace("\\ft one", "\\ftn wan")).is_empty()
 }
+
+test "speech whose label was forgotten is reported if a blank line is above it" {
+  above = "\\tx Kapa amnak.\n{each("\\nt Ask about this.", "\\ft Walked.")}\n"
+  speech = "Muruk ranim.\nEm i go."
+  expect reports_of("{above}\n{speech}") == ["4: this line has no label"]
+  expect reports_of(above + speech).is_empty()
+  expect read_notes("{above}\n{speech}").stories == read_notes(above + speech).stories
+}

@@ -147,3 +147,35 @@ test "in any order of lines, a sentence is reported once for a label on both sid
 }
 
 expect problems("/ref 1|/ft x|/ftn z|/tx a|/ftn z|/ft x|/ftn z") == [(5, :repeated_translation)]
+
+table Gap | text: Str      | blank_count: Int {
+  lf      | "\n"           | 0
+  cr      | "\r"           | 0
+  cr_lf   | "\r\n"         | 0
+  empty   | "\n\n"         | 1
+  blanks  | "\r \t\r"      | 1
+  several | "\r\n\r\n\r\n" | 2
+}
+
+test "blank lines change nothing, but that a line with no label after one has one report" (
+  samples: [(Gap, SampleLine?)],
+) {
+  // A sample of none is a line whose label is hidden, which has its own report.
+  var tight = "", spaced = "", numbers: List<Int> = [0, 1]
+  for (gap, sample) in samples {
+    line = notes_of(sample?.text else "\u{a0}/tx b")
+    tight.add("\n{line}")
+    spaced.add(gap.text + line)
+    numbers.push(numbers[numbers.size - 1] + 1 + gap.blank_count)
+  }
+
+  var expected = problems(tight).map(((line, problem)) => (numbers[line], problem))
+  for at, (gap, sample) in samples {
+    if gap.blank_count > 0 and sample == :unlabeled {
+      expected.push_unique((numbers[at + 2], :missing_label))
+    }
+  }
+
+  found = problems(spaced)
+  expect found.size == expected.size and expected.all(report => found.has(report))
+}

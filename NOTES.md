@@ -1,7 +1,8 @@
 # Notes
 
 ## Open questions
-None.
+- Should a second `\ft` or `\ftn` be reported when a blank line is above it? It's joined to the
+  sentence's first one, but it has its label, so rule 13 is taken not to cover it.
 
 ## Rules that must always hold
 A rule about meanings, here or below, holds for second meanings too, with the second flag.
@@ -24,6 +25,7 @@ A rule about meanings, here or below, holds for second meanings too, with the se
 11. Pages lose, repeat and reorder nothing. But for blank lines and page numbers, the booklet has the
     same lines as it has with no height.
 12. Every page is exactly as tall as was asked, and the numbers run from 1 with no gap.
+13. No unlabeled line that follows a blank line is joined to an earlier one without a report.
 
 ## Other rules
 - Text that isn't UTF-8 is refused with the number of its first bad line, since a guess at the
@@ -66,12 +68,13 @@ A rule about meanings, here or below, holds for second meanings too, with the se
 - If both translations come first with no `\ref`, each is reported. A sentence gets at most one
   report for having a translation label on both sides of its words, and an empty line counts.
 - Several `\ft` lines in a sentence are joined by a space, as are several `\ftn` lines. So is a line
-  with no label that follows a title, a translation or a field. Any other line with no label is kept
-  and reported.
+  with no label that follows a title, a translation or a field, even after a blank line. Any other
+  line with no label is kept and reported.
 - A line of parts or meanings with no words to go under is kept as a field, and reported. An extra
   `\mb` or `\ge` ends its stack. An extra `\gn` doesn't, because of rule 10.
 - A sentence with no words is reported, and so are notes with no sentences, unless they're blank.
-- Lines may end with LF, CR LF or CR. Blank lines, and a byte order mark at the start, are ignored.
+- Lines may end with LF, CR LF or CR. A line is blank if it has nothing but spaces and tabs, and a
+  blank line doesn't end a stack or a sentence. A byte order mark at the start is ignored.
 - The booklet has two spaces between words and one between parts. It leaves a gap for a missing
   meaning, leaves out a line that would be empty, and puts a translation in single quotes.
 - A page may end between any two lines of a translation or a title, even just above the underline.

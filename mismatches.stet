@@ -22,8 +22,9 @@ pub type Problem =
   | flagged_word(FlaggedWord)
   // A line of parts or meanings has no line of words to go under. It's kept as a field.
   | stray_line
-  // A line has no label, and doesn't continue a title, a translation or a field. After a line of
-  // words it's read as more words, and otherwise it's kept as a field with an empty label.
+  // A line has no label. After a title, a translation or a field it's joined to that, and is only
+  // reported if a blank line is above it. After a line of words it's read as more words, and
+  // otherwise it's kept as a field with an empty label.
   | missing_label
   // A sentence, or the whole of the notes, has no words.
   | no_words

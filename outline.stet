@@ -162,7 +162,7 @@ pub fn Outline.of(lines: [Line], labels: Labels) -> Outline {
     if line.label() is some(label) {
       reader.add(line, label, labels)
     } else {
-      reader.add_unlabeled(line)
+      reader.add_unlabeled(line, follows_blank: at > 0 and lines[at - 1].number < line.number - 1)
     }
   }
 
@@ -246,8 +246,9 @@ fn Reader.add(edit self, line: Line, label: Str, labels: Labels) {
   }
 }
 
-// An editor may have broken a long line in two. That does no harm unless the line has columns.
-fn Reader.add_unlabeled(edit self, line: Line) {
+// An editor may have broken a long line in two. That does no harm unless the line has columns. But
+// no editor puts a blank line in the break, so what follows one may be speech that lacks its label.
+fn Reader.add_unlabeled(edit self, line: Line, follows_blank: Bool) {
   from line
   proved require @is_valid()
   spec earlier = (old self).stacking()
@@ -264,14 +265,13 @@ fn Reader.add_unlabeled(edit self, line: Line) {
       edit field = @fields().last() else panic("the line before was a field")
       append(edit field.text, line.content())
     }
-    some(:words) => {
-      _ = @add_words(line)
-      @report(line.number, :missing_label)
-    }
-    some(:reference | :parts | :meanings | :second_meanings) | none => {
-      @add_field(line, "")
-      @report(line.number, :missing_label)
-    }
+    some(:words) => _ = @add_words(line)
+    some(:reference | :parts | :meanings | :second_meanings) | none => @add_field(line, "")
+  }
+
+  is_joined = @previous is some(:story | :translation(_) | :other)
+  if not is_joined or (follows_blank and not line.has_hidden_label()) {
+    @report(line.number, :missing_label)
   }
 }
 

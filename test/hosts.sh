@@ -52,6 +52,11 @@ notebook 1 --other sp $out/speakers.txt
 notebook 0 --other sp $out/speakers.txt --other so
 notebook 2 $out/speakers.txt --other
 
+printf '%s\n' '\tx Kapa amnak.' '\nt Ask about this.' '' 'Muruk ranim.' 'Em i go.' >$out/forgotten.txt
+notebook 1 $out/forgotten.txt
+echo 'Kapa  amnak.' | diff - $out/printed
+echo "$out/forgotten.txt:4: this line has no label" | diff - $out/reported
+
 printf '%s\n' '\tx Mipela   go.' '\mb mi -pela go' '\ge 1  ***   go' >$out/placeholder.txt
 notebook 1 --proof $out/placeholder.txt
 printf '%s\n' 'Mipela    go.' 'mi -pela  go' '1  ***    go' '^^^^^^^^' | diff - $out/printed

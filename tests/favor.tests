@@ -1,7 +1,11 @@
 // Which counting a file favors, and what follows from that.
 
+import /columns { Counting }
 import /helpers { brief }
-import /reading { read_notes }
+import /notes { Sentence }
+import /outline { Labels }
+import /reading { ReadOptions, read_notes }
+import /words { Flag }
 
 // `faulty` is aligned in characters, with nothing under "-a" and two meanings under "go". That
 // gives it the columns of `in_bytes`.
@@ -45,4 +49,69 @@ test "a file that's mostly in bytes favors those" {
   stacks = [in_bytes, in_bytes, in_bytes, in_characters, in_characters, tied]
   expect doubted(stacks) == [3, 3, 4, 4, 5, 5]
   expect links_of(stacks, 5)[0] == "ŋŋŋ: aaa=AAA cc=CC !unclear_columns"
+}
+
+// Three accents make this 3 wide on a screen, 6 in characters and 9 in bytes. So the meanings under
+// it line up exactly in one counting, and by each of the others some of them are extra.
+const stem = "a\u{303}a\u{303}a\u{303}"
+
+table meanings_in(counting: Counting) -> Str {
+  :visible_characters => "dog -S go"
+  :characters         => "dog    -S go"
+  :bytes              => "dog       -S go"
+}
+
+data Sample { first: Counting, second: Counting, counts_label: Bool }
+
+// Reads a sentence for each sample, and then one that fits every counting.
+fn sentences_of(samples: [Sample], is_uneven: Bool) -> List<Sentence> {
+  labels = Labels { words: if is_uneven { "t" } else { "tx" } }
+  var text = ""
+  for sample in samples {
+    label = labels.words.pad_end(if sample.counts_label { 2 } else { 0 })
+    text.add("\\ref\n\\{label} {stem}a   go\n\\mb {stem} -a go\n")
+    text.add("\\ge {meanings_in(sample.first)}\n\\gn {meanings_in(sample.second)}\n")
+  }
+
+  read_notes("{text}\\ref\n\\{labels.words} a", ReadOptions { labels }).stories[0].sentences
+}
+
+fn flag_unless_favored(counting: Counting, is_favored_over: fn(Counting) -> Bool) -> Flag? {
+  is_clear = Counting.all.all(other => other == counting or is_favored_over(other))
+  if is_clear { none } else { :unclear_columns }
+}
+
+test "a file favors the counting that more of its stacks fit, whatever their order and labels" (
+  samples: [Sample],
+  is_uneven: Bool,
+) {
+  counts = Counting.all.map(counting => samples.count(sample => sample.first == counting))
+  sentences = sentences_of(samples, is_uneven)
+  for at, sample in samples {
+    expect sentences[at].alignments[0].counting == sample.first
+    expect sentences[at].words[0].flag
+      == flag_unless_favored(sample.first, other => counts[Int(sample.first)] > counts[Int(other)])
+  }
+
+  expect counts[Int(sentences[samples.size].alignments[0].counting)] == counts.max()
+}
+
+test "second meanings are counted among themselves, and lean to their stack's counting" (
+  samples: [Sample],
+  is_uneven: Bool,
+) {
+  firsts = Counting.all.map(counting => samples.count(sample => sample.first == counting))
+  counts = Counting.all.map(counting => samples.count(sample => sample.second == counting))
+  sentences = sentences_of(samples, is_uneven)
+  for at, sample in samples {
+    rules_out_bytes = firsts[Int(sample.first)] > firsts[Int(Counting.bytes)]
+    expect sentences[at].alignments[0].second_counting == sample.second
+    expect sentences[at].words[0].second_flag == flag_unless_favored(sample.second, other => {
+      pair = [sample.second, other]
+      lead = counts[Int(sample.second)] - counts[Int(other)]
+      is_own_favored =
+        lead == 0 or (rules_out_bytes and pair.has(:bytes) and pair.has(sample.first))
+      if is_own_favored { sample.second == sample.first } else { lead > 0 }
+    })
+  }
 }

@@ -26,6 +26,8 @@ A rule about meanings, here or below, holds for second meanings too, with the se
     same lines as it has with no height.
 12. Every page is exactly as tall as was asked, and the numbers run from 1 with no gap.
 13. No unlabeled line that follows a blank line is joined to an earlier one without a report.
+14. Which counting a file favors depends only on how many of its stacks fit each best, whatever their
+    order.
 
 ## Other rules
 - Text that isn't UTF-8 is refused with the number of its first bad line, since a guess at the
@@ -33,18 +35,22 @@ A rule about meanings, here or below, holds for second meanings too, with the se
 - If two countings fit a stack equally well, it's linked by the one that the rest of the file
   favors. A file may be aligned in more than one way, so the words that they'd link differently are
   flagged all the same, unless the caller gives the counting.
-- A stack that lines up exactly is linked so. Its words are still flagged if the file favors another
-  counting, by which the stack just has some extra meanings and they read differently.
+- A stack counts for the countings that it could be linked by in a file by itself. Those are the ones
+  in which it's in columns, or else that give the most words as many meanings as parts, and among them
+  the ones with the least out of place.
 - A stack that fits no counting is linked by the one that gives the most words as many meanings as
   parts, and then by the file's. Words that another counting reads differently are flagged. So are
   they in a stack that has an extra meaning, but no more meanings than parts.
 - A word that's out of line keeps that flag when its counting is in doubt too.
 - When the three aligned labels differ in length, columns are tried both from the edge of the screen
-  and from the end of the label. For second meanings those three are `\tx`, `\mb` and `\gn`.
+  and from the end of the label. For second meanings those three are `\tx`, `\mb` and `\gn`. A stack still
+  counts once for a counting. If it lines up one way and has extra meanings the other, it's only
+  flagged for that if more stacks fit the other.
 - A `\gn` line is compared with the parts, and each word keeps its place among those, even if it has
   none. Only in a stack with no `\mb` is it compared with the words themselves.
 - For a `\gn` line, the file favors the counting that its `\gn` lines fit best, and then the stack's
-  own. No screen counts bytes, so they're never favored over that of a stack that rules them out.
+  own. So equal counts don't flag one that lines up in its stack's counting. No screen counts bytes,
+  so they're never favored over that of a stack that rules them out.
 - If it can't be told which word a part belongs to, the words get both flags.
 - Only spaces and tabs separate items. A tab is read as moving to the next multiple of 8 columns.
   It flags every word of a glossed stack, unless it's at the end of its line, or next to the label in

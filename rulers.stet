@@ -5,6 +5,7 @@
 // the words that depend on it are flagged. So are those of a stack that fits no ruler well.
 
 import ./columns { Counting, Item, Token, blanks, items_are_pieces, items_on, measure }
+import ./favor { Favor }
 import ./lines { Line, WrittenLine }
 import ./links { Fit, Grid }
 import ./outline { Labels, Outline, Stack }
@@ -86,8 +87,9 @@ fn Ruler.tokens(self, line: Line) -> List<Token> {
 // What a whole file shows about its rulers.
 pub type Survey {
   pub readonly rulers: List<Ruler>,
-  // How often each ruler fits a stack better than another ruler does.
-  pub readonly wins: List<Int>,
+  pub readonly favor: Favor,
+  // How many stacks each ruler fits best. That tells whether labels were counted.
+  ruler_counts: List<Int>,
 }
 
 pub fn Survey.of(outline: Outline, rulers: [Ruler]) -> Survey {
@@ -104,13 +106,21 @@ pub fn Survey.of(outline: Outline, rulers: [Ruler]) -> Survey {
 }
 
 pub fn Survey.new(rulers: [Ruler]) -> Survey {
-  Survey { rulers, wins: List.filled(rulers.size, 0) }
+  Survey { rulers, favor: Favor {}, ruler_counts: List.filled(rulers.size, 0) }
 }
 
-// Counts one stack.
+// Counts one stack, once for each counting that fits it best.
 pub fn Survey.add(edit self, fit_by: fn(Ruler) -> Fit) {
-  misfits = @rulers.map(ruler => fit_by(ruler).misfit_count)
-  for at, own in misfits { @wins[at] += misfits.count(other => own < other) }
+  scores = @rulers.map(ruler => score_of(fit_by(ruler)))
+  best = scores.min()
+  var is_best = [false; 3]
+  for at, ruler in @rulers {
+    if scores[at] != best { continue }
+    @ruler_counts[at] += 1
+    is_best[Int(ruler.counting)] = true
+  }
+
+  for at, fits in is_best { @favor.stack_counts[at] += Int(fits) }
 }
 
 // These are the stack's words, linked by their columns in this counting. The stack may really have
@@ -173,7 +183,7 @@ pub fn Survey.judge(self, stack: Stack) -> Verdict {
   claim result.is_sound() and result.is_about(stack.written(), @rulers)
   claim result.fits == @rulers.map(ruler => ruler.grid(stack).fit())
 
-  Verdict.of(@rulers.map(ruler => ruler.grid(stack)), @wins)
+  @weigh(@rulers.map(ruler => ruler.grid(stack)), @favor)
 }
 
 // How each ruler does on one stack, and the index of the one that it's linked by.
@@ -197,21 +207,45 @@ pub spec fn Verdict.is_about(self, stack: WrittenStack, rulers: [Ruler]) -> Bool
   }
 }
 
-// `favor` has a number for each grid, which is higher for a ruler that's likelier in this file.
-pub fn Verdict.of(take grids: List<Grid>, favor: [Int]) -> Verdict {
+// Judges a stack from its grid by each of the rulers.
+pub fn Survey.weigh(self, take grids: List<Grid>, favor: Favor) -> Verdict {
   proved require every grid in grids { grid.is_left_to_right() }
   claim result.is_sound() and result.grids == old grids
   claim result.fits == result.grids.map(grid => grid.fit())
 
   fits = grids.map(grid => grid.fit())
-  ranks = List.filled_by(grids.size, at => rank_of(fits[at], favor[at]))
-  chosen = ranks.find_min_by(rank => rank) else panic("there's always a ruler to try")
-  are_ruled_out = List.filled_by(
-    grids.size,
-    at => rules_out(fits[chosen], fits[at], is_favored: favor[chosen] >= favor[at]),
-  )
+  best = best_of(fits)
+  chosen = @likeliest(best, favor)
+  are_ruled_out = List.filled_by(grids.size, at => {
+    // If the rival's counting fits too, by its other ruler, then only the labels are in question.
+    counting = @rulers[at].counting
+    is_favored = if best.any(other => @rulers[other].counting == counting) {
+      @ruler_counts[chosen] >= @ruler_counts[at]
+    } else {
+      favor.prefers(@rulers[chosen].counting, counting)
+    }
+
+    rules_out(fits[chosen], fits[at], is_favored)
+  })
 
   Verdict { grids, fits, are_ruled_out, chosen }
+}
+
+// The indexes of the fits with the lowest rank.
+fn best_of(fits: [Fit]) -> List<Int> {
+  lowest = fits.map(rank_of).min()
+  List.filled_by(fits.size, at => at).filter(at => rank_of(fits[at]) == lowest)
+}
+
+// Picks one of the indexes of rulers that fit a stack equally well.
+fn Survey.likeliest(self, tied: [Int], favor: Favor) -> Int {
+  claim tied.has(result)
+
+  tied.min_by(at => {
+    counting = @rulers[at].counting
+    is_outranked = tied.any(other => favor.prefers(@rulers[other].counting, counting))
+    (is_outranked, favor.own != counting, -@ruler_counts[at])
+  }) else panic("there's always a ruler to try")
 }
 
 // Links the stack by the chosen ruler, and flags the words that this leaves in doubt.
@@ -241,12 +275,16 @@ pub fn Verdict.is_rival(self, at: Int) -> Bool {
   not @are_ruled_out[at] and @grids[at] != @grids[@chosen]
 }
 
-// The ruler with the lowest rank is used. After a slip every item is a misfit by the right ruler,
+// A ruler with the lowest rank is used. After a slip every item is a misfit by the right ruler,
 // so what tells then is whether the words still get a meaning for each part.
-fn rank_of(fit: Fit, favor: Int) -> (Bool, Int, Int) {
+fn rank_of(fit: Fit) -> (Bool, Int) {
   has_slipped = not fit.is_in_columns
-  (has_slipped, if has_slipped { fit.unpaired_words } else { fit.misfit_count }, -favor)
+  (has_slipped, if has_slipped { fit.unpaired_words } else { fit.misfit_count })
 }
+
+// The rulers with the lowest score fit a stack best. In a file by itself, it's linked by one of
+// them.
+fn score_of(fit: Fit) -> ((Bool, Int), Int) { (rank_of(fit), fit.misfit_count) }
 
 // Returns true if the chosen ruler fits so much better that the rival's links needn't be compared.
 // A lower score isn't enough, since one stray space can give a wrong ruler the lowest.

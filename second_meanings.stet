@@ -6,6 +6,7 @@
 part proofs/second_meanings
 
 import ./columns { Counting, Item, Token, as_items, is_item, is_left_to_right }
+import ./favor { Favor }
 import ./links { Fit, Grid }
 import ./notes { Alignment }
 import ./outline { Outline, Stack }
@@ -179,7 +180,7 @@ fn Surveys.link_second(self, stack: Stack, first: Verdict) -> (List<Word>, Ruler
   )
 
   grids = @second.rulers.map(ruler => second_grid(stack, first.grids[first.chosen], ruler))
-  second = Verdict.of(grids, @second_favor(first))
+  second = @second.weigh(grids, @second_favor(first))
   prove every at, grid in second.grids {
     grid.placement()
       == place_second(stack.written(), @first.rulers[first.chosen], @second.rulers[at])
@@ -206,22 +207,12 @@ fn Surveys.doubt_owners(self, edit words: List<Word>, stack: Stack, first: Verdi
   }
 }
 
-// A ruler is favored for its wins on second meanings, and the stack's own counting breaks a tie.
-fn Surveys.second_favor(self, first: Verdict) -> List<Int> {
-  own = @first.rulers[first.chosen].counting
-
-  // No screen counts bytes, so they never outrank the counting of a stack that rules them out.
-  var least_own_wins = 0
-  if not @may_count_bytes(first) {
-    for at, ruler in @second.rulers {
-      if ruler.counting is :bytes { least_own_wins = max(least_own_wins, @second.wins[at]) }
-    }
+fn Surveys.second_favor(self, first: Verdict) -> Favor {
+  Favor {
+    ..@second.favor,
+    own: @first.rulers[first.chosen].counting,
+    rules_out_bytes: not @may_count_bytes(first),
   }
-
-  List.filled_by(@second.rulers.size, at => {
-    wins = @second.wins[at]
-    if @second.rulers[at].counting == own { 2 * max(wins, least_own_wins) + 1 } else { 2 * wins }
-  })
 }
 
 fn Surveys.may_count_bytes(self, first: Verdict) -> Bool {

@@ -115,3 +115,9 @@ test "second meanings are counted among themselves, and lean to their stack's co
     })
   }
 }
+
+test "equal counts don't flag plain letters whose labels differ in length" {
+  options = ReadOptions { labels: Labels { meanings: "gloss" } }
+  text = each("\\tx a\n\\mb a\n\\gloss A", "\\tx    a\n\\mb    a\n\\gloss A")
+  expect read_notes(text, options).mismatches.is_empty()
+}

@@ -163,3 +163,12 @@ test "speech whose label was forgotten is reported if a blank line is above it" 
   expect reports_of(above + speech).is_empty()
   expect read_notes("{above}\n{speech}").stories == read_notes(above + speech).stories
 }
+
+test "a label in the middle of a line is reported, and is still read as text" {
+  (above, below) = ("\\id One\n\\tx aa\n\\ft A.\n", "\n\\tx bb\n\\ft B.")
+  (line, label) = each(("\\dt 07/Jan/2027\\id Two", "id"), ("\\nt Ask.\u{b}\\tx cc", "tx"))
+  expect reports_of(above + line + below)
+    == ["4: the label \"{label}\" is in the middle of this line"]
+  expect translations_of(above + line + below) == ["A.", "B."]
+  expect reports_of(above + "\\nt Sound is in tapes\\idea\\text.wav" + below).is_empty()
+}

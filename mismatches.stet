@@ -42,6 +42,9 @@ pub type Problem =
   | repeated_translation
   // A word has a second flag. The count of meanings is that of its second meanings.
   | second_flagged_word(FlaggedWord)
+  // One of the eight labels is in the middle of a line, where it's read as text. This is the first
+  // such, without its backslash.
+  | misplaced_label(Text)
 
 // `line` is a line of the notes, where the first is 1.
 pub data Mismatch { line: Int, problem: Problem }
@@ -74,6 +77,7 @@ export fn Mismatch.describe(self) -> Text {
     :early_translation =>
       "this translation comes before its words, in a sentence with no reference line"
     :repeated_translation => "this sentence has a translation both before and after its words"
+    :misplaced_label(label) => "the label \"{label}\" is in the middle of this line"
   }
 }
 

@@ -28,6 +28,7 @@ A rule about meanings, here or below, holds for second meanings too, with the se
 13. No unlabeled line that follows a blank line is joined to an earlier one without a report.
 14. Which counting a file favors depends only on how many of its stacks fit each best, whatever their
     order.
+15. None of the eight labels is read as plain text without a report.
 
 ## Other rules
 - Text that isn't UTF-8 is refused with the number of its first bad line, since a guess at the
@@ -59,7 +60,9 @@ A rule about meanings, here or below, holds for second meanings too, with the se
 - A tab or a break on `\ge` only gives first flags, and one on `\gn` only second flags. On `\tx` or
   `\mb` it gives both.
 - A line with an invisible character in or before its label is read as it stands, and reported. It
-  doesn't count as a line with an unknown label.
+  doesn't count as a line with an unknown label. Nor is it reported for following a blank line, or for
+  a label in its middle.
+- A label that runs into one of the eight, as in `\dt\id Two`, is reported both for that and as unknown.
 - Labels are compared exactly, so `\TX` is unknown, and so is a backslash alone. The caller's other
   labels are never refused, and listing one of the eight changes nothing.
 - A part or a meaning with a joiner inside it counts as two, but the item isn't split. Only the ASCII

@@ -5,6 +5,7 @@ part proofs/outline
 import ./lines { Line, as_written, is_blank }
 import ./mismatches { Mismatch, Problem }
 import ./stacking { Stacking, WrittenStack, ends_in_words }
+import ./suspect_text { check_text }
 import ./unknown_labels { check_labels, is_known_or_reported }
 import ./words { Language }
 
@@ -168,6 +169,7 @@ pub fn Outline.of(lines: [Line], labels: Labels) -> Outline {
 
   proof all_stacks(reader.outline.stories)
   reader.outline.mismatches.append(check_labels(lines, labels))
+  reader.outline.mismatches.append(check_text(lines, labels))
   reader.report_faulty_sentences(lines)
   take reader.outline
 }
@@ -193,9 +195,12 @@ fn Labels.kind_of(self, label: Str) -> Kind {
   if label == @story { :story } else { :other }
 }
 
+// Returns true if this is one of the eight labels.
+pub fn Labels.interprets(self, label: Str) -> Bool { @kind_of(label) is not :other }
+
 // Toolbox itself writes "nt" for a note, "dt" for a date, and headers that begin with "_".
 pub fn Labels.knows(self, label: Str) -> Bool {
-  @kind_of(label) is not :other
+  @interprets(label)
     or label == "nt"
     or label == "dt"
     or label.starts_with("_")

@@ -57,6 +57,10 @@ notebook 1 $out/forgotten.txt
 echo 'Kapa  amnak.' | diff - $out/printed
 echo "$out/forgotten.txt:4: this line has no label" | diff - $out/reported
 
+printf '%s\n' '\id One' '\tx aa' '\ft A.' '\dt 07/Jan/2027\id Two' '\tx bb' '\ft B.' >$out/joined.txt
+notebook 1 $out/joined.txt
+echo "$out/joined.txt:4: the label \"id\" is in the middle of this line" | diff - $out/reported
+
 printf '%s\n' '\tx Mipela   go.' '\mb mi -pela go' '\ge 1  ***   go' >$out/placeholder.txt
 notebook 1 --proof $out/placeholder.txt
 printf '%s\n' 'Mipela    go.' 'mi -pela  go' '1  ***    go' '^^^^^^^^' | diff - $out/printed

@@ -172,3 +172,23 @@ test "a label in the middle of a line is reported, and is still read as text" {
   expect translations_of(above + line + below) == ["A.", "B."]
   expect reports_of(above + "\\nt Sound is in tapes\\idea\\text.wav" + below).is_empty()
 }
+
+test "a no-break space doesn't pass for a meaning" {
+  text = """
+    \\tx Muruk     pɨŋdaŋak     mɨñ.
+    \\mb muruk     pɨŋ -da -ŋak mɨñ
+    \\ge cassowary run \u{a0}   -PST away
+    """
+  expect reports_of(text) == [
+    "1: word 2, \"pɨŋdaŋak\", has a placeholder for a meaning",
+    "3: this line has an invisible item, which begins with U+00A0",
+  ]
+  expect brief(read_notes(text).stories[0].sentences[0].words)[1]
+    == "pɨŋdaŋak: pɨŋ=run -da=\u{a0} -ŋak=-PST !unknown_meaning"
+}
+
+test "nor for a translation, though it may join two of its words" {
+  expect reports_of("\\tx go\n\\ftn \u{a0}")
+    == ["2: this line has an invisible item, which begins with U+00A0"]
+  expect reports_of("\\tx go\n\\ft 5\u{a0}km").is_empty()
+}

@@ -45,6 +45,9 @@ pub type Problem =
   // One of the eight labels is in the middle of a line, where it's read as text. This is the first
   // such, without its backslash.
   | misplaced_label(Text)
+  // A line has an item that's made only of invisible characters, which is read like any other. This
+  // is the first character of the first such item.
+  | invisible_item(Char)
 
 // `line` is a line of the notes, where the first is 1.
 pub data Mismatch { line: Int, problem: Problem }
@@ -78,6 +81,8 @@ export fn Mismatch.describe(self) -> Text {
       "this translation comes before its words, in a sentence with no reference line"
     :repeated_translation => "this sentence has a translation both before and after its words"
     :misplaced_label(label) => "the label \"{label}\" is in the middle of this line"
+    :invisible_item(first) =>
+      "this line has an invisible item, which begins with U+{Int(first).hex(4).upper_ascii()}"
   }
 }
 

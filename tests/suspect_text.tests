@@ -45,3 +45,63 @@ test "a line is reported once, for the first of the eight labels that isn't its 
     expect on_line.filter(found => found.problem is :misplaced_label(_)) == expected
   }
 }
+
+// A stroke has a code if it can't be seen and doesn't separate items.
+table Stroke  | text: Str   | code: Str? {
+  space       | " "         | none
+  tab         | "\t"        | none
+  letter      | "q"         | none
+  eng         | "ŋ"         | none
+  accent      | "\u{303}"   | none
+  null        | "\u{0}"     | "0000"
+  form_feed   | "\u{c}"     | "000C"
+  delete      | "\u{7f}"    | "007F"
+  no_break    | "\u{a0}"    | "00A0"
+  soft_hyphen | "\u{ad}"    | "00AD"
+  zero_width  | "\u{200b}"  | "200B"
+  wide_space  | "\u{3000}"  | "3000"
+  order_mark  | "\u{feff}"  | "FEFF"
+  tag         | "\u{e0001}" | "E0001"
+}
+
+test "a line of any kind is reported once, for the first of its items that can't be seen" (
+  lines: [(Scrap, List<Stroke>)],
+) {
+  var text = ""
+  for (start, strokes) in lines {
+    text.add("\n{start.text} " + strokes.map(stroke => stroke.text).join(""))
+  }
+
+  mismatches = read_notes(text).mismatches.filter(found => found.problem is :invisible_item(_))
+  var expected = List<(Int, Text)>()
+  for at, (start, strokes) in lines {
+    items = strokes.split_where(stroke => stroke is :space | :tab)
+    unseen =
+      items.first_where(item => not item.is_empty() and item.all(stroke => stroke.code is not none))
+    first = if start is :no_break { some(Stroke.no_break) } else { unseen.map(item => item[0]) }
+    code = first?.code else continue
+    expected.push((at + 2, "this line has an invisible item, which begins with U+{code}"))
+  }
+
+  expect mismatches.map(found => (found.line, found.describe())) == expected
+}
+
+test "in either language, a meaning is a placeholder just if none of it can be seen" (
+  strokes: [Stroke],
+) {
+  kept = strokes.filter(stroke => stroke is not :space | :tab)
+  if kept.is_empty() { return }
+  meaning = kept.map(stroke => stroke.text).join("")
+  notes = read_notes("\\tx a\n\\mb a\n\\ge {meaning}\n\\gn {meaning}")
+  word = notes.stories[0].sentences[0].words[0]
+  expect word.parts[0].meanings == [meaning] and word.parts[0].second_meanings == [meaning]
+  expect word.flag
+    == if kept.all(stroke => stroke.code is not none) { :unknown_meaning } else { none }
+  expect word.second_flag == word.flag
+}
+
+test "a line whose label is hidden is only reported for that" {
+  line = each("\u{a0} \\tx a \\id B", "\\tx\u{a0} \u{a0} \\id B")
+  expect read_notes("\\tx a\n\\nt x\n\n{line}").mismatches
+    == [Mismatch { line: 4, problem: :hidden_label }]
+}

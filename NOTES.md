@@ -3,6 +3,10 @@
 ## Open questions
 - Should a second `\ft` or `\ftn` be reported when a blank line is above it? It's joined to the
   sentence's first one, but it has its label, so rule 13 is taken not to cover it.
+- Should a label in the middle of a line be reported when an invisible character follows it? The ticket
+  only names a space, a tab and the line's end, so rule 15 is taken not to cover it.
+- Should a joiner and a no-break space together be a placeholder, as `-??` is? The ticket only names
+  whole items, so that's still a meaning, with no flag or report.
 
 ## Rules that must always hold
 A rule about meanings, here or below, holds for second meanings too, with the second flag.
@@ -29,6 +33,7 @@ A rule about meanings, here or below, holds for second meanings too, with the se
 14. Which counting a file favors depends only on how many of its stacks fit each best, whatever their
     order.
 15. None of the eight labels is read as plain text without a report.
+16. Every item that can't be seen has a report on its line.
 
 ## Other rules
 - Text that isn't UTF-8 is refused with the number of its first bad line, since a guess at the
@@ -60,8 +65,10 @@ A rule about meanings, here or below, holds for second meanings too, with the se
 - A tab or a break on `\ge` only gives first flags, and one on `\gn` only second flags. On `\tx` or
   `\mb` it gives both.
 - A line with an invisible character in or before its label is read as it stands, and reported. It
-  doesn't count as a line with an unknown label. Nor is it reported for following a blank line, or for
-  a label in its middle.
+  doesn't count as a line with an unknown label. Nor is it reported for following a blank line, for a
+  label in its middle or for an invisible item.
+- A line of nothing but invisible characters isn't blank, and nor is a translation of them lacking.
+  A meaning with anything visible in it, even just a joiner, isn't an invisible item.
 - A label that runs into one of the eight, as in `\dt\id Two`, is reported both for that and as unknown.
 - Labels are compared exactly, so `\TX` is unknown, and so is a backslash alone. The caller's other
   labels are never refused, and listing one of the eight changes nothing.

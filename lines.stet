@@ -28,7 +28,11 @@ pub fn Line.has_hidden_label(self) -> Bool {
 
 fn has_invisible(prefix: Str) -> Bool { prefix.trim_chars(blanks).chars.any(is_invisible) }
 
+// Returns true if the item isn't empty, but none of it can be seen.
+pub fn is_all_invisible(item: Str) -> Bool { not item.is_empty() and item.chars.all(is_invisible) }
+
 fn is_invisible(c: Char) -> Bool {
+  if c is '!'..='~' { return false }  // This saves looking up most characters.
   c.is_space() or unicode.is_default_ignorable(c) or unicode.category(c) is :control
 }
 

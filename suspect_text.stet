@@ -1,7 +1,7 @@
 // Finds what's read as ordinary text, though it probably wasn't meant so.
 
 import ./columns { blanks }
-import ./lines { Line }
+import ./lines { Line, is_all_invisible }
 import ./mismatches { Mismatch }
 import ./outline { Labels }
 
@@ -14,6 +14,10 @@ pub fn check_text(lines: [Line], labels: Labels) -> List<Mismatch> {
     // A line's own label may run into another, as in "\dt\id".
     if (label_in(line.label() else "", labels) else label_in(line.rest, labels)) is some(label) {
       mismatches.push(Mismatch { line: line.number, problem: :misplaced_label(label) })
+    }
+
+    if start_of_invisible_item(line.rest) is some(first) {
+      mismatches.push(Mismatch { line: line.number, problem: :invisible_item(first) })
     }
   }
 
@@ -28,4 +32,20 @@ fn label_in(text: Str, labels: Labels) -> Str? {
   }
 
   none
+}
+
+// Returns the first character of the first item that can't be seen.
+fn start_of_invisible_item(text: Str) -> Char? {
+  if not has_unusual_start(text.bytes) { return none }
+  item = try text.split_in(blanks).first_where(is_all_invisible)
+  item.chars.first()
+}
+
+// Returns true if some item doesn't begin with printable ASCII. Other lines needn't be split.
+fn has_unusual_start(text: [u8]) -> Bool {
+  for at, byte in text {
+    if byte is not ' '..='~' and (at == 0 or blanks.has(text[at - 1])) { return true }
+  }
+
+  false
 }

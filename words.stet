@@ -1,6 +1,7 @@
 // A word of a story, with its parts and their meanings.
 
 import unicode
+import ./lines { is_all_invisible }
 import ./pieces { count_with_next_byte, pieces, pieces_of_trimmed }
 
 // Which of the two languages a meaning or a translation is in.
@@ -26,7 +27,8 @@ pub type Flag =
   | not_glossed
   // A part or a meaning doesn't start where it should, or runs under the next word.
   | out_of_line
-  // One of its meanings is a placeholder, such as "***" or "?", and it isn't all punctuation.
+  // One of its meanings is a placeholder, such as "***", "?" or a no-break space, and it isn't all
+  // punctuation.
   | unknown_meaning
 
 pub data Word {
@@ -131,9 +133,9 @@ spec fn pieces_under_parts(parts: [Part]) -> Int {
 // A word with a placeholder has some flag, unless it's all punctuation, and only such a word has
 // the flag for that.
 spec fn Word.is_flagged_by_placeholder(self) -> Bool {
-  is_unknown = (any meaning in @unlinked_meanings { holds_placeholder(meaning.bytes) })
+  is_unknown = (any meaning in @unlinked_meanings { holds_placeholder(meaning) })
     or any part in @parts {
-      any meaning in part.meanings { holds_placeholder(meaning.bytes) }
+      any meaning in part.meanings { holds_placeholder(meaning) }
     }
 
   if is_unknown and not is_punctuation(@text) {
@@ -144,8 +146,9 @@ spec fn Word.is_flagged_by_placeholder(self) -> Bool {
 }
 
 // A meaning that's made only of joiners has no pieces.
-spec fn holds_placeholder(meaning: [u8]) -> Bool {
-  pieces(meaning, joiners).size == 0 or any piece in pieces(meaning, joiners) {
+spec fn holds_placeholder(meaning: Str) -> Bool {
+  joined = pieces(meaning.bytes, joiners)
+  is_all_invisible(meaning) or joined.size == 0 or any piece in joined {
     every byte in piece { byte == '*' or byte == '?' }
   }
 }
@@ -172,8 +175,9 @@ const placeholder_marks = ascii_set("*?")
 // Returns true if the meaning, or one of those that it joins, is yet to be found, as in "1-***". A
 // guess such as "go?" is a meaning.
 fn has_placeholder(meaning: Str) -> Bool {
-  claim result == holds_placeholder(meaning.bytes)
+  claim result == holds_placeholder(meaning)
 
+  if is_all_invisible(meaning) { return true }
   joined = meaning.bytes.split_where(byte => joiners.has(byte))
   joined.all(piece => piece.is_empty())
     or joined.any(piece => not piece.is_empty() and piece.all(byte => placeholder_marks.has(byte)))

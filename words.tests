@@ -1,3 +1,5 @@
+import ./lines { Line }
+
 expect piece_count(each("go", "-pela", "na-", "-um-", "=ia", "go.down", "-", "***")) == 1
 expect piece_count(each("mi-pela", "1=PL", "-a-b", "a--b")) == 2
 expect piece_count("ŋa-ma=ŋ") == 3
@@ -22,6 +24,8 @@ test "the three signs of the Leipzig rules join alike, and no other character do
     expect (sign, piece_count("{sign}a{sign}b{sign}{sign}c{sign}"))
       == (sign, if joins { 3 } else { 1 })
     expect (sign, has_placeholder("a{sign}?")) == (sign, joins)
-    expect (sign, has_placeholder("{sign}")) == (sign, joins or sign is '*' | '?')
+
+    hides_label = Line { number: 1, prefix: "\\t{sign}x", rest: "" }.has_hidden_label()
+    expect (sign, has_placeholder("{sign}")) == (sign, joins or sign is '*' | '?' or hides_label)
   }
 }

@@ -61,6 +61,10 @@ printf '%s\n' '\id One' '\tx aa' '\ft A.' '\dt 07/Jan/2027\id Two' '\tx bb' '\ft
 notebook 1 $out/joined.txt
 echo "$out/joined.txt:4: the label \"id\" is in the middle of this line" | diff - $out/reported
 
+printf '\\tx go\n\\ftn \302\240\n' >$out/invisible.txt
+notebook 1 $out/invisible.txt
+echo "$out/invisible.txt:2: this line has an invisible item, which begins with U+00A0" | diff - $out/reported
+
 printf '%s\n' '\tx Mipela   go.' '\mb mi -pela go' '\ge 1  ***   go' >$out/placeholder.txt
 notebook 1 --proof $out/placeholder.txt
 printf '%s\n' 'Mipela    go.' 'mi -pela  go' '1  ***    go' '^^^^^^^^' | diff - $out/printed

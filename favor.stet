@@ -11,13 +11,16 @@ pub data Favor {
   rules_out_bytes: Bool = false,
 }
 
+pub fn Favor.count(self, counting: Counting) -> Int { @stack_counts[Int(counting)] }
+
 pub fn Favor.prefers(self, counting: Counting, other: Counting) -> Bool {
+  claim if @own is none { result == (@count(counting) > @count(other)) }
+
   if counting == other { return false }
 
   // No screen counts bytes, so they never outrank the counting of a stack that rules them out.
   if @rules_out_bytes and @own == counting and other is :bytes { return true }
   if @rules_out_bytes and @own == other and counting is :bytes { return false }
 
-  (count, other_count) = (@stack_counts[Int(counting)], @stack_counts[Int(other)])
-  count > other_count or (count == other_count and @own == counting)
+  @count(counting) > @count(other) or (@count(counting) == @count(other) and @own == counting)
 }

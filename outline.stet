@@ -144,12 +144,25 @@ pub spec fn stacks_of_stories(stories: [StoryOutline]) -> [WrittenStack] {
   stories.flat_map(story => stacks_of_sentences(story.sentences))
 }
 
+// Each unlabeled line that follows a blank one has a report about its label.
+pub spec fn reports_lines_after_blanks(lines: [Line], mismatches: [Mismatch]) -> Bool {
+  every at in 1..lines.size {
+    if lines[at].label() is none and lines[at].number > lines[at - 1].number + 1 {
+      any mismatch in mismatches {
+        mismatch.line == lines[at].number and mismatch.problem is :missing_label | :hidden_label
+      }
+    }
+  }
+}
+
 pub fn Outline.of(lines: [Line], labels: Labels) -> Outline {
   proved require labels.are_usable()
   claim stacks_of_stories(result.stories) == Stacking.of(as_written(lines), labels).stacks
   claim every line in lines {
     is_known_or_reported(line.written(), labels, result.mismatches)
   }
+
+  claim reports_lines_after_blanks(lines, result.mismatches)
 
   var reader = Reader { outline: Outline { header: [], stories: [], mismatches: [] } }
   spec written = as_written(lines)
@@ -158,6 +171,16 @@ pub fn Outline.of(lines: [Line], labels: Labels) -> Outline {
     invariant reader.is_valid()
     invariant reader.stacking() == Stacking.of(written[..at], labels)
     invariant (reader.previous == :words) == ends_in_words(written[..at], labels)
+    invariant every done in 1..at {
+      if lines[done].label() is none
+          and lines[done].number > lines[done - 1].number + 1
+          and not lines[done].has_hidden_label() {
+        reader.outline.mismatches.has(Mismatch {
+          line: lines[done].number,
+          problem: :missing_label,
+        })
+      }
+    }
 
     prove written[..at + 1][..at] == written[..at] and written[..at + 1].last() == line.written()
     if line.label() is some(label) {
@@ -222,6 +245,7 @@ fn Reader.add(edit self, line: Line, label: Str, labels: Labels) {
   proved require @is_valid(), labels.are_usable()
   claim @is_valid() and (@previous == :words) == (label == labels.words)
   claim @stacking() == (old self).stacking().with_labeled(line.written(), label.bytes, labels)
+  claim (old @outline.mismatches).is_prefix_of(@outline.mismatches)
 
   kind = labels.kind_of(label)
   @previous = kind
@@ -260,6 +284,10 @@ fn Reader.add_unlabeled(edit self, line: Line, follows_blank: Bool) {
   claim @is_valid() and @previous == old @previous
   claim @stacking()
     == if @previous == :words { earlier.with_words(line.written()) } else { earlier }
+  claim (old @outline.mismatches).is_prefix_of(@outline.mismatches)
+  claim if follows_blank and not line.has_hidden_label() {
+    @outline.mismatches.has(Mismatch { line: line.number, problem: :missing_label })
+  }
 
   @note_break()
   match @previous {

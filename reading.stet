@@ -10,7 +10,8 @@ import ./notes {
   has_well_formed_words,
 }
 import ./outline {
-  Labels, Outline, SentenceOutline, StoryOutline, stacks_of_sentences, stacks_of_stories,
+  Labels, Outline, SentenceOutline, StoryOutline, reports_lines_after_blanks, stacks_of_sentences,
+  stacks_of_stories,
 }
 import ./rulers { Ruler, candidate_rulers, is_read_as }
 import ./second_meanings { Rulers, Surveys, has_second_meanings_of }
@@ -82,6 +83,11 @@ export fn read_notes(text: [u8], options: ReadOptions = ReadOptions {}) -> Notes
     every line in written {
       is_known_or_reported(line, options.labels, result.mismatches)
     }
+  }
+
+  // Nor is speech that lacks its label, if a blank line is above it.
+  claim if succeeds {
+    reports_lines_after_blanks(split_lines(text), result.mismatches)
   }
 
   // So the claims of `write_booklet` and `wrap_words` cover whatever is read.

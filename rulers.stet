@@ -8,7 +8,7 @@ import ./columns { Counting, Item, Token, blanks, items_are_pieces, items_on, me
 import ./favor { Favor }
 import ./lines { Line, WrittenLine }
 import ./links { Fit, Grid }
-import ./outline { Labels, Outline, Stack }
+import ./outline { Labels, Outline, SentenceOutline, Stack, StoryOutline }
 import ./placement { Placement }
 import ./stacking { WrittenStack }
 import ./words { Language, Word }
@@ -95,14 +95,63 @@ pub type Survey {
 pub fn Survey.of(outline: Outline, rulers: [Ruler]) -> Survey {
   claim result.rulers == rulers
 
+  // Each stack counts once for every counting that fits it best, wherever it is in the file.
+  claim every counting: Counting {
+    result.favor.count(counting) == count_in_stories(counting, outline.stories, rulers)
+  }
+
   var survey = Survey.new(rulers)
-  for story in outline.stories {
-    for sentence in story.sentences {
-      for stack in sentence.stacks { survey.add(ruler => ruler.grid(stack).fit()) }
+  for at, story in outline.stories {
+    invariant every counting: Counting {
+      survey.favor.count(counting) == count_in_stories(counting, outline.stories[..at], rulers)
+    }
+
+    spec before_story = survey.favor
+    for index, sentence in story.sentences {
+      invariant every counting: Counting {
+        survey.favor.count(counting)
+          == before_story.count(counting)
+            + count_in_sentences(counting, story.sentences[..index], rulers)
+      }
+
+      spec before = survey.favor
+      for done, stack in sentence.stacks {
+        invariant every counting: Counting {
+          survey.favor.count(counting)
+            == before.count(counting) + count_in_stacks(counting, sentence.stacks[..done], rulers)
+        }
+
+        survey.add(rulers.map(ruler => ruler.grid(stack).fit()))
+      }
     }
   }
 
   survey
+}
+
+spec fn count_in_stories(counting: Counting, stories: [StoryOutline], rulers: [Ruler]) -> Int {
+  stories.sum(story => count_in_sentences(counting, story.sentences, rulers))
+}
+
+spec fn count_in_sentences(
+  counting: Counting,
+  sentences: [SentenceOutline],
+  rulers: [Ruler],
+) -> Int {
+  sentences.sum(sentence => count_in_stacks(counting, sentence.stacks, rulers))
+}
+
+spec fn count_in_stacks(counting: Counting, stacks: [Stack], rulers: [Ruler]) -> Int {
+  stacks.count(stack => fits_best(counting, rulers.map(ruler => ruler.grid(stack).fit()), rulers))
+}
+
+spec fn fits_best(counting: Counting, fits: [Fit], rulers: [Ruler]) -> Bool {
+  opaque
+
+  any at, fit in fits {
+    rulers.get(at)?.counting == counting
+      and every other in fits { score_of(fit) <= score_of(other) }
+  }
 }
 
 pub fn Survey.new(rulers: [Ruler]) -> Survey {
@@ -110,17 +159,28 @@ pub fn Survey.new(rulers: [Ruler]) -> Survey {
 }
 
 // Counts one stack, once for each counting that fits it best.
-pub fn Survey.add(edit self, fit_by: fn(Ruler) -> Fit) {
-  scores = @rulers.map(ruler => score_of(fit_by(ruler)))
+pub fn Survey.add(edit self, fits: [Fit]) {
+  require fits.size == @rulers.size
+  claim @rulers == old @rulers
+  claim every counting: Counting {
+    @favor.count(counting) == (old @favor).count(counting) + Int(fits_best(counting, fits, @rulers))
+  }
+
+  scores = fits.map(score_of)
   best = scores.min()
   var is_best = [false; 3]
   for at, ruler in @rulers {
+    invariant every counting: Counting {
+      is_best[Int(counting)]
+        == any done in 0..at { @rulers[done].counting == counting and scores[done] == best }
+    }
+
     if scores[at] != best { continue }
     @ruler_counts[at] += 1
     is_best[Int(ruler.counting)] = true
   }
 
-  for at, fits in is_best { @favor.stack_counts[at] += Int(fits) }
+  for at in 0..is_best.size { @favor.stack_counts[at] += Int(is_best[at]) }
 }
 
 // These are the stack's words, linked by their columns in this counting. The stack may really have
@@ -159,6 +219,12 @@ pub spec fn agree_or_are_flagged(words: [Word], placement: Placement) -> Bool {
   }
 }
 
+spec fn lines_up_in(counting: Counting, stack: WrittenStack, rulers: [Ruler]) -> Bool {
+  any ruler in rulers {
+    ruler.counting == counting and ruler.place(stack).is_lined_up()
+  }
+}
+
 // Links a stack's first meanings by the ruler that fits them best, and says which that is.
 pub fn Survey.link(self, stack: Stack) -> (List<Word>, Verdict) {
   claim every word in result.0 { word.is_flagged_by_meanings() and word.has_one_language() }
@@ -174,6 +240,15 @@ pub fn Survey.link(self, stack: Stack) -> (List<Word>, Verdict) {
     }
   }
 
+  // A counting by which the stack just has extra meanings is only dismissed for a favored one.
+  claim every ruler in @rulers {
+    if ruler.place(stack.written()).is_in_columns()
+        and not lines_up_in(ruler.counting, stack.written(), @rulers)
+        and not @favor.prefers(@rulers[result.1.chosen].counting, ruler.counting) {
+      agree_or_are_flagged(result.0, ruler.place(stack.written()))
+    }
+  }
+
   verdict = @judge(stack)
   words = verdict.link(stack)
   (words, verdict)
@@ -182,6 +257,7 @@ pub fn Survey.link(self, stack: Stack) -> (List<Word>, Verdict) {
 pub fn Survey.judge(self, stack: Stack) -> Verdict {
   claim result.is_sound() and result.is_about(stack.written(), @rulers)
   claim result.fits == @rulers.map(ruler => ruler.grid(stack).fit())
+  claim result.heeds(@favor, @rulers)
 
   @weigh(@rulers.map(ruler => ruler.grid(stack)), @favor)
 }
@@ -201,6 +277,20 @@ pub spec fn Verdict.is_sound(self) -> Bool {
     }
 }
 
+// A ruler by which the stack is in columns is only ruled out for a favored counting, or if its own
+// counting lines up by another ruler.
+spec fn Verdict.heeds(self, favor: Favor, rulers: [Ruler]) -> Bool {
+  0 <= @chosen < rulers.size
+    and rulers.size == @grids.size == @are_ruled_out.size
+    and every at, ruler in rulers {
+      if @are_ruled_out[at] and @grids[at].placement().is_in_columns() {
+        favor.prefers(rulers[@chosen].counting, ruler.counting) or any other, grid in @grids {
+          rulers[other].counting == ruler.counting and grid.placement().is_lined_up()
+        }
+      }
+    }
+}
+
 pub spec fn Verdict.is_about(self, stack: WrittenStack, rulers: [Ruler]) -> Bool {
   0 <= @chosen < @grids.size == rulers.size and every at, grid in @grids {
     grid.is_left_to_right() and grid.placement() == rulers[at].place(stack)
@@ -209,9 +299,11 @@ pub spec fn Verdict.is_about(self, stack: WrittenStack, rulers: [Ruler]) -> Bool
 
 // Judges a stack from its grid by each of the rulers.
 pub fn Survey.weigh(self, take grids: List<Grid>, favor: Favor) -> Verdict {
+  require grids.size == @rulers.size
   proved require every grid in grids { grid.is_left_to_right() }
   claim result.is_sound() and result.grids == old grids
   claim result.fits == result.grids.map(grid => grid.fit())
+  claim result.heeds(favor, @rulers)
 
   fits = grids.map(grid => grid.fit())
   best = best_of(fits)

@@ -32,7 +32,8 @@ pub fn Surveys.of(outline: Outline, first_rulers: [Ruler], second_rulers: [Ruler
       for stack in sentence.stacks {
         if stack.second_meanings is none { continue }
         verdict = first.judge(stack)
-        second.add(ruler => second_grid(stack, verdict.grids[verdict.chosen], ruler).fit())
+        grid = verdict.grids[verdict.chosen]
+        second.add(second_rulers.map(ruler => second_grid(stack, grid, ruler).fit()))
       }
     }
   }

@@ -7,12 +7,17 @@ import ./outline { Labels }
 // Reports each line whose label is hidden, and each unknown label that the other lines have.
 pub fn check_labels(lines: [Line], labels: Labels) -> List<Mismatch> {
   claim every line in lines { is_known_or_reported(line.written(), labels, result) }
+  claim every line in lines {
+    if line.has_hidden_label() {
+      result.has(Mismatch { line: line.number, problem: :hidden_label })
+    }
+  }
 
   var mismatches = List<Mismatch>(), unknown = Map<Text, Tally>()
   for at, line in lines {
     invariant every done in lines[..at] {
       if done.has_hidden_label() {
-        any mismatch in mismatches { mismatch.problem is :hidden_label }
+        mismatches.has(Mismatch { line: done.number, problem: :hidden_label })
       } else if done.label() is some(label) {
         labels.knows(label) or unknown.has(label)
       }

@@ -104,11 +104,7 @@ export fn read_notes(text: [u8], options: ReadOptions = ReadOptions {}) -> Notes
 
   spec outlines = outline.stories
   var mismatches = outline.mismatches
-  stories = outline.stories.map(story => Story {
-    title: story.title,
-    fields: story.fields,
-    sentences: story.sentences.map(sentence => link_sentence(sentence, surveys, edit mismatches)),
-  })
+  stories = outline.stories.map(story => link_story(story, surveys, edit mismatches))
 
   proof stories_are_read(outlines, stories, surveys.rulers())
   proof words_are_spoken(
@@ -149,6 +145,24 @@ spec fn are_read_as(
       alignments[..alignments.size - 1],
       rulers,
     )
+}
+
+fn link_story(outline: StoryOutline, surveys: Surveys, edit mismatches: List<Mismatch>) -> Story {
+  claim every sentence in result.sentences {
+    every word in sentence.words {
+      word.is_flagged_by_meanings() and is_reported(word, mismatches)
+    }
+  }
+
+  claim (old mismatches).is_prefix_of(mismatches)
+  claim has_well_formed_words(result)
+  claim are_each_read(outline.sentences, result.sentences, surveys.rulers())
+
+  Story {
+    title: outline.title,
+    fields: outline.fields,
+    sentences: outline.sentences.map(sentence => link_sentence(sentence, surveys, edit mismatches)),
+  }
 }
 
 fn link_sentence(

@@ -101,11 +101,7 @@ pub fn Survey.of(outline: Outline, rulers: [Ruler]) -> Survey {
   }
 
   var survey = Survey.new(rulers)
-  for at, story in outline.stories {
-    invariant every counting: Counting {
-      survey.favor.count(counting) == count_in_stories(counting, outline.stories[..at], rulers)
-    }
-
+  for story in outline.stories {
     spec before_story = survey.favor
     for index, sentence in story.sentences {
       invariant every counting: Counting {

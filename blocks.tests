@@ -1,13 +1,9 @@
 import unicode
+import ./helpers { SmallPage, words_of }
 import ./choices { LineKind }
 import ./columns { Counting, measure }
 import ./reading { ReadOptions, read_notes }
 import ./tests/samples { SampleWord, Spelling, aligned_twice, retranslated }
-
-fn words_of(text: Str, counting: Counting? = none) -> List<Word> {
-  notes = read_notes(text, ReadOptions { counting })
-  notes.stories.flat_map(story => story.sentences.flat_map(sentence => sentence.words))
-}
 
 fn lines_of(text: Str, page: PageWidth) -> List<Text> {
   wrap_words(words_of(text), page).flat_map(block => [block.words, block.parts, block.meanings])
@@ -59,8 +55,6 @@ test "several meanings stay under their one part" {
     == ["ab", "a     -b", "go up -B"]
 }
 
-type SmallPage = Int where 1 <= it <= 60
-
 test "each block, read by itself, gives back its own whole words" (
   sample: [SampleWord],
   page: SmallPage,
@@ -68,10 +62,10 @@ test "each block, read by itself, gives back its own whole words" (
   words = sample.map(word => word.expected())
   var found = List<Word>()
   for block in wrap_words(words, page) {
-    own = words_of(
-      "\\tx {block.words}\n\\mb {block.parts}\n\\ge {block.meanings}",
-      :visible_characters,
-    )
+    own = words_of("\\tx {block.words}\n\\mb {block.parts}\n\\ge {block.meanings}", ReadOptions {
+      counting: :visible_characters,
+    })
+
     expect block.first_word == found.size and block.end_word == found.size + own.size
     found.extend(own)
 
@@ -125,7 +119,8 @@ test "whichever lines are chosen, a block is its words' own columns side by side
   are_shown: [Bool; 3],
   page: SmallPage,
 ) {
-  words = words_of(aligned_twice(sample, :bytes, retranslated(sample, meanings), :bytes), :bytes)
+  text = aligned_twice(sample, :bytes, retranslated(sample, meanings), :bytes)
+  words = words_of(text, ReadOptions { counting: :bytes })
   var kinds: List<LineKind> = [:words]
   for row, kind in [LineKind.parts, LineKind.meanings, LineKind.second_meanings] {
     if are_shown[row] { kinds.push(kind) }

@@ -1,12 +1,8 @@
 import ./choices { parse_choice }
 import ./columns { Counting }
-import ./helpers { two_languages }
+import ./helpers { SmallPage, booklet_of, two_languages }
 import ./reading { read_notes }
 import ./tests/samples { SampleWord, aligned }
-
-fn booklet_of(text: Str, layout: Layout) -> Booklet {
-  write_booklet(read_notes(text).stories, layout)
-}
 
 const stories = """
   \\id Pis
@@ -69,8 +65,6 @@ test "a line break in a caller's own title doesn't put the line numbers out" {
 }
 
 expect write_booklet([]) == Booklet { text: "", long_lines: [] }
-
-type SmallPage = Int where 1 <= it <= 60
 
 test "exactly the lines that are too wide are reported" (
   sample: [SampleWord],

@@ -1,34 +1,31 @@
 import ./booklet { Booklet, Layout, write_booklet }
 import ./choices { LineChoice }
-import ./helpers { two_languages }
+import ./helpers { booklet_of, two_languages }
 import ./reading { read_notes }
 
-fn booklet_of(text: Str, choice: LineChoice?) -> Booklet {
-  write_booklet(read_notes(text).stories, Layout { choice })
-}
-
-fn reports_of(text: Str, choice: LineChoice?) -> List<Text> {
-  booklet_of(text, choice).incomplete_sentences.map(found => "{found.line}: {found.describe()}")
+fn lacks_of(text: Str, choice: LineChoice?) -> List<Text> {
+  booklet_of(text, Layout { choice }).incomplete_sentences
+    .map(found => "{found.line}: {found.describe()}")
 }
 
 const half_done = "{two_languages}\n\\ref 2\n\\tx Amip.\n\\ft He walks."
 
 test "a sentence that lacks a chosen line is listed, and the other language doesn't stand in" {
-  expect reports_of(half_done, none).is_empty() and reports_of(half_done, [:translation]).is_empty()
+  expect lacks_of(half_done, none).is_empty() and lacks_of(half_done, [:translation]).is_empty()
 
   village: LineChoice = [:second_meanings, :second_translation]
-  expect booklet_of(half_done, village).text.ends_with("pinis.’\n\n(2)\nAmip.\n")
-  expect reports_of(half_done, village)
+  expect booklet_of(half_done, Layout { choice: village }).text.ends_with("pinis.’\n\n(2)\nAmip.\n")
+  expect lacks_of(half_done, village)
     == ["8: this sentence lacks second meanings and a second translation"]
 }
 
 test "what's lacking is listed in the default order" {
-  expect reports_of(half_done, [:second_translation, :words, :meanings, :parts])
+  expect lacks_of(half_done, [:second_translation, :words, :meanings, :parts])
     == ["8: this sentence lacks parts, meanings and a second translation"]
 }
 
 fn lacks_second_meanings(line: Str) -> Bool {
-  not reports_of("\\tx ab   , c\n\\mb a -b\n\\gn {line}", [:second_meanings]).is_empty()
+  not lacks_of("\\tx ab   , c\n\\mb a -b\n\\gn {line}", [:second_meanings]).is_empty()
 }
 
 // Anything at all under a word will do, and punctuation needs nothing.

@@ -1,4 +1,4 @@
-import ./helpers { brief }
+import ./helpers { brief, reports_of }
 
 const story = """
   \\id Pis
@@ -59,10 +59,6 @@ expect read_notes([10, 0xff]) fails :not_utf8(2)
 test "a label with an invisible character beside it doesn't hide a line unreported" {
   line = each("\u{feff}\\tx Em tasol.", "\\tx\u{a0}Em tasol.", "\u{c}\\id Dok")
   expect read_notes("\\tx Go.\n\\nt private\n{line}").mismatches.map(found => found.line) == [3]
-}
-
-fn reports_of(text: Str, options: ReadOptions = ReadOptions {}) -> List<Text> {
-  read_notes(text, options).mismatches.map(found => "{found.line}: {found.describe()}")
 }
 
 test "a mistyped label doesn't lose the speaker's words unreported" {

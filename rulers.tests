@@ -1,9 +1,5 @@
-import ./helpers { brief }
+import ./helpers { either_way, faulty, links_of, tied }
 import ./reading { ReadOptions, read_notes }
-
-fn words_of(text: Str, options: ReadOptions = ReadOptions {}) -> List<Text> {
-  brief(read_notes(text, options).stories[0].sentences.flat_map(sentence => sentence.words))
-}
 
 fn countings_of(text: Str) -> List<Counting> {
   read_notes(text).stories[0].sentences[0].alignments.map(alignment => alignment.counting)
@@ -29,16 +25,9 @@ const by_sight = """
 
 const plain = "\\tx a\n\\mb a\n\\ge A"
 
-// In bytes the meaning is under the second word, and in characters it's under the third.
-const either_way = """
-  \\tx ŋŋ b c
-  \\mb ŋŋ b c
-  \\ge      X
-  """
-
 test "each way of counting gives the same links" {
   text = each(by_bytes, by_characters, by_sight)
-  expect words_of(text) == ["ŋɨŋa: ŋɨŋ=dog -a=-S", "a\u{303}p: a\u{303}p=go", "i: i=3"]
+  expect links_of(text) == ["ŋɨŋa: ŋɨŋ=dog -a=-S", "a\u{303}p: a\u{303}p=go", "i: i=3"]
 }
 
 test "one file can mix them" {
@@ -52,70 +41,61 @@ test "plain lines are said to be counted like the rest" {
 }
 
 test "a tie flags the words that it affects" {
-  expect words_of(either_way)[2] == "c: c=X !unclear_columns"
-  expect words_of("{either_way}\n{by_bytes}\n{by_bytes}\n{by_characters}")[1]
+  expect links_of(either_way)[2] == "c: c=X !unclear_columns"
+  expect links_of("{either_way}\n{by_bytes}\n{by_bytes}\n{by_characters}")[1]
     == "b: b=X !unclear_columns"
 }
 
 test "the rest of the file picks the links in a tie, and the flag stays" {
-  expect words_of("{either_way}\n{by_bytes}")[1] == "b: b=X !unclear_columns"
-  expect words_of("{either_way}\n{by_characters}")[2] == "c: c=X !unclear_columns"
+  expect links_of("{either_way}\n{by_bytes}")[1] == "b: b=X !unclear_columns"
+  expect links_of("{either_way}\n{by_characters}")[2] == "c: c=X !unclear_columns"
 }
 
 test "the caller can settle a tie" {
-  expect words_of(either_way, ReadOptions { counting: :bytes })[1] == "b: b=X"
-  expect words_of(either_way, ReadOptions { counting: :characters })[2] == "c: c=X"
+  expect links_of(either_way, ReadOptions { counting: :bytes })[1] == "b: b=X"
+  expect links_of(either_way, ReadOptions { counting: :characters })[2] == "c: c=X"
 }
 
 test "labels of different lengths may or may not have been counted" {
   options = ReadOptions { labels: Labels { words: "t", meanings: "gloss" } }
   text = each("\\t a b\n\\mb a b\n\\gloss A B", "\\t     a b\n\\mb    a b\n\\gloss A B")
-  expect words_of(text, options) == ["a: a=A", "b: b=B"]
+  expect links_of(text, options) == ["a: a=A", "b: b=B"]
 }
 
 test "labels may differ in length by one counting alone" {
   options = ReadOptions { labels: Labels { meanings: "ŋ" } }
-  expect words_of("\\tx ŋ b\n\\mb ŋ b\n\\ŋ A B", options) == ["ŋ: ŋ=A", "b: b=B"]
+  expect links_of("\\tx ŋ b\n\\mb ŋ b\n\\ŋ A B", options) == ["ŋ: ŋ=A", "b: b=B"]
 }
 
 test "tabs between items make the columns unclear" {
-  expect words_of("\\tx a\tb\n\\mb a\tb\n\\ge A\tB")
+  expect links_of("\\tx a\tb\n\\mb a\tb\n\\ge A\tB")
     == ["a: a=A !unclear_columns", "b: b=B !unclear_columns"]
-  expect words_of("\\tx\ta b\t\n\\mb\ta b\n\\ge\tA B") == ["a: a=A", "b: b=B"]
-  expect words_of("\\tx a\tb") == ["a:", "b:"]
+  expect links_of("\\tx\ta b\t\n\\mb\ta b\n\\ge\tA B") == ["a: a=A", "b: b=B"]
+  expect links_of("\\tx a\tb") == ["a:", "b:"]
 }
 
 test "so does a tab after only one of the labels" {
-  expect words_of("\\tx\taaa bbb\n\\mb aaa bbb ccc\n\\ge AAA BBB CCC")[1]
+  expect links_of("\\tx\taaa bbb\n\\mb aaa bbb ccc\n\\ge AAA BBB CCC")[1]
     == "bbb: ccc=CCC !unclear_columns"
 }
 
 test "a counting that leaves a meaning without its part loses" {
   text = "\\tx wanpela ŋa\n\\mb ɨŋɨ  i\n\\ge wanpela wanpela"
-  expect words_of(text) == ["wanpela: ɨŋɨ=wanpela", "ŋa: i=wanpela"]
+  expect links_of(text) == ["wanpela: ɨŋɨ=wanpela", "ŋa: i=wanpela"]
 }
 
 test "a stack can be perfect in two ways, and is then flagged" {
-  text = "\\tx ŋŋŋ b\n\\mb aaa cc b\n\\ge AAA CC B"
-  expect words_of(text) == ["ŋŋŋ: aaa=AAA !unclear_columns", "b: cc=CC b=B !unclear_columns"]
+  expect links_of(tied) == ["ŋŋŋ: aaa=AAA !unclear_columns", "b: cc=CC b=B !unclear_columns"]
 }
 
 test "a stack elsewhere never moves a meaning to another word without a flag" {
-  // This was aligned by bytes, so "cc" belongs to the first word.
-  text = "\\tx ŋŋŋ b\n\\mb aaa cc b\n\\ge AAA CC B"
   others = "\n{by_characters}".repeat(each(1, 20))
-  expect words_of(text + others)[..2]
+  expect links_of(tied + others)[..2]
     == ["ŋŋŋ: aaa=AAA !unclear_columns", "b: cc=CC b=B !unclear_columns"]
 }
 
 test "a missing meaning and an extra one don't pass for another counting unflagged" {
-  // This was aligned by characters, like the rest of its file. In bytes it would be flawless.
-  text = """
-    \\tx ŋɨŋa   go
-    \\mb ŋɨŋ -a go
-    \\ge dog    go PST
-    """
-  expect words_of(text + "\n{by_characters}".repeat(3))[..2]
+  expect links_of(faulty + "\n{by_characters}".repeat(3))[..2]
     == ["ŋɨŋa: ŋɨŋ=dog -a=go !unclear_columns", "go: go=PST !unclear_columns"]
 }
 
@@ -125,7 +105,7 @@ test "nor does a counting clear a word just by leaving fewer meanings over" {
     \\mb ŋɨŋ -a go
     \\ge dog    go PST 3
     """
-  expect words_of(text)[0] == "ŋɨŋa: ŋɨŋ=dog -a=go !unclear_columns"
+  expect links_of(text)[0] == "ŋɨŋa: ŋɨŋ=dog -a=go !unclear_columns"
 }
 
 // This was aligned by bytes, and then a space was typed before its first meaning.
@@ -136,18 +116,18 @@ const slipped = """
   """
 
 test "a stray space doesn't give a word its neighbor's meaning without a flag" {
-  second = words_of(slipped + "\n{by_bytes}".repeat(each(0, 20)))[1]
+  second = links_of(slipped + "\n{by_bytes}".repeat(each(0, 20)))[1]
   expect second == "soɨ: soɨ=man" or second.contains("!")
 }
 
 test "an extra meaning flags just its own word" {
   text = "\\tx ŋɨŋa   a\u{303}p  i\n\\mb ŋɨŋ -a a\u{303}p  i\n\\ge dog    -S go up 3"
-  expect words_of(text)
+  expect links_of(text)
     == ["ŋɨŋa: ŋɨŋ=dog -a=-S", "a\u{303}p: a\u{303}p=go+up !counts_differ", "i: i=3"]
 }
 
 test "a stray space doesn't change the counting that its stack is linked by" {
-  expect words_of(slipped + "\n{by_bytes}".repeat(each(0, 20)))[..3] == [
+  expect links_of(slipped + "\n{by_bytes}".repeat(each(0, 20)))[..3] == [
     "ña\u{303}ku: ña\u{303}=dog -ku=-to !out_of_line",
     "soɨ: soɨ=man !out_of_line",
     "la\u{303}: la\u{303}=see !out_of_line",
@@ -155,17 +135,17 @@ test "a stray space doesn't change the counting that its stack is linked by" {
 }
 
 test "a tab before a label is a tab like any other" {
-  expect words_of("\\tx wanpela dok\n\t\\mb dok\n\t\\ge dog")
+  expect links_of("\\tx wanpela dok\n\t\\mb dok\n\t\\ge dog")
     == ["wanpela: !unclear_columns", "dok: dok=dog !unclear_columns"]
-  expect words_of("\t\\tx a b\n\t\\mb a b\n\t\\ge A B") == ["a: a=A", "b: b=B"]
+  expect links_of("\t\\tx a b\n\t\\mb a b\n\t\\ge A B") == ["a: a=A", "b: b=B"]
 }
 
 test "the last word before a break in its line doesn't take the later words' parts unflagged" {
-  expect words_of("\\tx Mi go\nhaus\n\\mb mi go haus\n\\ge 1  go house")
+  expect links_of("\\tx Mi go\nhaus\n\\mb mi go haus\n\\ge 1  go house")
     == ["Mi: mi=1", "go: go=go haus=house !unclear_columns", "haus:"]
 }
 
 test "nor does it lose its own parts unflagged" {
-  expect words_of("\\tx Mipela   go\n\\mb mi\n-pela go\n\\ge 1\n-PL   go")
+  expect links_of("\\tx Mipela   go\n\\mb mi\n-pela go\n\\ge 1\n-PL   go")
     == ["Mipela: mi=1 !unclear_columns", "go: !not_glossed"]
 }

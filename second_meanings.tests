@@ -1,21 +1,16 @@
-import ./helpers { brief, only_in }
+import ./helpers { brief, either_way, links_of, seconds_of, tied }
 import ./outline { Labels }
 import ./reading { ReadOptions, read_notes }
 import ./tests/samples { SampleWord, Spelling, aligned_twice, retranslated, telling_sample }
 
-fn seconds_of(text: Str, options: ReadOptions = ReadOptions {}) -> List<Word> {
-  sentences = read_notes(text, options).stories.flat_map(story => story.sentences)
-  only_in(:second, sentences.flat_map(sentence => sentence.words))
-}
-
-const by_bytes = """
+const firsts_by_bytes = """
   \\tx Ŋɨmbaŋ   muruk     nɨŋgɨlip,
   \\mb ŋɨmb -aŋ muruk     nɨŋg -ɨl -ip
   \\ge dog    -ERG cassowary see    -SS  -3SG
   """
 
-const then_by_screen = "{by_bytes}\n\\gn dok  -em muruk     luk  -na -em"
-const all_by_bytes = "{by_bytes}\n\\gn dok    -em  muruk     luk    -na  -em"
+const then_by_screen = "{firsts_by_bytes}\n\\gn dok  -em muruk     luk  -na -em"
+const all_by_bytes = "{firsts_by_bytes}\n\\gn dok    -em  muruk     luk    -na  -em"
 
 test "second meanings may be counted differently from their stack" {
   (text, counting) = each((then_by_screen, Counting.characters), (all_by_bytes, Counting.bytes))
@@ -35,7 +30,7 @@ test "a counting that the caller gives applies to second meanings too" {
 }
 
 // In bytes the second meaning is under "b", and in characters it's under "c".
-const either_way = """
+const second_either_way = """
   \\tx ŋŋ b c
   \\mb ŋŋ b c
   \\ge A    B C
@@ -43,8 +38,8 @@ const either_way = """
   """
 
 test "a tie is flagged, and linked as the file's second meanings are, or else as its stack is" {
-  expect brief(seconds_of(either_way))[1] == "b: b=x !unclear_columns"
-  expect brief(seconds_of("{either_way}\n{then_by_screen}"))[2] == "c: c=x !unclear_columns"
+  expect brief(seconds_of(second_either_way))[1] == "b: b=x !unclear_columns"
+  expect brief(seconds_of("{second_either_way}\n{then_by_screen}"))[2] == "c: c=x !unclear_columns"
 }
 
 test "under a stack that isn't in bytes, a missing meaning and an extra one don't pass for those" {
@@ -58,7 +53,7 @@ test "under a stack that isn't in bytes, a missing meaning and an extra one don'
 }
 
 test "a second meaning is in doubt if the word that its part belongs to is" {
-  text = "\\tx ŋŋŋ b\n\\mb aaa cc b\n\\ge AAA CC B\n\\gn x   y  z"
+  text = "{tied}\n\\gn x   y  z"
   expect seconds_of(text).map(word => word.flag) == [:unclear_columns, :unclear_columns]
 }
 
@@ -144,8 +139,6 @@ test "full second meanings are recovered in any pair of countings that can be to
 }
 
 test "second meanings have no say in a tie among first meanings" {
-  tie = "\\tx ŋŋ b c\n\\mb ŋŋ b c\n\\ge      X"
   others = "\n\\tx ŋɨŋa\n\\mb ŋɨŋ -a\n\\gn dok    -em".repeat(5)
-  expect brief(read_notes(tie + others).stories[0].sentences[0].words)[2]
-    == "c: c=X !unclear_columns"
+  expect links_of(either_way + others)[2] == "c: c=X !unclear_columns"
 }

@@ -1,29 +1,29 @@
 // Which counting a file favors, and what follows from that.
 
 import /columns { Counting }
-import /helpers { brief }
+import /helpers { brief, faulty, sentences_of, tied }
 import /notes { Sentence }
 import /outline { Labels }
 import /reading { ReadOptions, read_notes }
 import /words { Flag }
 
-// `faulty` is aligned in characters, with nothing under "-a" and two meanings under "go". That
-// gives it the columns of `in_bytes`.
-const in_characters = "\\ref\n\\tx ŋɨŋa   go\n\\mb ŋɨŋ -a go\n\\ge dog -S go\n"
-const in_bytes = "\\ref\n\\tx ŋɨŋa   go\n\\mb ŋɨŋ -a go\n\\ge dog    -S go\n"
-const faulty = "\\ref\n\\tx ŋɨŋa   go\n\\mb ŋɨŋ -a go\n\\ge dog    go PST\n"
-const tied = "\\ref\n\\tx ŋŋŋ b\n\\mb aaa cc b\n\\ge AAA CC B\n"
+// These two are sound, and `faulty` has the same columns as `in_bytes`.
+const in_characters = "\\tx ŋɨŋa   go\n\\mb ŋɨŋ -a go\n\\ge dog -S go"
+const in_bytes = "\\tx ŋɨŋa   go\n\\mb ŋɨŋ -a go\n\\ge dog    -S go"
+
+// Makes each stack a sentence of four lines.
+fn file_of(stacks: [Str]) -> Text { stacks.map(stack => "\\ref\n{stack}\n").join("") }
 
 // The index of each report's stack, where every report has to be for unclear columns.
 fn doubted(stacks: [Str]) -> List<Int> {
-  read_notes(stacks.join("")).mismatches.map(found => {
+  read_notes(file_of(stacks)).mismatches.map(found => {
     expect found.problem is :flagged_word(word) and word.flag is :unclear_columns
     found.line / 4
   })
 }
 
-fn links_of(stacks: [Str], at: Int) -> List<Text> {
-  brief(read_notes(stacks.join("")).stories[0].sentences[at].words)
+fn links_of_stack(stacks: [Str], at: Int) -> List<Text> {
+  brief(sentences_of(file_of(stacks))[at].words)
 }
 
 test "a faulty stack is flagged beside two sound ones" {
@@ -41,14 +41,14 @@ test "with equal counts, neither of two stacks vouches for itself" {
 test "a file that's mostly in characters favors those" {
   stacks = [in_characters, in_characters, in_characters, in_bytes, in_bytes, tied]
   expect doubted(stacks) == [3, 3, 4, 4, 5, 5]
-  expect links_of(stacks, each(3, 4))[0] == "ŋɨŋa: ŋɨŋ=dog -a=-S !unclear_columns"
-  expect links_of(stacks, 5)[1] == "b: cc=CC b=B !unclear_columns"
+  expect links_of_stack(stacks, each(3, 4))[0] == "ŋɨŋa: ŋɨŋ=dog -a=-S !unclear_columns"
+  expect links_of_stack(stacks, 5)[1] == "b: cc=CC b=B !unclear_columns"
 }
 
 test "a file that's mostly in bytes favors those" {
   stacks = [in_bytes, in_bytes, in_bytes, in_characters, in_characters, tied]
   expect doubted(stacks) == [3, 3, 4, 4, 5, 5]
-  expect links_of(stacks, 5)[0] == "ŋŋŋ: aaa=AAA cc=CC !unclear_columns"
+  expect links_of_stack(stacks, 5)[0] == "ŋŋŋ: aaa=AAA cc=CC !unclear_columns"
 }
 
 // Three accents make this 3 wide on a screen, 6 in characters and 9 in bytes. So the meanings under
@@ -64,7 +64,7 @@ table meanings_in(counting: Counting) -> Str {
 data Sample { first: Counting, second: Counting, counts_label: Bool }
 
 // Reads a sentence for each sample, and then one that fits every counting.
-fn sentences_of(samples: [Sample], is_uneven: Bool) -> List<Sentence> {
+fn read_samples(samples: [Sample], is_uneven: Bool) -> List<Sentence> {
   labels = Labels { words: if is_uneven { "t" } else { "tx" } }
   var text = ""
   for sample in samples {
@@ -73,7 +73,7 @@ fn sentences_of(samples: [Sample], is_uneven: Bool) -> List<Sentence> {
     text.add("\\ge {meanings_in(sample.first)}\n\\gn {meanings_in(sample.second)}\n")
   }
 
-  read_notes("{text}\\ref\n\\{labels.words} a", ReadOptions { labels }).stories[0].sentences
+  sentences_of("{text}\\ref\n\\{labels.words} a", ReadOptions { labels })
 }
 
 fn flag_unless_favored(counting: Counting, is_favored_over: fn(Counting) -> Bool) -> Flag? {
@@ -86,7 +86,7 @@ test "a file favors the counting that more of its stacks fit, whatever their ord
   is_uneven: Bool,
 ) {
   counts = Counting.all.map(counting => samples.count(sample => sample.first == counting))
-  sentences = sentences_of(samples, is_uneven)
+  sentences = read_samples(samples, is_uneven)
   for at, sample in samples {
     expect sentences[at].alignments[0].counting == sample.first
     expect sentences[at].words[0].flag
@@ -102,7 +102,7 @@ test "second meanings are counted among themselves, and lean to their stack's co
 ) {
   firsts = Counting.all.map(counting => samples.count(sample => sample.first == counting))
   counts = Counting.all.map(counting => samples.count(sample => sample.second == counting))
-  sentences = sentences_of(samples, is_uneven)
+  sentences = read_samples(samples, is_uneven)
   for at, sample in samples {
     rules_out_bytes = firsts[Int(sample.first)] > firsts[Int(Counting.bytes)]
     expect sentences[at].alignments[0].second_counting == sample.second

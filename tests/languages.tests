@@ -1,42 +1,29 @@
 // Second meanings are read by the same rules as the first, and the two never mix.
 
 import /columns { Counting }
-import /helpers { brief, only_in, two_languages }
+import /helpers { brief, links_of, only_in, reports_of, seconds_of, two_languages, words_of }
 import /outline { Labels }
 import /reading { ReadOptions, read_notes }
 import /words { Flag, Word }
 import ./samples { SampleWord, aligned }
 
-fn words_of(text: Str, options: ReadOptions = ReadOptions {}) -> List<Word> {
-  notes = read_notes(text, options)
-  notes.stories.flat_map(story => story.sentences.flat_map(sentence => sentence.words))
-}
-
-fn seconds_of(text: Str, options: ReadOptions = ReadOptions {}) -> List<Text> {
-  brief(only_in(:second, words_of(text, options)))
-}
-
 fn flags_of(text: Str) -> List<(Flag?, Flag?)> {
   words_of(text).map(word => (word.flag, word.second_flag))
-}
-
-fn reports_of(text: Str) -> List<Text> {
-  read_notes(text).mismatches.map(found => "{found.line}: {found.describe()}")
 }
 
 test "second meanings may be above or below the first" {
   var lines = two_languages.lines()
   lines.swap(4, each(3, 4))
   text = lines.join("\n")
-  expect brief(words_of(text)) == ["Kapa: kapa=cassowary", "amnak.: am=walk -nak=-PST"]
-  expect seconds_of(text) == ["Kapa: kapa=muruk", "amnak.: am=wokabaut -nak=-pinis"]
+  expect links_of(text) == ["Kapa: kapa=cassowary", "amnak.: am=walk -nak=-PST"]
+  expect brief(seconds_of(text)) == ["Kapa: kapa=muruk", "amnak.: am=wokabaut -nak=-pinis"]
   expect reports_of(text).is_empty()
 }
 
 test "each language has its own flag and its own report" {
   text = two_languages.replace("wokabaut -pinis", "         -pinis")
   report = "2: in the second meanings, word 2, \"amnak.\", has 2 parts but 1 meaning"
-  expect seconds_of(text)[1] == "amnak.: am= -nak=-pinis !counts_differ"
+  expect brief(seconds_of(text))[1] == "amnak.: am= -nak=-pinis !counts_differ"
   expect flags_of(text) == [(none, none), (none, :counts_differ)]
   expect reports_of(text) == [report]
 
@@ -61,20 +48,20 @@ test "a tab or a break only flags the language that it touches" {
 
 test "a stray line of second meanings is reported, and doesn't end or break its stack" {
   text = "\\tx a\n\\gn x\n\\gn y\nz\n\\mb a\n\\ge A"
-  expect brief(words_of(text)) == ["a: a=A"] and seconds_of(text) == ["a: a=x"]
+  expect links_of(text) == ["a: a=A"] and brief(seconds_of(text)) == ["a: a=x"]
   expect reports_of(text)
     == ["3: these parts or meanings have no line of words above them", "4: this line has no label"]
 }
 
 test "second meanings whose words are missing never go under other words" {
   text = "\\tx a\n\\mb a\n\\ge A\n{each("\\mb b", "\\ge B", "\\tx", "\\id B")}\n\\gn y"
-  expect seconds_of(text) == ["a: a="]
+  expect brief(seconds_of(text)) == ["a: a="]
   expect reports_of(text).last() == "5: these parts or meanings have no line of words above them"
 }
 
 test "the caller can choose the label of second meanings" {
   options = ReadOptions { labels: Labels { second_meanings: "tp" } }
-  expect seconds_of("\\tx a\n\\mb a\n\\gn x\n\\tp y", options) == ["a: a=y"]
+  expect brief(seconds_of("\\tx a\n\\mb a\n\\gn x\n\\tp y", options)) == ["a: a=y"]
   expect not Labels { second_meanings: each("", "ge", "ftn") }.are_usable()
 }
 

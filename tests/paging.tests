@@ -4,17 +4,13 @@ import unicode
 import /blocks { wrap_words }
 import /booklet { Booklet, Layout, write_booklet }
 import /choices { parse_choice }
-import /helpers { two_languages }
+import /helpers { booklet_of, two_languages }
 import /notes { Sentence, Story }
 import /pages { PageHeight }
 import /prose { reference_lines, title_lines, translation_lines }
 import /reading { read_notes }
 import /words { Word }
 import ./samples { SampleWord, aligned_twice }
-
-fn booklet_of(text: Str, layout: Layout) -> Booklet {
-  write_booklet(read_notes(text).stories, layout)
-}
 
 // Checks each page's height and number, and returns its text without the blank lines after it.
 fn pages_in(booklet: Booklet, height: PageHeight) -> List<Text> {

@@ -1,17 +1,14 @@
 // Whatever was aligned, by whichever counting, the reader gets it back or flags it.
 
+import /helpers { words_of }
 import /columns { Counting }
 import /reading { ReadOptions, read_notes }
 import /words { Word }
 import ./samples { SampleWord, aligned, telling_sample }
 
-fn words_of(text: Str, counting: Counting? = none) -> List<Word> {
-  notes = read_notes(text, ReadOptions { counting })
-  notes.stories.flat_map(story => story.sentences.flat_map(sentence => sentence.words))
-}
-
 test "with the counting given, every link is recovered" (sample: [SampleWord], counting: Counting) {
-  expect words_of(aligned(sample, counting), counting) == sample.map(word => word.expected())
+  expect words_of(aligned(sample, counting), ReadOptions { counting })
+    == sample.map(word => word.expected())
 }
 
 test "with the counting detected, a word is right or else flagged" (
@@ -128,7 +125,7 @@ test "wherever an editor breaks a line, a word that's given parts is right or el
   text = aligned(sample, counting)
   at = text.first_bytes(Int(place) % text.size).find_last(' ') else return
   broken = "{text.first_bytes(at)}\n{text.last_bytes(text.size - at - 1)}"
-  for index, word in words_of(broken, counting) {
+  for index, word in words_of(broken, ReadOptions { counting }) {
     if word.flag is none and not word.parts.is_empty() { expect word == sample[index].expected() }
   }
 }

@@ -2,16 +2,12 @@
 
 import random
 import /columns { Counting, measure }
-import /helpers { only_in }
+import /helpers { seconds_of, sentences_of, words_of }
 import /links { Grid }
 import /reading { ReadOptions, read_notes }
 import /words { Part, Word }
 import ./samples {
   SamplePart, SampleWord, Spelling, aligned, aligned_twice, retranslated, telling_sample,
-}
-
-fn words_of(text: Str, counting: Counting? = none) -> List<Word> {
-  read_notes(text, ReadOptions { counting }).stories[0].sentences[0].words
 }
 
 fn any_spelling(edit rng: random.Rng) -> Spelling { Spelling.all[rng.below(Spelling.all.size)] }
@@ -44,9 +40,9 @@ fn slips_of(text: Str) -> List<Text> {
 
 // Nothing can tell such a stack from one that was meant as it stands, perhaps with a word skipped.
 fn lines_up_somehow(text: Str) -> Bool {
-  Counting.all.any(
-    counting => words_of(text, counting).all(word => word.flag is none | some(:not_glossed))
-  )
+  Counting.all.any(counting => {
+    words_of(text, ReadOptions { counting }).all(word => word.flag is none | some(:not_glossed))
+  })
 }
 
 fn has_silent_error(text: Str, sample: [SampleWord]) -> Bool {
@@ -79,7 +75,7 @@ test "in a file that's aligned one way, a space among the meanings moves none of
   others = "\\ref 2\n" + aligned(telling_sample(), counting).repeat(3)
   for text in slips_of(tidy) {
     if text.lines()[2] == tidy.lines()[2] or is_in_columns_somehow(text) { continue }
-    expect words_of(text + others).map(word => word.parts)
+    expect sentences_of(text + others)[0].words.map(word => word.parts)
       == sample.map(word => word.expected().parts)
   }
 }
@@ -142,7 +138,7 @@ test "wherever a space is typed among second meanings, they're right or else fla
   second = retranslated(first, meanings.map(meaning => some(meaning)))
   lines = aligned_twice(first, counting, second, second_counting).lines().map(line => copy line)
   for slipped in slips_of(lines[3]) {
-    for at, word in only_in(:second, words_of("{lines[..3].join("\n")}\n{slipped}")) {
+    for at, word in seconds_of("{lines[..3].join("\n")}\n{slipped}") {
       if word.flag is none { expect word == second[at].expected() }
     }
   }

@@ -1,6 +1,7 @@
 // Takes whole made-up collections from notes to booklet, for the jobs that aren't proved.
 
 import unicode
+import /helpers { SmallPage }
 import /blocks { wrap_words }
 import /booklet { Layout, write_booklet }
 import /columns { Counting, measure }
@@ -13,7 +14,6 @@ type SampleStack = List<SampleWord> where 1 <= it.size <= 4
 type SampleSentence = List<SampleStack> where 1 <= it.size <= 3
 type SampleStory = List<SampleSentence> where it.size <= 3
 type Collection = List<SampleStory> where it.size <= 3
-type SmallPage = Int where 1 <= it <= 60
 
 // Stories and sentences are named by their indexes.
 fn notes_of(collection: Collection, counting: Counting, has_references: Bool = true) -> Notes {

@@ -1,5 +1,6 @@
 // Tabs on either side of a label, against the same notes with spaces in their place.
 
+import /helpers { words_of }
 import /columns { Counting }
 import /reading { ReadOptions, read_notes }
 import /words { Word }
@@ -26,11 +27,6 @@ fn expanded(line: Str, stop: TabStop) -> Text {
   text
 }
 
-fn words_of(lines: [Text], counting: Counting) -> List<Word> {
-  notes = read_notes(lines.join("\n"), ReadOptions { counting })
-  notes.stories.flat_map(story => story.sentences.flat_map(sentence => sentence.words))
-}
-
 test "a tab moves to a multiple of 8, and a word with no flag doesn't depend on that" (
   sample: [SampleWord],
   counting: Counting,
@@ -43,9 +39,10 @@ test "a tab moves to a multiple of 8, and a word with no flag doesn't depend on 
     lines.push("{margins[at].before_label.text}{label}{margins[at].after_label.text}{rest}")
   }
 
-  by_eight = words_of(lines.map(line => expanded(line, 8)), counting)
-  by_stop = words_of(lines.map(line => expanded(line, stop)), counting)
-  for at, word in words_of(lines, counting) {
+  options = ReadOptions { counting }
+  by_eight = words_of(lines.map(line => expanded(line, 8)).join("\n"), options)
+  by_stop = words_of(lines.map(line => expanded(line, stop)).join("\n"), options)
+  for at, word in words_of(lines.join("\n"), options) {
     expect word.parts == by_eight[at].parts
     if word.flag is none { expect word == by_stop[at] }
   }

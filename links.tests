@@ -100,12 +100,12 @@ test "what starts before the first word goes to it" {
   expect linked("  a\na\nA") == ["a: a=A !out_of_line"]
 }
 
-type Stroke = space | letter | hyphen
+type Column = space | letter | hyphen
 
-fn line_of(strokes: [Stroke]) -> Text {
+fn line_of(columns: [Column]) -> Text {
   var line = ""
-  for at, stroke in strokes {
-    line.add(match stroke {
+  for at, column in columns {
+    line.add(match column {
       :space => " "
       :letter => "{at % 10}"
       :hyphen => "-"
@@ -116,9 +116,9 @@ fn line_of(strokes: [Stroke]) -> Text {
 }
 
 test "however the lines are spaced, every item is kept, in order" (
-  above: [Stroke],
-  middle: [Stroke],
-  below: [Stroke],
+  above: [Column],
+  middle: [Column],
+  below: [Column],
 ) {
   (words, parts, meanings) = ("{line_of(above)}w", line_of(middle), line_of(below))
   found = grid_of(words, parts, meanings).link()

@@ -2,11 +2,11 @@ import ./lines { split_lines }
 import ./mismatches { UnknownLabel }
 
 // Each test writes its lines on one, with "|" between them and "/" for a backslash.
-fn notes_of(text: Str) -> Text { text.replace("|", "\n").replace("/", "\\") }
+fn spelled_out(text: Str) -> Text { text.replace("|", "\n").replace("/", "\\") }
 
 // The numbers of each stack's lines, by sentence, where 0 is a line that's missing.
 fn stack_lines(text: Str) -> List<List<(Int, Int, Int)>> {
-  notes = notes_of(text)
+  notes = spelled_out(text)
   Outline.of(split_lines(notes), Labels {}).stories
     .flat_map(story => story.sentences.map(sentence => {
       sentence.stacks.map(
@@ -16,12 +16,12 @@ fn stack_lines(text: Str) -> List<List<(Int, Int, Int)>> {
 }
 
 fn problems(text: Str) -> List<(Int, Problem)> {
-  notes = notes_of(text)
+  notes = spelled_out(text)
   Outline.of(split_lines(notes), Labels {}).mismatches.map(found => (found.line, found.problem))
 }
 
 test "each line goes to the record that it's in" {
-  notes = notes_of("/_sh v3|/id Pis|/sp Ana|/ref 1|/tx a|/nt odd|/ft One.|/id Dok|/tx b")
+  notes = spelled_out("/_sh v3|/id Pis|/sp Ana|/ref 1|/tx a|/nt odd|/ft One.|/id Dok|/tx b")
   outline = Outline.of(split_lines(notes), Labels { others: ["sp"] })
   expect outline.header == [Field { line: 1, label: "_sh", text: "v3" }]
   expect outline.stories.map(story => copy story.title) == ["Pis", "Dok"]
@@ -52,7 +52,7 @@ test "lines whose words are missing never go under other words" {
 }
 
 test "a title, a translation or a field may go on without a label" {
-  notes = notes_of("/id A|title|/tx a|/ft One|two.|/ft Three.|/nt x|y")
+  notes = spelled_out("/id A|title|/tx a|/ft One|two.|/ft Three.|/nt x|y")
   outline = Outline.of(split_lines(notes), Labels {})
   story = outline.stories[0]
   expect story.title == "A title" and story.sentences[0].translation == "One two. Three."
@@ -101,7 +101,7 @@ const translation_samples: [[SampleLine; 2]; 2] = [
 test "in any order of lines, a translation is reported just if it's first and has no reference" (
   samples: [SampleLine],
 ) {
-  notes = notes_of(samples.map(sample => sample.text).join("|"))
+  notes = spelled_out(samples.map(sample => sample.text).join("|"))
   outline = Outline.of(split_lines(notes), Labels {})
   var expected = List<Int>()
   for story in outline.stories {
@@ -123,7 +123,7 @@ test "in any order of lines, a translation is reported just if it's first and ha
 test "in any order of lines, a sentence is reported once for a label on both sides of its words" (
   samples: [SampleLine],
 ) {
-  notes = notes_of(samples.map(sample => sample.text).join("|"))
+  notes = spelled_out(samples.map(sample => sample.text).join("|"))
   outline = Outline.of(split_lines(notes), Labels {})
   var expected = List<Int>()
   sentences = outline.stories.flat_map(story => story.sentences)
@@ -148,30 +148,30 @@ test "in any order of lines, a sentence is reported once for a label on both sid
 
 expect problems("/ref 1|/ft x|/ftn z|/tx a|/ftn z|/ft x|/ftn z") == [(5, :repeated_translation)]
 
-table Gap | text: Str      | blank_count: Int {
-  lf      | "\n"           | 0
-  cr      | "\r"           | 0
-  cr_lf   | "\r\n"         | 0
-  empty   | "\n\n"         | 1
-  blanks  | "\r \t\r"      | 1
-  several | "\r\n\r\n\r\n" | 2
+table LineEnding | text: Str      | blank_count: Int {
+  lf             | "\n"           | 0
+  cr             | "\r"           | 0
+  cr_lf          | "\r\n"         | 0
+  empty          | "\n\n"         | 1
+  blanks         | "\r \t\r"      | 1
+  several        | "\r\n\r\n\r\n" | 2
 }
 
 test "blank lines change nothing, but that a line with no label after one has one report" (
-  samples: [(Gap, SampleLine?)],
+  samples: [(LineEnding, SampleLine?)],
 ) {
   // A sample of none is a line whose label is hidden, which has its own report.
   var tight = "", spaced = "", numbers: List<Int> = [0, 1]
-  for (gap, sample) in samples {
-    line = notes_of(sample?.text else "\u{a0}/tx b")
+  for (ending, sample) in samples {
+    line = spelled_out(sample?.text else "\u{a0}/tx b")
     tight.add("\n{line}")
-    spaced.add(gap.text + line)
-    numbers.push(numbers[numbers.size - 1] + 1 + gap.blank_count)
+    spaced.add(ending.text + line)
+    numbers.push(numbers[numbers.size - 1] + 1 + ending.blank_count)
   }
 
   var expected = problems(tight).map(((line, problem)) => (numbers[line], problem))
-  for at, (gap, sample) in samples {
-    if gap.blank_count > 0 and sample == :unlabeled {
+  for at, (ending, sample) in samples {
+    if ending.blank_count > 0 and sample == :unlabeled {
       expected.push_unique((numbers[at + 2], :missing_label))
     }
   }

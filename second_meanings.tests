@@ -83,7 +83,7 @@ test "a longer label for second meanings may or may not have been counted" {
   expect brief(seconds_of(text, options)) == ["a: a=x", "b: b=y"]
 }
 
-data SampleStack {
+data TwoLanguageStack {
   first: List<SampleWord>,
   counting: Counting,
   meanings: [Spelling?; 5],
@@ -91,7 +91,7 @@ data SampleStack {
 }
 
 test "in any mix of countings, a word's second meanings are right or else flagged" (
-  stacks: [SampleStack],
+  stacks: [TwoLanguageStack],
 ) {
   var text = "", expected = List<Word?>()
   for stack in stacks {

@@ -2,7 +2,7 @@ import ./mismatches { UnknownLabel }
 import ./reading { ReadOptions, read_notes }
 
 // These are for a caller whose words are labeled "t", and who lists no others.
-table Sample         | label: Str   | needs_listing: Bool {
+table SampleLabel    | label: Str   | needs_listing: Bool {
   story              | "id"         | false
   reference          | "ref"        | false
   words              | "t"          | false
@@ -24,8 +24,8 @@ table Sample         | label: Str   | needs_listing: Bool {
 }
 
 test "each unknown label is reported once, with its first line and its number of lines" (
-  samples: [Sample],
-  listed: [Sample; 2],
+  samples: [SampleLabel],
+  listed: [SampleLabel; 2],
 ) {
   var expected = List<Mismatch>()
   for at, sample in samples {

@@ -61,10 +61,10 @@ table meanings_in(counting: Counting) -> Str {
   :bytes              => "dog       -S go"
 }
 
-data Sample { first: Counting, second: Counting, counts_label: Bool }
+data StackCountings { first: Counting, second: Counting, counts_label: Bool }
 
 // Reads a sentence for each sample, and then one that fits every counting.
-fn read_samples(samples: [Sample], is_uneven: Bool) -> List<Sentence> {
+fn read_samples(samples: [StackCountings], is_uneven: Bool) -> List<Sentence> {
   labels = Labels { words: if is_uneven { "t" } else { "tx" } }
   var text = ""
   for sample in samples {
@@ -82,7 +82,7 @@ fn flag_unless_favored(counting: Counting, is_favored_over: fn(Counting) -> Bool
 }
 
 test "a file favors the counting that more of its stacks fit, whatever their order and labels" (
-  samples: [Sample],
+  samples: [StackCountings],
   is_uneven: Bool,
 ) {
   counts = Counting.all.map(counting => samples.count(sample => sample.first == counting))
@@ -97,7 +97,7 @@ test "a file favors the counting that more of its stacks fit, whatever their ord
 }
 
 test "second meanings are counted among themselves, and lean to their stack's counting" (
-  samples: [Sample],
+  samples: [StackCountings],
   is_uneven: Bool,
 ) {
   firsts = Counting.all.map(counting => samples.count(sample => sample.first == counting))

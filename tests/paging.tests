@@ -137,17 +137,17 @@ test "a reference with no words may end a page" {
 
 // Prose is drawn as its number of words.
 type WordCount = Int where 0 <= it <= 8
-type SampleWords = List<SampleWord> where it.size <= 4
-data SampleSentence { reference: WordCount, words: SampleWords, translation: WordCount }
-type SampleSentences = List<SampleSentence> where it.size <= 5
-data SampleStory { title: WordCount, sentences: SampleSentences }
-type Collection = List<SampleStory> where it.size <= 3
+type PagedWords = List<SampleWord> where it.size <= 4
+data PagedSentence { reference: WordCount, words: PagedWords, translation: WordCount }
+type PagedSentences = List<PagedSentence> where it.size <= 5
+data PagedStory { title: WordCount, sentences: PagedSentences }
+type PagedCollection = List<PagedStory> where it.size <= 3
 type SmallWidth = Int where 1 <= it <= 30
 type SmallHeight = Int where 8 <= it <= 16
 
 fn prose(count: WordCount) -> Text { " tok".repeat(count) }
 
-fn stories_of(collection: Collection) -> List<Story> {
+fn stories_of(collection: PagedCollection) -> List<Story> {
   var text = ""
   for story in collection {
     text.add("\\id{prose(story.title)}\n")
@@ -212,7 +212,7 @@ fn Model.add_sentence(edit self, sentence: Sentence, layout: Layout) {
 }
 
 test "pages end where the model ends them, and hold the lines of the unpaged booklet" (
-  collection: Collection,
+  collection: PagedCollection,
   width: SmallWidth,
   height: SmallHeight,
   marks_flags: Bool,

@@ -2,30 +2,30 @@ import /mismatches { Mismatch }
 import /outline { Labels }
 import /reading { ReadOptions, read_notes }
 
-table Scrap   | text: Str {
-  backslash   | "\\"
-  space       | " "
-  tab         | "\t"
-  letter      | "n"
-  story       | "\\id"
-  reference   | "\\ref"
-  words       | "\\tx"
-  parts       | "\\mb"
-  meanings    | "\\ge"
-  seconds     | "\\gn"
-  translation | "\\ft"
-  second      | "\\ftn"
-  note        | "\\nt"
-  foreign     | "\\ŋ"
-  no_break    | "\u{a0}"
+table LinePiece | text: Str {
+  backslash     | "\\"
+  space         | " "
+  tab           | "\t"
+  letter        | "n"
+  story         | "\\id"
+  reference     | "\\ref"
+  words         | "\\tx"
+  parts         | "\\mb"
+  meanings      | "\\ge"
+  seconds       | "\\gn"
+  translation   | "\\ft"
+  second        | "\\ftn"
+  note          | "\\nt"
+  foreign       | "\\ŋ"
+  no_break      | "\u{a0}"
 }
 
 test "a line is reported once, for the first of the eight labels that isn't its own" (
-  lines: [List<Scrap>],
+  lines: [List<LinePiece>],
   is_relabeled: Bool,
 ) {
   words = if is_relabeled { "ŋ" } else { "tx" }
-  texts = lines.map(scraps => scraps.map(scrap => scrap.text).join(""))
+  texts = lines.map(pieces => pieces.map(piece => piece.text).join(""))
   options = ReadOptions { labels: Labels { words, others: ["ŋ"] } }
   mismatches = read_notes(texts.join("\n"), options).mismatches
   for at, text in texts {
@@ -46,39 +46,40 @@ test "a line is reported once, for the first of the eight labels that isn't its 
   }
 }
 
-// A stroke has a code if it can't be seen and doesn't separate items.
-table Stroke  | text: Str   | code: Str? {
-  space       | " "         | none
-  tab         | "\t"        | none
-  letter      | "q"         | none
-  eng         | "ŋ"         | none
-  accent      | "\u{303}"   | none
-  null        | "\u{0}"     | "0000"
-  form_feed   | "\u{c}"     | "000C"
-  delete      | "\u{7f}"    | "007F"
-  no_break    | "\u{a0}"    | "00A0"
-  soft_hyphen | "\u{ad}"    | "00AD"
-  zero_width  | "\u{200b}"  | "200B"
-  wide_space  | "\u{3000}"  | "3000"
-  order_mark  | "\u{feff}"  | "FEFF"
-  tag         | "\u{e0001}" | "E0001"
+// A character has a code if it can't be seen and doesn't separate items.
+table Character | text: Str   | code: Str? {
+  space         | " "         | none
+  tab           | "\t"        | none
+  letter        | "q"         | none
+  eng           | "ŋ"         | none
+  accent        | "\u{303}"   | none
+  null          | "\u{0}"     | "0000"
+  form_feed     | "\u{c}"     | "000C"
+  delete        | "\u{7f}"    | "007F"
+  no_break      | "\u{a0}"    | "00A0"
+  soft_hyphen   | "\u{ad}"    | "00AD"
+  zero_width    | "\u{200b}"  | "200B"
+  wide_space    | "\u{3000}"  | "3000"
+  order_mark    | "\u{feff}"  | "FEFF"
+  tag           | "\u{e0001}" | "E0001"
 }
 
 test "a line of any kind is reported once, for the first of its items that can't be seen" (
-  lines: [(Scrap, List<Stroke>)],
+  lines: [(LinePiece, List<Character>)],
 ) {
   var text = ""
-  for (start, strokes) in lines {
-    text.add("\n{start.text} " + strokes.map(stroke => stroke.text).join(""))
+  for (start, characters) in lines {
+    text.add("\n{start.text} " + characters.map(character => character.text).join(""))
   }
 
   mismatches = read_notes(text).mismatches.filter(found => found.problem is :invisible_item(_))
   var expected = List<(Int, Text)>()
-  for at, (start, strokes) in lines {
-    items = strokes.split_where(stroke => stroke is :space | :tab)
-    unseen =
-      items.first_where(item => not item.is_empty() and item.all(stroke => stroke.code is not none))
-    first = if start is :no_break { some(Stroke.no_break) } else { unseen.map(item => item[0]) }
+  for at, (start, characters) in lines {
+    items = characters.split_where(character => character is :space | :tab)
+    unseen = items.first_where(
+      item => not item.is_empty() and item.all(character => character.code is not none)
+    )
+    first = if start is :no_break { some(Character.no_break) } else { unseen.map(item => item[0]) }
     code = first?.code else continue
     expected.push((at + 2, "this line has an invisible item, which begins with U+{code}"))
   }
@@ -87,16 +88,16 @@ test "a line of any kind is reported once, for the first of its items that can't
 }
 
 test "in either language, a meaning is a placeholder just if none of it can be seen" (
-  strokes: [Stroke],
+  characters: [Character],
 ) {
-  kept = strokes.filter(stroke => stroke is not :space | :tab)
+  kept = characters.filter(character => character is not :space | :tab)
   if kept.is_empty() { return }
-  meaning = kept.map(stroke => stroke.text).join("")
+  meaning = kept.map(character => character.text).join("")
   notes = read_notes("\\tx a\n\\mb a\n\\ge {meaning}\n\\gn {meaning}")
   word = notes.stories[0].sentences[0].words[0]
   expect word.parts[0].meanings == [meaning] and word.parts[0].second_meanings == [meaning]
   expect word.flag
-    == if kept.all(stroke => stroke.code is not none) { :unknown_meaning } else { none }
+    == if kept.all(character => character.code is not none) { :unknown_meaning } else { none }
   expect word.second_flag == word.flag
 }
 

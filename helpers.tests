@@ -24,6 +24,11 @@ pub fn links_of(text: Str, options: ReadOptions = ReadOptions {}) -> List<Text> 
   brief(words_of(text, options))
 }
 
+// The translations in the first story.
+pub fn translations_of(text: Str) -> List<Text> {
+  read_notes(text).stories[0].sentences.map(sentence => sentence.translation)
+}
+
 pub fn reports_of(text: Str, options: ReadOptions = ReadOptions {}) -> List<Text> {
   read_notes(text, options).mismatches.map(found => "{found.line}: {found.describe()}")
 }

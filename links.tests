@@ -1,5 +1,5 @@
 import ./columns { measure }
-import ./helpers { brief }
+import ./helpers { brief, reports_of }
 
 fn grid_of(words: Str, parts: Str, meanings: Str) -> Grid {
   Grid {
@@ -72,6 +72,12 @@ test "parts that are joined by hyphens are counted" {
     "ef: ef=E-F !counts_differ",
     "ghi: g-h=G -i=-H-I !out_of_line",
   ]
+}
+
+test "a reduplicated word has two parts" {
+  above = "\\tx toktok\n\\mb tok~tok\n"
+  expect reports_of(above + "\\ge talk") == ["1: word 1, \"toktok\", has 2 parts but 1 meaning"]
+  expect reports_of(above + each("\\ge RED~talk", "\\ge RED-talk")).is_empty()
 }
 
 test "a word that was skipped is flagged, but punctuation isn't" {
@@ -156,6 +162,14 @@ test "a placeholder may be one piece of a meaning, and punctuation may have one"
     1-***   ?
     """
   expect linked(stack) == ["mipela: mi-pela=1-*** !unknown_meaning", "?: ?=?"]
+}
+
+test "a placeholder is reported, and counts as one meaning" {
+  above = "\\tx mipela  ?\n\\mb mi-pela ?\n"
+  expect reports_of(above + "\\ge 1-***   ?")
+    == ["1: word 1, \"mipela\", has a placeholder for a meaning"]
+  expect reports_of(above + "\\ge ***     ?")
+    == ["1: word 1, \"mipela\", has 2 parts but 1 meaning"]
 }
 
 test "only a word that's all punctuation or symbols may have a placeholder" {

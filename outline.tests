@@ -1,3 +1,5 @@
+import ./helpers { reports_of, translations_of }
+import ./reading { ReadOptions, read_notes }
 import ./lines { split_lines }
 import ./mismatches { UnknownLabel }
 
@@ -36,6 +38,29 @@ test "each line goes to the record that it's in" {
 test "a sentence runs over several stacks, until its translation or the next reference" {
   expect stack_lines("/tx a|/mb a|/ge A||/tx b|/ge B|/mb b|/ft x") == [[(1, 2, 3), (5, 7, 6)]]
   expect stack_lines("/tx a|/ft x|/tx b|/ref 3|/tx c") == [[(1, 0, 0)], [(3, 0, 0)], [(5, 0, 0)]]
+}
+
+fn both_translations_of(text: Str, labels: Labels = Labels {}) -> List<(Text, Text)> {
+  read_notes(text, ReadOptions { labels }).stories[0].sentences
+    .map(sentence => (sentence.translation, sentence.second_translation))
+}
+
+test "a second translation ends its sentence as the first does" {
+  text = "\\tx aa\n\\ftn wan\n\\tx bb\n\\ftn tu"
+  expect both_translations_of(text) == [("", "wan"), ("", "tu")]
+  expect reports_of(text).is_empty()
+}
+
+test "each translation is joined from its own lines" {
+  text = "\\tx aa\n\\ftn wan\ntu\n\\ft one\ntwo\n\\ftn tri"
+  expect both_translations_of(text) == [("one two", "wan tu tri")]
+  expect reports_of(text).is_empty()
+}
+
+test "the caller can choose the second translation's label" {
+  expect both_translations_of("\\tx aa\n\\tp wan\n\\ftn tu", Labels { second_translation: "tp" })
+    == [("", "wan")]
+  expect both_translations_of("", Labels { second_translation: each("", "ft") }) fails :bad_labels
 }
 
 test "a translation may come before the words, or before the parts" {
@@ -98,6 +123,22 @@ const translation_samples: [[SampleLine; 2]; 2] = [
   [:second, :empty_second],
 ]
 
+test "a translation may come first only after a reference" {
+  bare = "\\ft one\n\\tx aa\n\\ft two\n\\tx bb"
+  expect translations_of(bare) == ["one two", ""]
+  expect reports_of(bare)
+    == ["1: this translation comes before its words, in a sentence with no reference line"]
+
+  numbered = "\\ref 1\n\\ft one\n\\tx aa\n\\ref 2\n\\ft two\n\\tx bb"
+  expect translations_of(numbered) == ["one", "two"]
+  expect reports_of(numbered).is_empty()
+}
+
+test "each translation that comes first with no reference is reported" {
+  expect read_notes("\\ftn wan\n\\ftn tu\n\\ft one\n\\tx aa").mismatches
+    == [1, 3].map(line => Mismatch { line, problem: :early_translation })
+}
+
 test "in any order of lines, a translation is reported just if it's first and has no reference" (
   samples: [SampleLine],
 ) {
@@ -118,6 +159,13 @@ test "in any order of lines, a translation is reported just if it's first and ha
 
   reported = outline.mismatches.filter(found => found.problem is :early_translation)
   expect reported.map(found => found.line) == expected.sorted()
+}
+
+test "a translation on both sides of the words is reported, unless the languages differ" {
+  text = "\\ref 1\n\\ft one\n\\tx aa\n\\ft two\n\\tx bb"
+  expect translations_of(text) == ["one two", ""]
+  expect reports_of(text) == ["4: this sentence has a translation both before and after its words"]
+  expect reports_of(text.replace("\\ft one", "\\ftn wan")).is_empty()
 }
 
 test "in any order of lines, a sentence is reported once for a label on both sides of its words" (
@@ -147,6 +195,14 @@ test "in any order of lines, a sentence is reported once for a label on both sid
 }
 
 expect problems("/ref 1|/ft x|/ftn z|/tx a|/ftn z|/ft x|/ftn z") == [(5, :repeated_translation)]
+
+test "speech whose label was forgotten is reported if a blank line is above it" {
+  above = "\\tx Kapa amnak.\n{each("\\nt Ask about this.", "\\ft Walked.")}\n"
+  speech = "Muruk ranim.\nEm i go."
+  expect reports_of("{above}\n{speech}") == ["4: this line has no label"]
+  expect reports_of(above + speech).is_empty()
+  expect read_notes("{above}\n{speech}").stories == read_notes(above + speech).stories
+}
 
 table LineEnding | text: Str      | blank_count: Int {
   lf             | "\n"           | 0

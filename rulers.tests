@@ -30,7 +30,7 @@ test "each way of counting gives the same links" {
   expect links_of(text) == ["ŋɨŋa: ŋɨŋ=dog -a=-S", "a\u{303}p: a\u{303}p=go", "i: i=3"]
 }
 
-test "one file can mix them" {
+test "one file can mix the ways of counting" {
   expect countings_of("{by_bytes}\n{by_sight}\n{by_characters}")
     == [:bytes, :visible_characters, :characters]
 }
@@ -74,7 +74,7 @@ test "tabs between items make the columns unclear" {
   expect links_of("\\tx a\tb") == ["a:", "b:"]
 }
 
-test "so does a tab after only one of the labels" {
+test "a tab after only one of the labels makes the columns unclear" {
   expect links_of("\\tx\taaa bbb\n\\mb aaa bbb ccc\n\\ge AAA BBB CCC")[1]
     == "bbb: ccc=CCC !unclear_columns"
 }
@@ -99,7 +99,7 @@ test "a missing meaning and an extra one don't pass for another counting unflagg
     == ["ŋɨŋa: ŋɨŋ=dog -a=go !unclear_columns", "go: go=PST !unclear_columns"]
 }
 
-test "nor does a counting clear a word just by leaving fewer meanings over" {
+test "a counting doesn't clear a word just by leaving fewer meanings over" {
   text = """
     \\tx ŋɨŋa   go
     \\mb ŋɨŋ -a go
@@ -145,7 +145,7 @@ test "the last word before a break in its line doesn't take the later words' par
     == ["Mi: mi=1", "go: go=go haus=house !unclear_columns", "haus:"]
 }
 
-test "nor does it lose its own parts unflagged" {
+test "the last word before a break in its line doesn't lose its own parts unflagged" {
   expect links_of("\\tx Mipela   go\n\\mb mi\n-pela go\n\\ge 1\n-PL   go")
     == ["Mipela: mi=1 !unclear_columns", "go: !not_glossed"]
 }

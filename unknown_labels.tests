@@ -1,5 +1,33 @@
+import ./helpers { reports_of }
 import ./mismatches { UnknownLabel }
 import ./reading { ReadOptions, read_notes }
+
+test "a mistyped label doesn't lose the speaker's words unreported" {
+  text = """
+    \\ref 1
+    \\tx em i kam
+    \\xt ol i go
+    \\mb ol i go
+    \\ge 3P P go
+    """
+  expect reports_of(text) == ["3: the label \"xt\" is unknown, and is on 1 line"]
+}
+
+test "a label of her own is reported once, unless the caller lists it" {
+  text = """
+    \\_sh v3.0  400  Text
+    \\ref 1
+    \\tx go
+    \\sp first speaker
+    \\nt Check the tape.
+    \\ref 2
+    \\tx kam
+    \\sp second speaker
+    \\dt 07/Jan/2027
+    """
+  expect reports_of(text) == ["4: the label \"sp\" is unknown, and is on 2 lines"]
+  expect reports_of(text, ReadOptions { labels: Labels { others: ["sp"] } }).is_empty()
+}
 
 // These are for a caller whose words are labeled "t", and who lists no others.
 table SampleLabel    | label: Str   | needs_listing: Bool {

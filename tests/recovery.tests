@@ -129,31 +129,3 @@ test "wherever an editor breaks a line, a word that's given parts is right or el
     if word.flag is none and not word.parts.is_empty() { expect word == sample[index].expected() }
   }
 }
-
-test "no invisible character beside a label changes what's read without a report" {
-  lines = [
-    "\\id A", "\\ref 1", "\\tx a", "\\mb a", "\\ge A", "\\ft x", "\\tx b", "\\nt y", "\\id B",
-  ]
-  unseen = each(
-    "\u{0}",
-    "\u{c}",
-    "\u{1a}",
-    "\u{85}",
-    "\u{a0}",
-    "\u{ad}",
-    "\u{200b}",
-    "\u{200e}",
-    "\u{2028}",
-    "\u{3000}",
-    "\u{feff}",
-  )
-  at = each(0..lines.size)
-  (label, content) = lines[at].cut(' ')
-  var changed = lines.map(line => copy line)
-  changed[at] = each("{unseen}{label} ", "{unseen} {label} ", "{label}{unseen}", "{label}{unseen} ")
-    + (content else "")
-
-  notes = read_notes(changed.join("\n"))
-  expect notes == read_notes(lines.join("\n"))
-    or notes.mismatches.any(found => found.line == at + 1)
-}

@@ -1,6 +1,16 @@
+import /helpers { links_of, reports_of, translations_of }
 import /mismatches { Mismatch }
 import /outline { Labels }
 import /reading { ReadOptions, read_notes }
+
+test "a label in the middle of a line is reported, and is still read as text" {
+  (above, below) = ("\\id One\n\\tx aa\n\\ft A.\n", "\n\\tx bb\n\\ft B.")
+  (line, label) = each(("\\dt 07/Jan/2027\\id Two", "id"), ("\\nt Ask.\u{b}\\tx cc", "tx"))
+  expect reports_of(above + line + below)
+    == ["4: the label \"{label}\" is in the middle of this line"]
+  expect translations_of(above + line + below) == ["A.", "B."]
+  expect reports_of(above + "\\nt Sound is in tapes\\idea\\text.wav" + below).is_empty()
+}
 
 table LinePiece | text: Str {
   backslash     | "\\"
@@ -44,6 +54,25 @@ test "a line is reported once, for the first of the eight labels that isn't its 
 
     expect on_line.filter(found => found.problem is :misplaced_label(_)) == expected
   }
+}
+
+test "a no-break space doesn't pass for a meaning" {
+  text = """
+    \\tx Muruk     pɨŋdaŋak     mɨñ.
+    \\mb muruk     pɨŋ -da -ŋak mɨñ
+    \\ge cassowary run \u{a0}   -PST away
+    """
+  expect reports_of(text) == [
+    "1: word 2, \"pɨŋdaŋak\", has a placeholder for a meaning",
+    "3: this line has an invisible item, which begins with U+00A0",
+  ]
+  expect links_of(text)[1] == "pɨŋdaŋak: pɨŋ=run -da=\u{a0} -ŋak=-PST !unknown_meaning"
+}
+
+test "a no-break space doesn't pass for a translation, though it may join two of its words" {
+  expect reports_of("\\tx go\n\\ftn \u{a0}")
+    == ["2: this line has an invisible item, which begins with U+00A0"]
+  expect reports_of("\\tx go\n\\ft 5\u{a0}km").is_empty()
 }
 
 // A character has a code if it can't be seen and doesn't separate items.
@@ -99,6 +128,39 @@ test "in either language, a meaning is a placeholder just if none of it can be s
   expect word.flag
     == if kept.all(character => character.code is not none) { :unknown_meaning } else { none }
   expect word.second_flag == word.flag
+}
+
+test "a label with an invisible character beside it doesn't hide a line unreported" {
+  line = each("\u{feff}\\tx Em tasol.", "\\tx\u{a0}Em tasol.", "\u{c}\\id Dok")
+  expect read_notes("\\tx Go.\n\\nt private\n{line}").mismatches.map(found => found.line) == [3]
+}
+
+test "no invisible character beside a label changes what's read without a report" {
+  lines = [
+    "\\id A", "\\ref 1", "\\tx a", "\\mb a", "\\ge A", "\\ft x", "\\tx b", "\\nt y", "\\id B",
+  ]
+  unseen = each(
+    "\u{0}",
+    "\u{c}",
+    "\u{1a}",
+    "\u{85}",
+    "\u{a0}",
+    "\u{ad}",
+    "\u{200b}",
+    "\u{200e}",
+    "\u{2028}",
+    "\u{3000}",
+    "\u{feff}",
+  )
+  at = each(0..lines.size)
+  (label, content) = lines[at].cut(' ')
+  var changed = lines.map(line => copy line)
+  changed[at] = each("{unseen}{label} ", "{unseen} {label} ", "{label}{unseen}", "{label}{unseen} ")
+    + (content else "")
+
+  notes = read_notes(changed.join("\n"))
+  expect notes == read_notes(lines.join("\n"))
+    or notes.mismatches.any(found => found.line == at + 1)
 }
 
 test "a line whose label is hidden is only reported for that" {

@@ -1,6 +1,6 @@
 import ./booklet { Booklet, Layout, write_booklet }
 import ./choices { LineChoice }
-import ./helpers { booklet_of, two_languages }
+import ./helpers { booklet_of, reports_of, two_languages }
 import ./reading { read_notes }
 
 fn lacks_of(text: Str, choice: LineChoice?) -> List<Text> {
@@ -22,6 +22,15 @@ test "a sentence that lacks a chosen line is listed, and the other language does
 test "what's lacking is listed in the default order" {
   expect lacks_of(half_done, [:second_translation, :words, :meanings, :parts])
     == ["8: this sentence lacks parts, meanings and a second translation"]
+}
+
+test "an empty translation is lacking, but an invisible one is printed" {
+  choice: LineChoice = [:second_translation]
+  (empty, invisible) = ("\\tx go\n\\ftn", "\\tx go\n\\ftn \u{a0}")
+  expect booklet_of(empty, Layout { choice }).text == "go\n" and reports_of(empty).is_empty()
+  expect lacks_of(empty, choice) == ["1: this sentence lacks a second translation"]
+  expect booklet_of(invisible, Layout { choice }).text == "go\n‘\u{a0}’\n"
+  expect lacks_of(invisible, choice).is_empty()
 }
 
 fn lacks_second_meanings(line: Str) -> Bool {

@@ -1,4 +1,4 @@
-import ./helpers { reports_of, translations_of }
+import ./helpers { links_of, reports_of, translations_of }
 import ./reading { ReadOptions, read_notes }
 import ./lines { split_lines }
 import ./mismatches { UnknownLabel }
@@ -35,6 +35,14 @@ test "each line goes to the record that it's in" {
   expect outline.stories[1].sentences.size == 1 and outline.mismatches.is_empty()
 }
 
+test "with no reference, a field above its words goes to the record before" {
+  notes = read_notes(spelled_out("/nt tape 1|/tx aa|/ft A.|/nt tape 2|/tx bb|/ft B."))
+  [first, second] = notes.stories[0].sentences else panic("there are two sentences")
+  expect notes.header == [Field { line: 1, label: "nt", text: "tape 1" }]
+  expect first.fields == [Field { line: 4, label: "nt", text: "tape 2" }]
+  expect second.fields.is_empty() and notes.mismatches.is_empty()
+}
+
 test "a sentence runs over several stacks, until its translation or the next reference" {
   expect stack_lines("/tx a|/mb a|/ge A||/tx b|/ge B|/mb b|/ft x") == [[(1, 2, 3), (5, 7, 6)]]
   expect stack_lines("/tx a|/ft x|/tx b|/ref 3|/tx c") == [[(1, 0, 0)], [(3, 0, 0)], [(5, 0, 0)]]
@@ -68,12 +76,18 @@ test "a translation may come before the words, or before the parts" {
   expect stack_lines("/tx a|/ft x|/mb a|/ge A") == [[(1, 3, 4)]]
 }
 
-test "lines whose words are missing never go under other words" {
+test "lines whose words are missing don't go under a stack that has its own, or has ended" {
   text = "/tx a|/mb a||/mb b|/ge B"
   expect stack_lines(text) == [[(1, 2, 0)]]
   expect problems(text) == [(4, :stray_line), (5, :stray_line)]
   expect problems("/tx a|{each("/tx", "/id Dok")}|/mb b") == [(3, :stray_line)]
   expect problems("/tx a|/ref 2|/mb b") == [(3, :stray_line), (2, :no_words)]
+}
+
+test "parts whose words are missing can go under a sentence that isn't glossed yet" {
+  text = spelled_out("/ref 1|/tx em i kam|/ft He came.|/mb ol i go|/ge 3P P go|/ft They went.")
+  expect links_of(text) == ["em: ol=3P", "i: i=P", "kam: go=go"]
+  expect translations_of(text) == ["He came. They went."] and reports_of(text).is_empty()
 }
 
 test "a title, a translation or a field may go on without a label" {
@@ -132,6 +146,11 @@ test "a translation may come first only after a reference" {
   numbered = "\\ref 1\n\\ft one\n\\tx aa\n\\ref 2\n\\ft two\n\\tx bb"
   expect translations_of(numbered) == ["one", "two"]
   expect reports_of(numbered).is_empty()
+}
+
+test "a translation above its words joins the previous sentence's if it has no reference" {
+  text = spelled_out("/ref 1|/tx Kapa amnak.|/ft Walked.||/ft Ran.|/tx Muruk ranim.")
+  expect translations_of(text) == ["Walked. Ran.", ""] and reports_of(text).is_empty()
 }
 
 test "each translation that comes first with no reference is reported" {

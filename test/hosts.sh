@@ -84,6 +84,17 @@ for refused in gn,gn nt ''; do
 done
 notebook 2 $out/village.txt --show
 
+# Mismatches are listed first, then what's lacking, and then lines that are too wide.
+printf '%s\n' '\tx cassowary' '\mb cassowary' '\ge ?' '\xt go' >$out/order.txt
+notebook 1 --show ft --width 5 $out/order.txt
+echo cassowary | diff - $out/printed
+diff - $out/reported <<END
+$out/order.txt:1: word 1, "cassowary", has a placeholder for a meaning
+$out/order.txt:4: the label "xt" is unknown, and is on 1 line
+$out/order.txt:1: this sentence lacks a translation
+line 1 of the booklet is wider than the page
+END
+
 printf '%s\n' '\ref 1' '\tx Kapa amnak.' '\ft The cassowary walked.' >$out/walk.txt
 notebook 0 --height 8 $out/walk.txt
 printf '%s\n' '(1)' 'Kapa  amnak.' '‘The cassowary walked.’' '' '' '' '' '[1]' | diff - $out/printed

@@ -1,4 +1,4 @@
-import /helpers { links_of, reports_of, translations_of }
+import /helpers { links_of, reports_of, translations_of, words_of }
 import /mismatches { Mismatch }
 import /outline { Labels }
 import /reading { ReadOptions, read_notes }
@@ -10,6 +10,21 @@ test "a label in the middle of a line is reported, and is still read as text" {
     == ["4: the label \"{label}\" is in the middle of this line"]
   expect translations_of(above + line + below) == ["A.", "B."]
   expect reports_of(above + "\\nt Sound is in tapes\\idea\\text.wav" + below).is_empty()
+}
+
+test "a label that runs into one of the eight is reported as unknown, and then for its text" {
+  text = "\\tx aa\n\\dt\\id \u{a0}"
+  expect links_of(text) == ["aa:"]
+  expect reports_of(text) == [
+    "2: the label \"dt\\id\" is unknown, and is on 1 line",
+    "2: the label \"id\" is in the middle of this line",
+    "2: this line has an invisible item, which begins with U+00A0",
+  ]
+}
+
+test "a label in the middle of a line doesn't count if a no-break space follows it" {
+  text = "\\tx aa\n\\dt 07/Jan/2027\\id\u{a0}Two"
+  expect links_of(text) == ["aa:"] and reports_of(text).is_empty()
 }
 
 table LinePiece | text: Str {
@@ -73,6 +88,11 @@ test "a no-break space doesn't pass for a translation, though it may join two of
   expect reports_of("\\tx go\n\\ftn \u{a0}")
     == ["2: this line has an invisible item, which begins with U+00A0"]
   expect reports_of("\\tx go\n\\ft 5\u{a0}km").is_empty()
+}
+
+test "a joiner and a no-break space together pass for a meaning" {
+  text = "\\tx goim\n\\mb go -im\n\\ge go -\u{a0}"
+  expect links_of(text) == ["goim: go=go -im=-\u{a0}"] and reports_of(text).is_empty()
 }
 
 // A character has a code if it can't be seen and doesn't separate items.
@@ -163,8 +183,15 @@ test "no invisible character beside a label changes what's read without a report
     or notes.mismatches.any(found => found.line == at + 1)
 }
 
-test "a line whose label is hidden is only reported for that" {
+test "a line whose label is hidden isn't reported for its text, or for following a blank line" {
   line = each("\u{a0} \\tx a \\id B", "\\tx\u{a0} \u{a0} \\id B")
   expect read_notes("\\tx a\n\\nt x\n\n{line}").mismatches
     == [Mismatch { line: 4, problem: :hidden_label }]
+}
+
+test "a line whose label is hidden is also reported as having none, if it can't run on" {
+  text = "\\tx aa\n\u{a0}\\mb aa"
+  expect words_of(text).map(word => copy word.text) == ["aa", "\u{a0}\\mb", "aa"]
+  expect reports_of(text)
+    == ["2: this line has no label", "2: an invisible character hides this line's label"]
 }

@@ -2,68 +2,13 @@
 
 part proofs/outline
 
+import ./labels { LabelKind, Labels }
 import ./lines { Line, as_written, is_blank }
 import ./mismatches { Mismatch, Problem }
 import ./stacking { Stacking, WrittenStack, ends_in_words }
 import ./suspect_text { check_text }
 import ./unknown_labels { check_labels, is_known_or_reported }
 import ./words { Language }
-
-// The label of each kind of line, without its backslash.
-pub data Labels {
-  // Begins a story, and gives its title.
-  story: Text = "id",
-  // Begins a sentence, and gives its number or name.
-  reference: Text = "ref",
-  words: Text = "tx",
-  parts: Text = "mb",
-  meanings: Text = "ge",
-  translation: Text = "ft",
-  // The labels of the caller's own fields, which aren't to be reported as unknown. "nt", "dt" and
-  // those that begin with "_" needn't be listed.
-  others: List<Text> = [],
-  second_meanings: Text = "gn",
-  second_translation: Text = "ftn",
-}
-
-// Returns true if each kind of line has a label that could be written, and means only one thing.
-pub fn Labels.are_usable(self) -> Bool {
-  spec labels = [
-    @story,
-    @reference,
-    @words,
-    @parts,
-    @meanings,
-    @translation,
-    @second_meanings,
-    @second_translation,
-  ]
-  claim result == every label in labels {
-    label.size > 0
-      and (every byte in label.bytes { byte > ' ' and byte != '\\' })
-      and labels.count(other => other == label) == 1
-  }
-
-  claim if result { @translation != @story and @translation != @reference }
-  claim if result {
-    @second_translation != @story and @second_translation != @reference
-  }
-
-  all = [
-    @story,
-    @reference,
-    @words,
-    @parts,
-    @meanings,
-    @translation,
-    @second_meanings,
-    @second_translation,
-  ]
-  all.all(label => {
-    is_one_item = not label.is_empty() and label.bytes.all(byte => byte > ' ' and byte != '\\')
-    is_one_item and all.count(other => other == label) == 1
-  })
-}
 
 // A line that the reader keeps but doesn't interpret, such as a note or the speaker's name.
 pub data Field { line: Int, label: Text, text: Text }
@@ -197,43 +142,10 @@ pub fn Outline.of(lines: [Line], labels: Labels) -> Outline {
   take reader.outline
 }
 
-type Kind =
-  | story
-  | reference
-  | words
-  | parts
-  | meanings
-  | second_meanings
-  | translation(Language)
-  | other
-
-fn Labels.kind_of(self, label: Str) -> Kind {
-  if label == @words { return :words }
-  if label == @parts { return :parts }
-  if label == @meanings { return :meanings }
-  if label == @second_meanings { return :second_meanings }
-  if label == @translation { return :translation(:first) }
-  if label == @second_translation { return :translation(:second) }
-  if label == @reference { return :reference }
-  if label == @story { :story } else { :other }
-}
-
-// Returns true if this is one of the eight labels.
-pub fn Labels.interprets(self, label: Str) -> Bool { @kind_of(label) is not :other }
-
-// Toolbox itself writes "nt" for a note, "dt" for a date, and headers that begin with "_".
-pub fn Labels.knows(self, label: Str) -> Bool {
-  @interprets(label)
-    or label == "nt"
-    or label == "dt"
-    or label.starts_with("_")
-    or @others.any(other => other == label)
-}
-
 type Reader {
   outline: Outline,
   // The kind of the last line that had a label, unless that was a stray line of second meanings.
-  previous: Kind? = none,
+  previous: LabelKind? = none,
   // Which stack of the last sentence can still take parts and meanings.
   open_stack: Int? = none,
   // Whether a translation has followed the last sentence's words, so that more words begin another.
@@ -346,7 +258,7 @@ fn Reader.add_words(edit self, line: Line) -> Int? {
   stacks.size - 1
 }
 
-fn Reader.add_under_words(edit self, line: Line, label: Str, kind: Kind) {
+fn Reader.add_under_words(edit self, line: Line, label: Str, kind: LabelKind) {
   from line
   proved require @is_valid()
   claim @is_valid() and @previous == old @previous

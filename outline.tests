@@ -113,9 +113,6 @@ fn unknown(label: Str) -> Problem { :unknown_label(UnknownLabel { label, line_co
 expect problems("|/t a|/m a|/g A")
   == [(2, unknown("t")), (3, unknown("m")), (4, unknown("g")), (2, :no_words)]
 
-expect Labels {}.are_usable()
-expect not Labels { words: each("", "mb", "\\tx", "t x", "t\n") }.are_usable()
-
 table SampleLine    | text: Str {
   story             | "/id A"
   reference         | "/ref 1"

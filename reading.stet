@@ -3,14 +3,14 @@
 part proofs/reading
 
 import ./columns { Counting, items_are_pieces }
+import ./labels { Labels }
 import ./lines { split_lines, written_lines }
 import ./mismatches { FlaggedWord, Mismatch, is_reported }
 import ./notes {
-  Alignment, Notes, Sentence, Story, all_alignments, all_sentences, all_words,
-  has_well_formed_words,
+  Alignment, Notes, Sentence, Story, all_alignments, all_words, has_well_formed_words,
 }
 import ./outline {
-  Labels, Outline, SentenceOutline, StoryOutline, reports_lines_after_blanks, stacks_of_sentences,
+  Outline, SentenceOutline, StoryOutline, reports_lines_after_blanks, stacks_of_sentences,
   stacks_of_stories,
 }
 import ./rulers { Ruler, candidate_rulers, is_read_as }

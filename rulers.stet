@@ -4,11 +4,12 @@
 // itself. In a tie the rest of the file picks the likelier reading, but it can't vouch for that, so
 // the words that depend on it are flagged. So are those of a stack that fits no ruler well.
 
-import ./columns { Counting, Item, Token, blanks, items_are_pieces, items_on, measure }
+import ./columns { Counting, Item, Token, blanks, items_on, measure }
 import ./favor { Favor }
+import ./labels { Labels }
 import ./lines { Line, WrittenLine }
 import ./links { Fit, Grid }
-import ./outline { Labels, Outline, SentenceOutline, Stack, StoryOutline }
+import ./outline { Outline, SentenceOutline, Stack, StoryOutline }
 import ./placement { Placement }
 import ./stacking { WrittenStack }
 import ./words { Language, Word }

@@ -1,5 +1,5 @@
 import ./helpers { brief, either_way, links_of, seconds_of, tied }
-import ./outline { Labels }
+import ./labels { Labels }
 import ./reading { ReadOptions, read_notes }
 import ./tests/samples { SampleWord, Spelling, aligned_twice, retranslated, telling_sample }
 

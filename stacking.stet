@@ -2,8 +2,8 @@
 // knows nothing of stories and sentences, and shares no code with the reader.
 
 import ./columns { blanks }
+import ./labels { Labels }
 import ./lines { WrittenLine, is_blank }
-import ./outline { Labels }
 import ./pieces { at_most_one_piece, pieces, pieces_of_trimmed }
 
 // What lies between the blanks on each line of words, and on any unlabeled lines that follow one.

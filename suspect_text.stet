@@ -1,9 +1,9 @@
 // Finds what's read as ordinary text, though it probably wasn't meant so.
 
 import ./columns { blanks }
+import ./labels { Labels }
 import ./lines { Line, is_all_invisible }
 import ./mismatches { Mismatch }
-import ./outline { Labels }
 
 // A line whose label is hidden is left out, since it's reported for that.
 pub fn check_text(lines: [Line], labels: Labels) -> List<Mismatch> {

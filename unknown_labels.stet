@@ -1,8 +1,8 @@
 // Finds the labels that may have been mistyped, since their lines are left out of the booklet.
 
+import ./labels { Labels }
 import ./lines { Line, WrittenLine }
 import ./mismatches { Mismatch, UnknownLabel }
-import ./outline { Labels }
 
 // Reports each line whose label is hidden, and each unknown label that the other lines have.
 pub fn check_labels(lines: [Line], labels: Labels) -> List<Mismatch> {

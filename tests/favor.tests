@@ -2,8 +2,8 @@
 
 import /columns { Counting }
 import /helpers { brief, faulty, sentences_of, tied }
+import /labels { Labels }
 import /notes { Sentence }
-import /outline { Labels }
 import /reading { ReadOptions, read_notes }
 import /words { Flag }
 

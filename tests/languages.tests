@@ -2,9 +2,9 @@
 
 import /columns { Counting }
 import /helpers { brief, links_of, only_in, reports_of, seconds_of, two_languages, words_of }
-import /outline { Labels }
-import /reading { ReadOptions, read_notes }
-import /words { Flag, Word }
+import /labels { Labels }
+import /reading { ReadOptions }
+import /words { Flag }
 import ./samples { SampleWord, aligned }
 
 fn flags_of(text: Str) -> List<(Flag?, Flag?)> {

@@ -1,6 +1,6 @@
 import /helpers { links_of, reports_of, translations_of, words_of }
+import /labels { Labels }
 import /mismatches { Mismatch }
-import /outline { Labels }
 import /reading { ReadOptions, read_notes }
 
 test "a label in the middle of a line is reported, and is still read as text" {

@@ -9,10 +9,8 @@ import ./mismatches { FlaggedWord, Mismatch, is_reported }
 import ./notes {
   Alignment, Notes, Sentence, Story, all_alignments, all_words, has_well_formed_words,
 }
-import ./outline {
-  Outline, SentenceOutline, StoryOutline, reports_lines_after_blanks, stacks_of_sentences,
-  stacks_of_stories,
-}
+import ./outline { SentenceOutline, StoryOutline, stacks_of_sentences, stacks_of_stories }
+import ./outline_reader { read_outline, reports_lines_after_blanks }
 import ./rulers { Ruler, candidate_rulers, is_read_as }
 import ./second_meanings { Rulers, Surveys, has_second_meanings_of }
 import ./stacking { Stacking, WrittenStack, spoken_words, stacks_hold_the_spoken_words }
@@ -95,7 +93,7 @@ export fn read_notes(text: [u8], options: ReadOptions = ReadOptions {}) -> Notes
 
   if not options.labels.are_usable() { fail :bad_labels }
   lines = split_lines(text) catch e { fail ReadError.not_utf8(e.line) }
-  outline = Outline.of(lines, options.labels)
+  outline = read_outline(lines, options.labels)
   surveys = Surveys.of(
     outline,
     candidate_rulers(options.labels, options.counting, :first),

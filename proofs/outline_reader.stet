@@ -1,4 +1,4 @@
-part of outline
+part of outline_reader
 
 // The reader's nested records, seen as one list of stacks.
 spec fn Reader.stacking(self) -> Stacking {

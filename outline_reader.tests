@@ -9,7 +9,7 @@ fn spelled_out(text: Str) -> Text { text.replace("|", "\n").replace("/", "\\") }
 // The numbers of each stack's lines, by sentence, where 0 is a line that's missing.
 fn stack_lines(text: Str) -> List<List<(Int, Int, Int)>> {
   notes = spelled_out(text)
-  Outline.of(split_lines(notes), Labels {}).stories
+  read_outline(split_lines(notes), Labels {}).stories
     .flat_map(story => story.sentences.map(sentence => {
       sentence.stacks.map(
         stack => (stack.words.number, stack.parts?.number else 0, stack.meanings?.number else 0)
@@ -19,12 +19,12 @@ fn stack_lines(text: Str) -> List<List<(Int, Int, Int)>> {
 
 fn problems(text: Str) -> List<(Int, Problem)> {
   notes = spelled_out(text)
-  Outline.of(split_lines(notes), Labels {}).mismatches.map(found => (found.line, found.problem))
+  read_outline(split_lines(notes), Labels {}).mismatches.map(found => (found.line, found.problem))
 }
 
 test "each line goes to the record that it's in" {
   notes = spelled_out("/_sh v3|/id Pis|/sp Ana|/ref 1|/tx a|/nt odd|/ft One.|/id Dok|/tx b")
-  outline = Outline.of(split_lines(notes), Labels { others: ["sp"] })
+  outline = read_outline(split_lines(notes), Labels { others: ["sp"] })
   expect outline.header == [Field { line: 1, label: "_sh", text: "v3" }]
   expect outline.stories.map(story => copy story.title) == ["Pis", "Dok"]
   expect outline.stories[0].fields == [Field { line: 3, label: "sp", text: "Ana" }]
@@ -92,7 +92,7 @@ test "parts whose words are missing can go under a sentence that isn't glossed y
 
 test "a title, a translation or a field may go on without a label" {
   notes = spelled_out("/id A|title|/tx a|/ft One|two.|/ft Three.|/nt x|y")
-  outline = Outline.of(split_lines(notes), Labels {})
+  outline = read_outline(split_lines(notes), Labels {})
   story = outline.stories[0]
   expect story.title == "A title" and story.sentences[0].translation == "One two. Three."
   expect story.sentences[0].fields == [Field { line: 7, label: "nt", text: "x y" }]
@@ -159,7 +159,7 @@ test "in any order of lines, a translation is reported just if it's first and ha
   samples: [SampleLine],
 ) {
   notes = spelled_out(samples.map(sample => sample.text).join("|"))
-  outline = Outline.of(split_lines(notes), Labels {})
+  outline = read_outline(split_lines(notes), Labels {})
   var expected = List<Int>()
   for story in outline.stories {
     for sentence in story.sentences {
@@ -188,7 +188,7 @@ test "in any order of lines, a sentence is reported once for a label on both sid
   samples: [SampleLine],
 ) {
   notes = spelled_out(samples.map(sample => sample.text).join("|"))
-  outline = Outline.of(split_lines(notes), Labels {})
+  outline = read_outline(split_lines(notes), Labels {})
   var expected = List<Int>()
   sentences = outline.stories.flat_map(story => story.sentences)
   for index, sentence in sentences {

@@ -63,16 +63,15 @@ pub type LabelKind =
   | reference
   | words
   | parts
-  | meanings
-  | second_meanings
+  | meanings(Language)
   | translation(Language)
   | other
 
 pub fn Labels.kind_of(self, label: Str) -> LabelKind {
   if label == @words { return :words }
   if label == @parts { return :parts }
-  if label == @meanings { return :meanings }
-  if label == @second_meanings { return :second_meanings }
+  if label == @meanings { return :meanings(:first) }
+  if label == @second_meanings { return :meanings(:second) }
   if label == @translation { return :translation(:first) }
   if label == @second_translation { return :translation(:second) }
   if label == @reference { return :reference }

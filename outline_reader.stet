@@ -97,8 +97,7 @@ fn Reader.add(edit self, line: Line, label: Str, labels: Labels) {
       @last_sentence().reference = line.content()
     }
     :words => @open_stack = @add_words(line)
-    :parts | :meanings => @add_under_words(line, label, kind)
-    :second_meanings => @add_second_meanings(line, label)
+    :parts | :meanings(_) => @add_under_words(line, label, kind)
     :translation(language) => {
       if not @is_in_sentence() {
         @begin_sentence(line)
@@ -127,21 +126,23 @@ fn Reader.add_unlabeled(edit self, line: Line, follows_blank: Bool) {
   }
 
   @note_break()
-  match @previous {
-    some(:story) => append(edit @last_story().title, line.content())
-    some(:translation(language)) =>
-      append(edit @last_sentence().translation_in(language), line.content())
-    some(:other) => {
-      edit field = @fields().last() else panic("the line before was a field")
-      append(edit field.text, line.content())
-    }
-    some(:words) => _ = @add_words(line)
-    some(:reference | :parts | :meanings | :second_meanings) | none => @add_field(line, "")
+  if edit @text_that_runs_on() is some(text) {
+    append(edit text, line.content())
+    if follows_blank and not line.has_hidden_label() { @report(line.number, :missing_label) }
+    return
   }
 
-  is_joined = @previous is some(:story | :translation(_) | :other)
-  if not is_joined or (follows_blank and not line.has_hidden_label()) {
-    @report(line.number, :missing_label)
+  if @previous == :words { _ = @add_words(line) } else { @add_field(line, "") }
+  @report(line.number, :missing_label)
+}
+
+// The title, translation or field that a line with no label would be joined to.
+fn Reader.text_that_runs_on(self) -> edit Text? {
+  match @previous {
+    some(:story) => @last_story().title
+    some(:translation(language)) => @last_sentence().translation_in(language)
+    some(:other) => @last_field().text
+    some(:reference | :words | :parts | :meanings(_)) | none => none
   }
 }
 
@@ -152,8 +153,8 @@ fn Reader.note_break(edit self) {
   index = @open_stack else return
   kind = @previous else return
   edit stack = @last_sentence().stacks[index]
-  if kind is :words | :parts | :meanings { stack.is_broken = true }
-  if kind is :words | :parts | :second_meanings { stack.is_second_broken = true }
+  if kind is :words | :parts | :meanings(:first) { stack.is_broken = true }
+  if kind is :words | :parts | :meanings(:second) { stack.is_second_broken = true }
 }
 
 fn add_translation(edit sentence: SentenceOutline, line: Line, language: Language) {
@@ -197,44 +198,42 @@ fn Reader.add_words(edit self, line: Line) -> Int? {
 
 fn Reader.add_under_words(edit self, line: Line, label: Str, kind: LabelKind) {
   from line
-  proved require @is_valid()
-  claim @is_valid() and @previous == old @previous
-  claim @stacking() == (old self).stacking().with_line_under(line.written(), kind is :parts)
+  proved require @is_valid(), @previous != :words
+  spec earlier = (old self).stacking()
+  claim @is_valid() and @previous != :words
+  claim @stacking()
+    == if kind is :meanings(:second) {
+      earlier.with_second_meanings(line.written())
+    } else {
+      earlier.with_line_under(line.written(), kind is :parts)
+    }
 
   if line.content().is_empty() { return }
   if @open_stack is some(index) {
     edit stack = @last_sentence().stacks[index]
-    edit place = if kind is :parts { stack.parts } else { stack.meanings }
+    edit place = match kind {
+      :parts => stack.parts
+      :meanings(:second) => stack.second_meanings
+      else => stack.meanings
+    }
+
     if place is none {
       place = line
       return
     }
   }
 
-  // The words that this line was under are missing, so the lines after it aren't the stack's
-  // either.
-  @open_stack = none
-  @add_field(line, label)
-  @report(line.number, :stray_line)
-}
-
-fn Reader.add_second_meanings(edit self, line: Line, label: Str) {
-  from line
-  proved require @is_valid(), @previous != :words
-  claim @is_valid() and @previous != :words
-  claim @stacking() == (old self).stacking().with_second_meanings(line.written())
-
-  if line.content().is_empty() { return }
-  if @open_stack is some(index) {
-    edit stack = @last_sentence().stacks[index]
-    if stack.second_meanings is none {
-      stack.second_meanings = line
-      return
-    }
+  if kind is :meanings(:second) {
+    // The stack stays open, or this line would take away the parts and first meanings that follow
+    // it. So forget the line, or else a break in it would pass for one in the stack's own line of
+    // second meanings.
+    @previous = none
+  } else {
+    // The words that this line was under are missing, so the lines after it aren't the stack's
+    // either.
+    @open_stack = none
   }
 
-  // The stack stays open, or this line would take away the parts and first meanings that follow it.
-  @previous = none
   @add_field(line, label)
   @report(line.number, :stray_line)
 }
@@ -264,6 +263,10 @@ fn Reader.last_story(self) -> edit StoryOutline {
 
 fn Reader.last_sentence(self) -> edit SentenceOutline {
   @last_story().sentences.last() else panic("a sentence has begun")
+}
+
+fn Reader.last_field(self) -> edit Field {
+  @fields().last() else panic("the line before was a field")
 }
 
 // The fields of the innermost record that has begun.

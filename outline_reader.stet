@@ -3,6 +3,7 @@
 part proofs/outline_reader
 
 import ./labels { LabelKind, Labels }
+import ./line_checks { LineChecker, Treatment, reports_lines_after_blanks }
 import ./lines { Line, as_written, is_blank }
 import ./mismatches { Mismatch, Problem }
 import ./outline {
@@ -10,20 +11,8 @@ import ./outline {
   stacks_of_stories,
 }
 import ./stacking { Stacking, WrittenStack, ends_in_words }
-import ./suspect_text { check_text }
-import ./unknown_labels { check_labels, is_known_or_reported }
+import ./unknown_labels { is_known_or_reported }
 import ./words { Language }
-
-// Each unlabeled line that follows a blank one has a report about its label.
-pub spec fn reports_lines_after_blanks(lines: [Line], mismatches: [Mismatch]) -> Bool {
-  every at in 1..lines.size {
-    if lines[at].label() is none and lines[at].number > lines[at - 1].number + 1 {
-      any mismatch in mismatches {
-        mismatch.line == lines[at].number and mismatch.problem is :missing_label | :hidden_label
-      }
-    }
-  }
-}
 
 pub fn read_outline(lines: [Line], labels: Labels) -> Outline {
   proved require labels.are_usable()
@@ -35,34 +24,33 @@ pub fn read_outline(lines: [Line], labels: Labels) -> Outline {
   claim reports_lines_after_blanks(lines, result.mismatches)
 
   var reader = Reader { outline: Outline { header: [], stories: [], mismatches: [] } }
+  var checker = LineChecker.new()
   spec written = as_written(lines)
   for at, line in lines {
     // An open stack is always one of the last sentence's.
     invariant reader.is_valid()
     invariant reader.stacking() == Stacking.of(written[..at], labels)
     invariant (reader.previous == :words) == ends_in_words(written[..at], labels)
+    invariant every done in lines[..at] { checker.has_noted_label(done, labels) }
     invariant every done in 1..at {
-      if lines[done].label() is none
-          and lines[done].number > lines[done - 1].number + 1
-          and not lines[done].has_hidden_label() {
-        reader.outline.mismatches.has(Mismatch {
-          line: lines[done].number,
-          problem: :missing_label,
-        })
+      if lines[done].label() is none and lines[done].number > lines[done - 1].number + 1 {
+        checker.has_reported_label(lines[done].number)
       }
     }
 
     prove written[..at + 1][..at] == written[..at] and written[..at + 1].last() == line.written()
-    if line.label() is some(label) {
+    treatment: Treatment = if line.label() is some(label) {
       reader.add(line, label, labels)
+      :labeled
     } else {
       reader.add_unlabeled(line, follows_blank: at > 0 and lines[at - 1].number < line.number - 1)
     }
+
+    checker.check(line, treatment, labels)
   }
 
   proof all_stacks(reader.outline.stories)
-  reader.outline.mismatches.append(check_labels(lines, labels))
-  reader.outline.mismatches.append(check_text(lines, labels))
+  reader.outline.mismatches.append(checker.finish())
   reader.report_faulty_sentences(lines)
   take reader.outline
 }
@@ -111,9 +99,8 @@ fn Reader.add(edit self, line: Line, label: Str, labels: Labels) {
   }
 }
 
-// An editor may have broken a long line in two. That does no harm unless the line has columns. But
-// no editor puts a blank line in the break, so what follows one may be speech that lacks its label.
-fn Reader.add_unlabeled(edit self, line: Line, follows_blank: Bool) {
+// An editor may have broken a long line in two. That does no harm unless the line has columns.
+fn Reader.add_unlabeled(edit self, line: Line, follows_blank: Bool) -> Treatment {
   from line
   proved require @is_valid()
   spec earlier = (old self).stacking()
@@ -121,19 +108,16 @@ fn Reader.add_unlabeled(edit self, line: Line, follows_blank: Bool) {
   claim @stacking()
     == if @previous == :words { earlier.with_words(line.written()) } else { earlier }
   claim (old @outline.mismatches).is_prefix_of(@outline.mismatches)
-  claim if follows_blank and not line.has_hidden_label() {
-    @outline.mismatches.has(Mismatch { line: line.number, problem: :missing_label })
-  }
+  claim if follows_blank { result is :joined_after_blank | :unjoined }
 
   @note_break()
   if edit @text_that_runs_on() is some(text) {
     append(edit text, line.content())
-    if follows_blank and not line.has_hidden_label() { @report(line.number, :missing_label) }
-    return
+    return if follows_blank { :joined_after_blank } else { :joined }
   }
 
   if @previous == :words { _ = @add_words(line) } else { @add_field(line, "") }
-  @report(line.number, :missing_label)
+  :unjoined
 }
 
 // The title, translation or field that a line with no label would be joined to.

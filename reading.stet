@@ -4,13 +4,14 @@ part proofs/reading
 
 import ./columns { Counting, items_are_pieces }
 import ./labels { Labels }
+import ./line_checks { reports_lines_after_blanks }
 import ./lines { split_lines, written_lines }
 import ./mismatches { FlaggedWord, Mismatch, is_reported }
 import ./notes {
   Alignment, Notes, Sentence, Story, all_alignments, all_words, has_well_formed_words,
 }
 import ./outline { SentenceOutline, StoryOutline, stacks_of_sentences, stacks_of_stories }
-import ./outline_reader { read_outline, reports_lines_after_blanks }
+import ./outline_reader { read_outline }
 import ./rulers { Ruler, candidate_rulers, is_read_as }
 import ./second_meanings { Rulers, Surveys, has_second_meanings_of }
 import ./stacking { Stacking, WrittenStack, spoken_words, stacks_hold_the_spoken_words }

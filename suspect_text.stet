@@ -3,25 +3,11 @@
 import ./columns { blanks }
 import ./labels { Labels }
 import ./lines { Line, is_all_invisible }
-import ./mismatches { Mismatch }
 
-// A line whose label is hidden is left out, since it's reported for that.
-pub fn check_text(lines: [Line], labels: Labels) -> List<Mismatch> {
-  var mismatches = List<Mismatch>()
-  for line in lines {
-    if line.has_hidden_label() { continue }
-
-    // A line's own label may run into another, as in "\dt\id".
-    if (label_in(line.label() else "", labels) else label_in(line.rest, labels)) is some(label) {
-      mismatches.push(Mismatch { line: line.number, problem: :misplaced_label(label) })
-    }
-
-    if start_of_invisible_item(line.rest) is some(first) {
-      mismatches.push(Mismatch { line: line.number, problem: :invisible_item(first) })
-    }
-  }
-
-  mismatches
+// Returns the first of the eight labels that's in the middle of the line.
+pub fn misplaced_label(line: Line, labels: Labels) -> Str? {
+  // A line's own label may run into another, as in "\dt\id".
+  label_in(line.label() else "", labels) else label_in(line.rest, labels)
 }
 
 // Returns the first of the eight labels that follows a backslash and ends an item.
@@ -35,7 +21,7 @@ fn label_in(text: Str, labels: Labels) -> Str? {
 }
 
 // Returns the first character of the first item that can't be seen.
-fn start_of_invisible_item(text: Str) -> Char? {
+pub fn start_of_invisible_item(text: Str) -> Char? {
   if not has_unusual_start(text.bytes) { return none }
   item = try text.split_in(blanks).first_where(is_all_invisible)
   item.chars.first()

@@ -4,39 +4,24 @@ import ./labels { Labels }
 import ./lines { Line, WrittenLine }
 import ./mismatches { Mismatch, UnknownLabel }
 
-// Reports each line whose label is hidden, and each unknown label that the other lines have.
-pub fn check_labels(lines: [Line], labels: Labels) -> List<Mismatch> {
-  claim every line in lines { is_known_or_reported(line.written(), labels, result) }
-  claim every line in lines {
-    if line.has_hidden_label() {
-      result.has(Mismatch { line: line.number, problem: :hidden_label })
-    }
+// The unknown labels so far, in the order of their first lines.
+pub data UnknownLabels { tallies: Map<Text, Tally> = Map() }
+
+pub type Tally { first_line: Int, line_count: Int = 0 }
+
+// Counts the line, if it has an unknown label.
+pub fn UnknownLabels.add(edit self, line: Line, labels: Labels) {
+  if line.label() is some(label) and not labels.knows(label) {
+    @tallies.get_or_insert(label, Tally { first_line: line.number }).line_count += 1
   }
+}
 
-  var mismatches = List<Mismatch>(), unknown = Map<Text, Tally>()
-  for at, line in lines {
-    invariant every done in lines[..at] {
-      if done.has_hidden_label() {
-        mismatches.has(Mismatch { line: done.number, problem: :hidden_label })
-      } else if done.label() is some(label) {
-        labels.knows(label) or unknown.has(label)
-      }
-    }
-
-    if line.has_hidden_label() {
-      mismatches.push(Mismatch { line: line.number, problem: :hidden_label })
-    } else if line.label() is some(label) and not labels.knows(label) {
-      unknown.get_or_insert(label, Tally { first_line: line.number }).line_count += 1
-    }
-  }
-
-  mismatches + unknown.map((label, tally) => Mismatch {
+pub fn UnknownLabels.reports(self) -> List<Mismatch> {
+  @tallies.map((label, tally) => Mismatch {
     line: tally.first_line,
     problem: :unknown_label(UnknownLabel { label, line_count: tally.line_count }),
   })
 }
-
-type Tally { first_line: Int, line_count: Int = 0 }
 
 // The line's label is known, or a mismatch names it, or it's hidden and a mismatch says that one
 // is.

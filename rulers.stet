@@ -4,7 +4,8 @@
 // itself. In a tie the rest of the file picks the likelier reading, but it can't vouch for that, so
 // the words that depend on it are flagged. So are those of a stack that fits no ruler well.
 
-import ./columns { Counting, Item, Token, blanks, items_on, measure }
+import ./columns { Counting, Item, Token, items_on, measure }
+import ./doubts { agree_or_are_flagged, doubt_differences, doubt_unknown_columns }
 import ./favor { Favor }
 import ./labels { Labels }
 import ./lines { Line, WrittenLine }
@@ -210,12 +211,6 @@ pub spec fn is_still_possible(other: Placement, chosen: Placement) -> Bool {
     or (not chosen.is_lined_up() and (other.is_in_columns() or not chosen.is_in_columns()))
 }
 
-pub spec fn agree_or_are_flagged(words: [Word], placement: Placement) -> Bool {
-  every at, word in words {
-    placement.has_word(at, word, :first) or word.flag is not none
-  }
-}
-
 spec fn lines_up_in(counting: Counting, stack: WrittenStack, rulers: [Ruler]) -> Bool {
   any ruler in rulers {
     ruler.counting == counting and ruler.place(stack).is_lined_up()
@@ -381,57 +376,4 @@ pub fn rules_out(chosen: Fit, rival: Fit, is_favored: Bool) -> Bool {
   if rival.misfit_count <= chosen.misfit_count { return false }
   if chosen.misfit_count == 0 { return is_favored or not rival.is_in_columns }
   chosen.is_in_columns and chosen.has_extra_meanings and not rival.is_in_columns
-}
-
-// Flags the words that `rival` would link differently, or would flag.
-pub fn doubt_differences(edit words: List<Word>, rival: Grid) {
-  proved require rival.is_left_to_right()
-  require words.size == rival.words.size
-  claim differ_only_in_doubt(words, old words)
-  claim agree_or_are_flagged(words, rival.placement())
-
-  for at, other in rival.link() {
-    // "Out of line" says what to mend, so that flag stays.
-    if words[at].flag == :out_of_line { continue }
-    if words[at] != other { words[at].doubt_columns() }
-  }
-}
-
-// Nothing says how wide a tab was, or where a word's parts end if a line is broken there.
-fn doubt_unknown_columns(edit words: List<Word>, stack: Stack) {
-  claim differ_only_in_doubt(words, old words)
-
-  has_tabs = depends_on_tabs(stack)
-  last_glossed = words.find_last_where(word => not word.parts.is_empty())
-  for at in 0..words.size {
-    if has_tabs or (stack.is_broken and last_glossed == at) { words[at].doubt_columns() }
-  }
-}
-
-// A tab does no harm at the end of a line, or if every label has the same blanks around it.
-fn depends_on_tabs(stack: Stack) -> Bool {
-  present = [some(stack.words), stack.parts, stack.meanings].filter_map(line => line)
-  if present.any(line => line.content().has('\t')) { return true }
-  present.any(line => {
-    is_indented_alike =
-      present.all(other => leading_blanks(other.prefix) == leading_blanks(line.prefix))
-    is_spaced_alike = present.all(other => leading_blanks(other.rest) == leading_blanks(line.rest))
-    (line.prefix.has('\t') and not is_indented_alike)
-      or (leading_blanks(line.rest).has('\t') and not (is_indented_alike and is_spaced_alike))
-  })
-}
-
-fn leading_blanks(text: Str) -> [u8] { text.bytes[..text.bytes.skip(0, blanks)] }
-
-pub spec fn differ_only_in_doubt(words: [Word], linked: [Word]) -> Bool {
-  words.size == linked.size and every at, word in words {
-    word.text == linked[at].text
-      and word.parts == linked[at].parts
-      and word.unlinked_meanings == linked[at].unlinked_meanings
-      and word.unlinked_second_meanings == linked[at].unlinked_second_meanings
-      and word.second_flag == linked[at].second_flag
-      and (word.flag == :counts_differ) == (linked[at].flag == :counts_differ)
-      and (word.flag != :unknown_meaning or linked[at].flag == :unknown_meaning)
-      and (word.flag is not none or linked[at].flag is none)
-  }
 }

@@ -6,15 +6,13 @@
 part proofs/second_meanings
 
 import ./columns { Counting, Item, Token, as_items, is_item, is_left_to_right }
+import ./doubts { agree_or_are_flagged, differ_only_in_doubt, doubt_differences }
 import ./favor { Favor }
 import ./links { Fit, Grid }
 import ./notes { Alignment }
 import ./outline { Outline, Stack }
 import ./placement { Placement, is_made_of, share_of }
-import ./rulers {
-  Ruler, Survey, Verdict, agree_or_are_flagged, differ_only_in_doubt, doubt_differences, is_read_as,
-  is_still_possible, rules_out,
-}
+import ./rulers { Ruler, Survey, Verdict, is_read_as, is_still_possible, rules_out }
 import ./stacking { WrittenStack }
 import ./typesetting { is_well_formed }
 import ./words { Word }

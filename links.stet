@@ -4,6 +4,7 @@
 // linked by its position in a line, so a missing item can't shift the later ones.
 
 import ./columns { Token, as_items, is_left_to_right }
+import ./fits { Fit }
 import ./placement {
   Placement, are_texts_of, before_all, is_before, is_made_of, keeps_columns, lines_up, share_of,
   under, under_is_share_of_rest,
@@ -32,19 +33,6 @@ pub spec fn Grid.is_left_to_right(self) -> Bool {
 
 pub spec fn Grid.placement(self) -> Placement {
   Placement { words: as_items(@words), parts: as_items(@parts), meanings: as_items(@meanings) }
-}
-
-// How well a stack fits one way of numbering its columns.
-pub data Fit {
-  // Counts against the items that stand where no aligner would have put them. A missing meaning or
-  // a skipped word isn't counted, since it says nothing about how the columns were numbered.
-  misfit_count: Int,
-  // Whether an aligner could have left the stack so, from notes with items missing or extra.
-  is_in_columns: Bool,
-  // Whether it has more meanings than parts, so that some are extra however it's counted.
-  has_extra_meanings: Bool,
-  // How many words have no parts, or more items on one line under them than on the other.
-  unpaired_words: Int,
 }
 
 pub fn Grid.fit(self) -> Fit {

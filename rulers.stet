@@ -7,9 +7,10 @@
 import ./columns { Counting, Item, Token, items_on, measure }
 import ./doubts { agree_or_are_flagged, doubt_differences, doubt_unknown_columns }
 import ./favor { Favor }
+import ./fits { Fit }
 import ./labels { Labels }
 import ./lines { Line, WrittenLine }
-import ./links { Fit, Grid }
+import ./links { Grid }
 import ./outline { Outline, SentenceOutline, Stack, StoryOutline }
 import ./placement { Placement }
 import ./stacking { WrittenStack }
@@ -148,7 +149,7 @@ spec fn fits_best(counting: Counting, fits: [Fit], rulers: [Ruler]) -> Bool {
 
   any at, fit in fits {
     rulers.get(at)?.counting == counting
-      and every other in fits { score_of(fit) <= score_of(other) }
+      and every other in fits { fit.fine_rank() <= other.fine_rank() }
   }
 }
 
@@ -164,16 +165,16 @@ pub fn Survey.add(edit self, fits: [Fit]) {
     @favor.count(counting) == (old @favor).count(counting) + Int(fits_best(counting, fits, @rulers))
   }
 
-  scores = fits.map(score_of)
-  best = scores.min()
+  ranks = fits.map(fit => fit.fine_rank())
+  best = ranks.min()
   var is_best = [false; 3]
   for at, ruler in @rulers {
     invariant every counting: Counting {
       is_best[Int(counting)]
-        == any done in 0..at { @rulers[done].counting == counting and scores[done] == best }
+        == any done in 0..at { @rulers[done].counting == counting and ranks[done] == best }
     }
 
-    if scores[at] != best { continue }
+    if ranks[at] != best { continue }
     @ruler_counts[at] += 1
     is_best[Int(ruler.counting)] = true
   }
@@ -225,9 +226,9 @@ pub fn Survey.link(self, stack: Stack) -> (List<Word>, Verdict) {
   claim is_read_as(stack.written(), result.0, @rulers[result.1.chosen].counting, @rulers)
 
   // A tie is flagged even if the stack lines up badly.
-  spec scores = @rulers.map(ruler => ruler.grid(stack).fit().misfit_count)
+  spec misfit_counts = @rulers.map(ruler => ruler.grid(stack).fit().misfit_count)
   claim every at, ruler in @rulers {
-    if scores.all(score => scores[at] <= score) {
+    if misfit_counts.all(count => misfit_counts[at] <= count) {
       agree_or_are_flagged(result.0, ruler.place(stack.written()))
     }
   }
@@ -298,36 +299,36 @@ pub fn Survey.weigh(self, take grids: List<Grid>, favor: Favor) -> Verdict {
   claim result.heeds(favor, @rulers)
 
   fits = grids.map(grid => grid.fit())
-  best = best_of(fits)
-  chosen = @likeliest(best, favor)
+  contenders = contenders_of(fits)
+  chosen = @likeliest(contenders, favor)
   are_ruled_out = List.filled_by(grids.size, at => {
     // If the rival's counting fits too, by its other ruler, then only the labels are in question.
     counting = @rulers[at].counting
-    is_favored = if best.any(other => @rulers[other].counting == counting) {
+    is_favored = if contenders.any(other => @rulers[other].counting == counting) {
       @ruler_counts[chosen] >= @ruler_counts[at]
     } else {
       favor.prefers(@rulers[chosen].counting, counting)
     }
 
-    rules_out(fits[chosen], fits[at], is_favored)
+    fits[chosen].rules_out(fits[at], is_favored)
   })
 
   Verdict { grids, fits, are_ruled_out, chosen }
 }
 
-// The indexes of the fits with the lowest rank.
-fn best_of(fits: [Fit]) -> List<Int> {
-  lowest = fits.map(rank_of).min()
-  List.filled_by(fits.size, at => at).filter(at => rank_of(fits[at]) == lowest)
+// The indexes of the fits with the lowest rough rank.
+fn contenders_of(fits: [Fit]) -> List<Int> {
+  lowest = fits.map(fit => fit.rough_rank()).min()
+  List.filled_by(fits.size, at => at).filter(at => fits[at].rough_rank() == lowest)
 }
 
-// Picks one of the indexes of rulers that fit a stack equally well.
-fn Survey.likeliest(self, tied: [Int], favor: Favor) -> Int {
-  claim tied.has(result)
+// Picks one of the indexes of a stack's contenders.
+fn Survey.likeliest(self, contenders: [Int], favor: Favor) -> Int {
+  claim contenders.has(result)
 
-  tied.min_by(at => {
+  contenders.min_by(at => {
     counting = @rulers[at].counting
-    is_outranked = tied.any(other => favor.prefers(@rulers[other].counting, counting))
+    is_outranked = contenders.any(other => favor.prefers(@rulers[other].counting, counting))
     (is_outranked, favor.own != counting, -@ruler_counts[at])
   }) else panic("there's always a ruler to try")
 }
@@ -357,23 +358,4 @@ pub fn Verdict.link(self, stack: Stack) -> List<Word> {
 // Returns true if the ruler with this index may be the right one, and gives other columns.
 pub fn Verdict.is_rival(self, at: Int) -> Bool {
   not @are_ruled_out[at] and @grids[at] != @grids[@chosen]
-}
-
-// A ruler with the lowest rank is used. After a slip every item is a misfit by the right ruler,
-// so what tells then is whether the words still get a meaning for each part.
-fn rank_of(fit: Fit) -> (Bool, Int) {
-  has_slipped = not fit.is_in_columns
-  (has_slipped, if has_slipped { fit.unpaired_words } else { fit.misfit_count })
-}
-
-// The rulers with the lowest score fit a stack best. In a file by itself, it's linked by one of
-// them.
-fn score_of(fit: Fit) -> ((Bool, Int), Int) { (rank_of(fit), fit.misfit_count) }
-
-// Returns true if the chosen ruler fits so much better that the rival's links needn't be compared.
-// A lower score isn't enough, since one stray space can give a wrong ruler the lowest.
-pub fn rules_out(chosen: Fit, rival: Fit, is_favored: Bool) -> Bool {
-  if rival.misfit_count <= chosen.misfit_count { return false }
-  if chosen.misfit_count == 0 { return is_favored or not rival.is_in_columns }
-  chosen.is_in_columns and chosen.has_extra_meanings and not rival.is_in_columns
 }

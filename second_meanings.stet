@@ -8,11 +8,12 @@ part proofs/second_meanings
 import ./columns { Counting, Item, Token, as_items, is_item, is_left_to_right }
 import ./doubts { agree_or_are_flagged, differ_only_in_doubt, doubt_differences }
 import ./favor { Favor }
-import ./links { Fit, Grid }
+import ./fits { Fit }
+import ./links { Grid }
 import ./notes { Alignment }
 import ./outline { Outline, Stack }
 import ./placement { Placement, is_made_of, share_of }
-import ./rulers { Ruler, Survey, Verdict, is_read_as, is_still_possible, rules_out }
+import ./rulers { Ruler, Survey, Verdict, is_read_as, is_still_possible }
 import ./stacking { WrittenStack }
 import ./typesetting { is_well_formed }
 import ./words { Word }
@@ -201,7 +202,7 @@ fn Surveys.doubt_owners(self, edit words: List<Word>, stack: Stack, first: Verdi
     if not first.is_rival(at) { continue }
     for ruler in @second.rulers {
       grid = second_grid(stack, rival, ruler)
-      if not rules_out(fit, grid.fit(), is_favored: true) { doubt_differences(edit words, grid) }
+      if not fit.rules_out(grid.fit(), is_favored: true) { doubt_differences(edit words, grid) }
     }
   }
 }

@@ -1,26 +1,45 @@
-// Which counting is the likelier, when a stack's own columns don't settle it.
+// Which ruler is the likelier, when a line's own columns don't settle it.
 
 import ./columns { Counting }
+import ./rulers { Ruler }
+import ./survey { Survey }
 
-pub data Favor {
-  // For each counting, how many of the file's stacks it fits best.
-  stack_counts: [Int; 3] = [0; 3],
-  // For a line of second meanings, the counting of the rest of its stack.
-  own: Counting? = none,
-  // Whether the rest of that stack rules out bytes.
-  rules_out_bytes: Bool = false,
-}
+// What the rest of its stack suggests about a line of second meanings. First meanings have no hint.
+pub data Hint { counting: Counting, rules_out_bytes: Bool }
 
-pub fn Favor.count(self, counting: Counting) -> Int { @stack_counts[Int(counting)] }
-
-pub fn Favor.prefers(self, counting: Counting, other: Counting) -> Bool {
-  claim if @own is none { result == (@count(counting) > @count(other)) }
+pub fn is_favored(counting: Counting, other: Counting, survey: Survey, hint: Hint?) -> Bool {
+  claim if hint is none { result == (survey.count(counting) > survey.count(other)) }
 
   if counting == other { return false }
+  if hint is some(stack) {
+    // No screen counts bytes, so they lose to the counting of a stack that rules them out.
+    if stack.rules_out_bytes and stack.counting == counting and other is :bytes { return true }
+    if stack.rules_out_bytes and stack.counting == other and counting is :bytes { return false }
 
-  // No screen counts bytes, so they never outrank the counting of a stack that rules them out.
-  if @rules_out_bytes and @own == counting and other is :bytes { return true }
-  if @rules_out_bytes and @own == other and counting is :bytes { return false }
+    if survey.count(counting) == survey.count(other) { return stack.counting == counting }
+  }
 
-  @count(counting) > @count(other) or (@count(counting) == @count(other) and @own == counting)
+  survey.count(counting) > survey.count(other)
+}
+
+// What counts against one of a stack's contenders, with the weightiest first.
+pub type Handicap {
+  // Another contender's counting is favored over its own.
+  is_disfavored: Bool,
+  // Its counting isn't the hint's. This decides when a hint leaves every contender disfavored.
+  is_against_hint: Bool,
+  // The fewer stacks fit it best, the higher this is. That tells whether labels were counted.
+  rarity: Int,
+}
+
+Handicap is Ordered
+
+pub fn Handicap.of(ruler: Ruler, contenders: [Ruler], survey: Survey, hint: Hint?) -> Handicap {
+  Handicap {
+    is_disfavored: contenders.any(
+      other => is_favored(other.counting, ruler.counting, survey, hint)
+    ),
+    is_against_hint: hint?.counting != ruler.counting,
+    rarity: -survey.ruler_count(ruler),
+  }
 }

@@ -6,14 +6,15 @@
 
 import ./columns { Counting, Item, Token, items_on, measure }
 import ./doubts { agree_or_are_flagged, doubt_differences, doubt_unknown_columns }
-import ./favor { Favor }
+import ./favor { Handicap, Hint, is_favored }
 import ./fits { Fit }
 import ./labels { Labels }
 import ./lines { Line, WrittenLine }
 import ./links { Grid }
-import ./outline { Outline, SentenceOutline, Stack, StoryOutline }
+import ./outline { Stack }
 import ./placement { Placement }
 import ./stacking { WrittenStack }
+import ./survey { Survey }
 import ./words { Language, Word }
 
 // One way of numbering columns. Toolbox counts from the end of a line's label, and a person counts
@@ -87,101 +88,6 @@ fn Ruler.tokens(self, line: Line) -> List<Token> {
   measure(line.rest, if @counts_label { label_end } else { 0 }, @counting)
 }
 
-// What a whole file shows about its rulers.
-pub type Survey {
-  pub readonly rulers: List<Ruler>,
-  pub readonly favor: Favor,
-  // How many stacks each ruler fits best. That tells whether labels were counted.
-  ruler_counts: List<Int>,
-}
-
-pub fn Survey.of(outline: Outline, rulers: [Ruler]) -> Survey {
-  claim result.rulers == rulers
-
-  // Each stack counts once for every counting that fits it best, wherever it is in the file.
-  claim every counting: Counting {
-    result.favor.count(counting) == count_in_stories(counting, outline.stories, rulers)
-  }
-
-  var survey = Survey.new(rulers)
-  for story in outline.stories {
-    spec before_story = survey.favor
-    for index, sentence in story.sentences {
-      invariant every counting: Counting {
-        survey.favor.count(counting)
-          == before_story.count(counting)
-            + count_in_sentences(counting, story.sentences[..index], rulers)
-      }
-
-      spec before = survey.favor
-      for done, stack in sentence.stacks {
-        invariant every counting: Counting {
-          survey.favor.count(counting)
-            == before.count(counting) + count_in_stacks(counting, sentence.stacks[..done], rulers)
-        }
-
-        survey.add(rulers.map(ruler => ruler.grid(stack).fit()))
-      }
-    }
-  }
-
-  survey
-}
-
-spec fn count_in_stories(counting: Counting, stories: [StoryOutline], rulers: [Ruler]) -> Int {
-  stories.sum(story => count_in_sentences(counting, story.sentences, rulers))
-}
-
-spec fn count_in_sentences(
-  counting: Counting,
-  sentences: [SentenceOutline],
-  rulers: [Ruler],
-) -> Int {
-  sentences.sum(sentence => count_in_stacks(counting, sentence.stacks, rulers))
-}
-
-spec fn count_in_stacks(counting: Counting, stacks: [Stack], rulers: [Ruler]) -> Int {
-  stacks.count(stack => fits_best(counting, rulers.map(ruler => ruler.grid(stack).fit()), rulers))
-}
-
-spec fn fits_best(counting: Counting, fits: [Fit], rulers: [Ruler]) -> Bool {
-  opaque
-
-  any at, fit in fits {
-    rulers.get(at)?.counting == counting
-      and every other in fits { fit.fine_rank() <= other.fine_rank() }
-  }
-}
-
-pub fn Survey.new(rulers: [Ruler]) -> Survey {
-  Survey { rulers, favor: Favor {}, ruler_counts: List.filled(rulers.size, 0) }
-}
-
-// Counts one stack, once for each counting that fits it best.
-pub fn Survey.add(edit self, fits: [Fit]) {
-  require fits.size == @rulers.size
-  claim @rulers == old @rulers
-  claim every counting: Counting {
-    @favor.count(counting) == (old @favor).count(counting) + Int(fits_best(counting, fits, @rulers))
-  }
-
-  ranks = fits.map(fit => fit.fine_rank())
-  best = ranks.min()
-  var is_best = [false; 3]
-  for at, ruler in @rulers {
-    invariant every counting: Counting {
-      is_best[Int(counting)]
-        == any done in 0..at { @rulers[done].counting == counting and ranks[done] == best }
-    }
-
-    if ranks[at] != best { continue }
-    @ruler_counts[at] += 1
-    is_best[Int(ruler.counting)] = true
-  }
-
-  for at in 0..is_best.size { @favor.stack_counts[at] += Int(is_best[at]) }
-}
-
 // These are the stack's words, linked by their columns in this counting. The stack may really have
 // been aligned by any ruler that it lines up in, so a word has that one's links too, or a flag.
 // Unless it lines up in this counting, the same goes for any ruler that it's merely in columns by,
@@ -219,40 +125,45 @@ spec fn lines_up_in(counting: Counting, stack: WrittenStack, rulers: [Ruler]) ->
 }
 
 // Links a stack's first meanings by the ruler that fits them best, and says which that is.
-pub fn Survey.link(self, stack: Stack) -> (List<Word>, Verdict) {
+pub fn link_first(stack: Stack, survey: Survey) -> (List<Word>, Verdict) {
   claim every word in result.0 { word.is_flagged_by_meanings() and word.has_one_language() }
-  claim result.1.is_about(stack.written(), @rulers)
-  claim @rulers[result.1.chosen].place(stack.written()).is_linked_as(result.0, :first)
-  claim is_read_as(stack.written(), result.0, @rulers[result.1.chosen].counting, @rulers)
+  claim result.1.is_about(stack.written(), survey.rulers)
+  claim survey.rulers[result.1.chosen].place(stack.written()).is_linked_as(result.0, :first)
+  claim is_read_as(
+    stack.written(),
+    result.0,
+    survey.rulers[result.1.chosen].counting,
+    survey.rulers,
+  )
 
   // A tie is flagged even if the stack lines up badly.
-  spec misfit_counts = @rulers.map(ruler => ruler.grid(stack).fit().misfit_count)
-  claim every at, ruler in @rulers {
+  spec misfit_counts = survey.rulers.map(ruler => ruler.grid(stack).fit().misfit_count)
+  claim every at, ruler in survey.rulers {
     if misfit_counts.all(count => misfit_counts[at] <= count) {
       agree_or_are_flagged(result.0, ruler.place(stack.written()))
     }
   }
 
   // A counting by which the stack just has extra meanings is only dismissed for a favored one.
-  claim every ruler in @rulers {
+  claim every ruler in survey.rulers {
     if ruler.place(stack.written()).is_in_columns()
-        and not lines_up_in(ruler.counting, stack.written(), @rulers)
-        and not @favor.prefers(@rulers[result.1.chosen].counting, ruler.counting) {
+        and not lines_up_in(ruler.counting, stack.written(), survey.rulers)
+        and survey.count(survey.rulers[result.1.chosen].counting) <= survey.count(ruler.counting) {
       agree_or_are_flagged(result.0, ruler.place(stack.written()))
     }
   }
 
-  verdict = @judge(stack)
+  verdict = judge_first(stack, survey)
   words = verdict.link(stack)
   (words, verdict)
 }
 
-pub fn Survey.judge(self, stack: Stack) -> Verdict {
-  claim result.is_sound() and result.is_about(stack.written(), @rulers)
-  claim result.fits == @rulers.map(ruler => ruler.grid(stack).fit())
-  claim result.heeds(@favor, @rulers)
+pub fn judge_first(stack: Stack, survey: Survey) -> Verdict {
+  claim result.is_sound() and result.is_about(stack.written(), survey.rulers)
+  claim result.fits == survey.rulers.map(ruler => ruler.grid(stack).fit())
+  claim result.heeds(survey, none)
 
-  @weigh(@rulers.map(ruler => ruler.grid(stack)), @favor)
+  Verdict.of(survey.rulers.map(ruler => ruler.grid(stack)), survey, hint: none)
 }
 
 // How each ruler does on one stack, and the index of the one that it's linked by.
@@ -272,14 +183,16 @@ pub spec fn Verdict.is_sound(self) -> Bool {
 
 // A ruler by which the stack is in columns is only ruled out for a favored counting, or if its own
 // counting lines up by another ruler.
-spec fn Verdict.heeds(self, favor: Favor, rulers: [Ruler]) -> Bool {
+spec fn Verdict.heeds(self, survey: Survey, hint: Hint?) -> Bool {
+  rulers = survey.rulers
   0 <= @chosen < rulers.size
     and rulers.size == @grids.size == @are_ruled_out.size
     and every at, ruler in rulers {
       if @are_ruled_out[at] and @grids[at].placement().is_in_columns() {
-        favor.prefers(rulers[@chosen].counting, ruler.counting) or any other, grid in @grids {
-          rulers[other].counting == ruler.counting and grid.placement().is_lined_up()
-        }
+        is_favored(rulers[@chosen].counting, ruler.counting, survey, hint)
+          or any other, grid in @grids {
+            rulers[other].counting == ruler.counting and grid.placement().is_lined_up()
+          }
       }
     }
 }
@@ -291,26 +204,28 @@ pub spec fn Verdict.is_about(self, stack: WrittenStack, rulers: [Ruler]) -> Bool
 }
 
 // Judges a stack from its grid by each of the rulers.
-pub fn Survey.weigh(self, take grids: List<Grid>, favor: Favor) -> Verdict {
-  require grids.size == @rulers.size
+pub fn Verdict.of(take grids: List<Grid>, survey: Survey, hint: Hint?) -> Verdict {
+  require grids.size == survey.rulers.size
   proved require every grid in grids { grid.is_left_to_right() }
   claim result.is_sound() and result.grids == old grids
   claim result.fits == result.grids.map(grid => grid.fit())
-  claim result.heeds(favor, @rulers)
+  claim result.heeds(survey, hint)
 
   fits = grids.map(grid => grid.fit())
   contenders = contenders_of(fits)
-  chosen = @likeliest(contenders, favor)
+  rulers = contenders.map(at => survey.rulers[at])
+  chosen = contenders.min_by(at => Handicap.of(survey.rulers[at], rulers, survey, hint))
+    else panic("there's always a ruler to try")
   are_ruled_out = List.filled_by(grids.size, at => {
     // If the rival's counting fits too, by its other ruler, then only the labels are in question.
-    counting = @rulers[at].counting
-    is_favored = if contenders.any(other => @rulers[other].counting == counting) {
-      @ruler_counts[chosen] >= @ruler_counts[at]
+    counting = survey.rulers[at].counting
+    is_likelier = if contenders.any(other => survey.rulers[other].counting == counting) {
+      survey.ruler_count(survey.rulers[chosen]) >= survey.ruler_count(survey.rulers[at])
     } else {
-      favor.prefers(@rulers[chosen].counting, counting)
+      is_favored(survey.rulers[chosen].counting, counting, survey, hint)
     }
 
-    fits[chosen].rules_out(fits[at], is_favored)
+    fits[chosen].rules_out(fits[at], is_likelier)
   })
 
   Verdict { grids, fits, are_ruled_out, chosen }
@@ -320,17 +235,6 @@ pub fn Survey.weigh(self, take grids: List<Grid>, favor: Favor) -> Verdict {
 fn contenders_of(fits: [Fit]) -> List<Int> {
   lowest = fits.map(fit => fit.rough_rank()).min()
   List.filled_by(fits.size, at => at).filter(at => fits[at].rough_rank() == lowest)
-}
-
-// Picks one of the indexes of a stack's contenders.
-fn Survey.likeliest(self, contenders: [Int], favor: Favor) -> Int {
-  claim contenders.has(result)
-
-  contenders.min_by(at => {
-    counting = @rulers[at].counting
-    is_outranked = contenders.any(other => favor.prefers(@rulers[other].counting, counting))
-    (is_outranked, favor.own != counting, -@ruler_counts[at])
-  }) else panic("there's always a ruler to try")
 }
 
 // Links the stack by the chosen ruler, and flags the words that this leaves in doubt.

@@ -7,14 +7,15 @@ part proofs/second_meanings
 
 import ./columns { Counting, Item, Token, as_items, is_item, is_left_to_right }
 import ./doubts { agree_or_are_flagged, differ_only_in_doubt, doubt_differences }
-import ./favor { Favor }
+import ./favor { Hint }
 import ./fits { Fit }
 import ./links { Grid }
 import ./notes { Alignment }
 import ./outline { Outline, Stack }
 import ./placement { Placement, is_made_of, share_of }
-import ./rulers { Ruler, Survey, Verdict, is_read_as, is_still_possible }
+import ./rulers { Ruler, Verdict, is_read_as, is_still_possible, judge_first, link_first }
 import ./stacking { WrittenStack }
+import ./survey { Survey }
 import ./typesetting { is_well_formed }
 import ./words { Word }
 
@@ -30,7 +31,7 @@ pub fn Surveys.of(outline: Outline, first_rulers: [Ruler], second_rulers: [Ruler
     for sentence in story.sentences {
       for stack in sentence.stacks {
         if stack.second_meanings is none { continue }
-        verdict = first.judge(stack)
+        verdict = judge_first(stack, first)
         grid = verdict.grids[verdict.chosen]
         second.add(second_rulers.map(ruler => second_grid(stack, grid, ruler).fit()))
       }
@@ -135,7 +136,7 @@ pub fn Surveys.link(self, stack: Stack) -> (List<Word>, Alignment) {
   claim is_read_as(stack.written(), result.0, result.1.counting, @first.rulers)
   claim has_second_meanings_of(stack.written(), result.0, result.1, @rulers())
 
-  var (words, verdict) = @first.link(stack)
+  var (words, verdict) = link_first(stack, @first)
   proof linked_words_are_well_formed(@first.rulers[verdict.chosen].place(stack.written()), words)
   var alignment = Alignment {
     line: stack.words.number,
@@ -180,7 +181,7 @@ fn Surveys.link_second(self, stack: Stack, first: Verdict) -> (List<Word>, Ruler
   )
 
   grids = @second.rulers.map(ruler => second_grid(stack, first.grids[first.chosen], ruler))
-  second = @second.weigh(grids, @second_favor(first))
+  second = Verdict.of(grids, @second, @hint_of(first))
   prove every at, grid in second.grids {
     grid.placement()
       == place_second(stack.written(), @first.rulers[first.chosen], @second.rulers[at])
@@ -207,10 +208,9 @@ fn Surveys.doubt_owners(self, edit words: List<Word>, stack: Stack, first: Verdi
   }
 }
 
-fn Surveys.second_favor(self, first: Verdict) -> Favor {
-  Favor {
-    ..@second.favor,
-    own: @first.rulers[first.chosen].counting,
+fn Surveys.hint_of(self, first: Verdict) -> Hint {
+  Hint {
+    counting: @first.rulers[first.chosen].counting,
     rules_out_bytes: not @may_count_bytes(first),
   }
 }

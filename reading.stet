@@ -3,6 +3,7 @@
 part proofs/reading
 
 import ./columns { Counting, items_are_pieces }
+import ./first_meanings { is_read_as }
 import ./labels { Labels }
 import ./line_checks { reports_lines_after_blanks }
 import ./lines { split_lines, written_lines }
@@ -12,7 +13,7 @@ import ./notes {
 }
 import ./outline { SentenceOutline, StoryOutline, stacks_of_sentences, stacks_of_stories }
 import ./outline_reader { read_outline }
-import ./rulers { Ruler, candidate_rulers, is_read_as }
+import ./rulers { Ruler, candidate_rulers }
 import ./second_meanings { Rulers, Surveys, has_second_meanings_of }
 import ./stacking { Stacking, WrittenStack, spoken_words, stacks_hold_the_spoken_words }
 import ./typesetting { is_well_formed }

@@ -8,15 +8,17 @@ part proofs/second_meanings
 import ./columns { Counting, Item, Token, as_items, is_item, is_left_to_right }
 import ./doubts { agree_or_are_flagged, differ_only_in_doubt, doubt_differences }
 import ./favor { Hint }
+import ./first_meanings { is_read_as, judge_first, link_first }
 import ./fits { Fit }
 import ./links { Grid }
 import ./notes { Alignment }
 import ./outline { Outline, Stack }
 import ./placement { Placement, is_made_of, share_of }
-import ./rulers { Ruler, Verdict, is_read_as, is_still_possible, judge_first, link_first }
+import ./rulers { Ruler }
 import ./stacking { WrittenStack }
 import ./survey { Survey }
 import ./typesetting { is_well_formed }
+import ./verdicts { Verdict, is_still_possible }
 import ./words { Word }
 
 // What a whole file shows about the rulers of each language.

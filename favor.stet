@@ -7,7 +7,8 @@ import ./survey { Survey }
 // What the rest of its stack suggests about a line of second meanings. First meanings have no hint.
 pub data Hint { counting: Counting, rules_out_bytes: Bool }
 
-pub fn is_favored(counting: Counting, other: Counting, survey: Survey, hint: Hint?) -> Bool {
+// Returns true if the file, and any hint, favor this counting over the other.
+pub fn favors(counting: Counting, other: Counting, survey: Survey, hint: Hint?) -> Bool {
   claim if hint is none { result == (survey.count(counting) > survey.count(other)) }
 
   if counting == other { return false }
@@ -20,6 +21,22 @@ pub fn is_favored(counting: Counting, other: Counting, survey: Survey, hint: Hin
   }
 
   survey.count(counting) > survey.count(other)
+}
+
+// The same, for the ruler that was chosen from a stack's contenders, and a rival.
+pub fn favors_ruler(
+  chosen: Ruler,
+  rival: Ruler,
+  contenders: [Ruler],
+  survey: Survey,
+  hint: Hint?,
+) -> Bool {
+  // If the rival's counting contends too, by either ruler, then only the labels are in question.
+  if contenders.any(contender => contender.counting == rival.counting) {
+    return survey.ruler_count(chosen) >= survey.ruler_count(rival)
+  }
+
+  favors(chosen.counting, rival.counting, survey, hint)
 }
 
 // What counts against one of a stack's contenders, with the weightiest first.
@@ -36,9 +53,7 @@ Handicap is Ordered
 
 pub fn Handicap.of(ruler: Ruler, contenders: [Ruler], survey: Survey, hint: Hint?) -> Handicap {
   Handicap {
-    is_disfavored: contenders.any(
-      other => is_favored(other.counting, ruler.counting, survey, hint)
-    ),
+    is_disfavored: contenders.any(other => favors(other.counting, ruler.counting, survey, hint)),
     is_against_hint: hint?.counting != ruler.counting,
     rarity: -survey.ruler_count(ruler),
   }

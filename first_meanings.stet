@@ -3,10 +3,10 @@
 import ./columns { Counting }
 import ./doubts { agree_or_are_flagged }
 import ./outline { Stack }
-import ./rulers { Ruler }
+import ./rulers { Ruler, Trial }
 import ./stacking { WrittenStack }
 import ./survey { Survey }
-import ./verdicts { Verdict }
+import ./verdicts { Verdict, is_still_possible }
 import ./words { Word }
 
 // These are the stack's words, linked by their columns in this counting. The stack may really have
@@ -39,17 +39,13 @@ spec fn lines_up_in(counting: Counting, stack: WrittenStack, rulers: [Ruler]) ->
   }
 }
 
-// Links a stack's first meanings by the ruler that fits them best, and says which that is.
+// Links a stack's first meanings by the likeliest ruler, and gives the verdict on the rulers.
 pub fn link_first(stack: Stack, survey: Survey) -> (List<Word>, Verdict) {
   claim every word in result.0 { word.is_flagged_by_meanings() and word.has_one_language() }
-  claim result.1.is_about(stack.written(), survey.rulers)
-  claim survey.rulers[result.1.chosen].place(stack.written()).is_linked_as(result.0, :first)
-  claim is_read_as(
-    stack.written(),
-    result.0,
-    survey.rulers[result.1.chosen].counting,
-    survey.rulers,
-  )
+  claim survey.rulers.has(result.1.chosen.ruler)
+  claim result.1.chosen.grid.placement() == result.1.chosen.ruler.place(stack.written())
+  claim result.1.chosen.ruler.place(stack.written()).is_linked_as(result.0, :first)
+  claim is_read_as(stack.written(), result.0, result.1.chosen.ruler.counting, survey.rulers)
 
   // A tie is flagged even if the stack lines up badly.
   spec misfit_counts = survey.rulers.map(ruler => ruler.grid(stack).fit().misfit_count)
@@ -63,20 +59,30 @@ pub fn link_first(stack: Stack, survey: Survey) -> (List<Word>, Verdict) {
   claim every ruler in survey.rulers {
     if ruler.place(stack.written()).is_in_columns()
         and not lines_up_in(ruler.counting, stack.written(), survey.rulers)
-        and survey.count(survey.rulers[result.1.chosen].counting) <= survey.count(ruler.counting) {
+        and survey.count(result.1.chosen.ruler.counting) <= survey.count(ruler.counting) {
       agree_or_are_flagged(result.0, ruler.place(stack.written()))
     }
   }
 
-  verdict = judge_first(stack, survey)
+  verdict = Verdict.of(first_trials(stack, survey.rulers), survey, hint: none)
   words = verdict.link(stack)
+
+  // This is all that `is_read_as` needs of the rivals, and stating it keeps the proof quick.
+  prove every ruler in survey.rulers {
+    if is_still_possible(ruler.place(stack.written()), verdict.chosen.grid.placement()) {
+      agree_or_are_flagged(words, ruler.place(stack.written()))
+    }
+  }
+
   (words, verdict)
 }
 
-pub fn judge_first(stack: Stack, survey: Survey) -> Verdict {
-  claim result.is_sound() and result.is_about(stack.written(), survey.rulers)
-  claim result.fits == survey.rulers.map(ruler => ruler.grid(stack).fit())
-  claim result.heeds(survey, none)
+pub fn first_trials(stack: Stack, rulers: [Ruler]) -> List<Trial> {
+  claim result.size == rulers.size and every at, trial in result {
+    trial.ruler == rulers[at]
+      and trial.grid.placement() == rulers[at].place(stack.written())
+      and trial.fit == rulers[at].grid(stack).fit()
+  }
 
-  Verdict.of(survey.rulers.map(ruler => ruler.grid(stack)), survey, hint: none)
+  rulers.map(ruler => Trial(ruler, ruler.grid(stack)))
 }

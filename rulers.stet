@@ -1,6 +1,7 @@
 // The ways of numbering columns, and where a stack's items stand by each.
 
 import ./columns { Counting, Item, Token, items_on, measure }
+import ./fits { Fit }
 import ./labels { Labels }
 import ./lines { Line, WrittenLine }
 import ./links { Grid }
@@ -78,4 +79,18 @@ pub fn Ruler.grid(self, stack: Stack) -> Grid {
 fn Ruler.tokens(self, line: Line) -> List<Token> {
   label_end = measure(line.prefix, 0, @counting).last()?.end else 0
   measure(line.rest, if @counts_label { label_end } else { 0 }, @counting)
+}
+
+// A stack as one ruler measures it, and how well it then fits.
+pub type Trial { pub readonly ruler: Ruler, pub readonly grid: Grid, pub readonly fit: Fit }
+  claim @grid.is_left_to_right() and @fit.misfit_count >= 0
+  claim (@fit.misfit_count == 0) == @grid.placement().is_lined_up()
+  claim @fit.is_in_columns == @grid.placement().is_in_columns()
+
+pub fn Trial.new(ruler: Ruler, take grid: Grid) -> Trial {
+  proved require grid.is_left_to_right()
+
+  fit = grid.fit()
+  prove fit.misfit_count >= 0
+  Trial { ruler, grid, fit }
 }

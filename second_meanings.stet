@@ -7,14 +7,13 @@ part proofs/second_meanings
 
 import ./columns { Counting, Item, Token, as_items, is_item, is_left_to_right }
 import ./doubts { agree_or_are_flagged, differ_only_in_doubt, doubt_differences }
-import ./favor { Hint }
-import ./first_meanings { is_read_as, judge_first, link_first }
+import ./first_meanings { first_trials, is_read_as, link_first }
 import ./fits { Fit }
 import ./links { Grid }
 import ./notes { Alignment }
 import ./outline { Outline, Stack }
 import ./placement { Placement, is_made_of, share_of }
-import ./rulers { Ruler }
+import ./rulers { Ruler, Trial }
 import ./stacking { WrittenStack }
 import ./survey { Survey }
 import ./typesetting { is_well_formed }
@@ -33,8 +32,8 @@ pub fn Surveys.of(outline: Outline, first_rulers: [Ruler], second_rulers: [Ruler
     for sentence in story.sentences {
       for stack in sentence.stacks {
         if stack.second_meanings is none { continue }
-        verdict = judge_first(stack, first)
-        grid = verdict.grids[verdict.chosen]
+        verdict = Verdict.of(first_trials(stack, first_rulers), first, hint: none)
+        grid = verdict.chosen.grid
         second.add(second_rulers.map(ruler => second_grid(stack, grid, ruler).fit()))
       }
     }
@@ -139,11 +138,8 @@ pub fn Surveys.link(self, stack: Stack) -> (List<Word>, Alignment) {
   claim has_second_meanings_of(stack.written(), result.0, result.1, @rulers())
 
   var (words, verdict) = link_first(stack, @first)
-  proof linked_words_are_well_formed(@first.rulers[verdict.chosen].place(stack.written()), words)
-  var alignment = Alignment {
-    line: stack.words.number,
-    counting: @first.rulers[verdict.chosen].counting,
-  }
+  proof linked_words_are_well_formed(verdict.chosen.ruler.place(stack.written()), words)
+  var alignment = Alignment { line: stack.words.number, counting: verdict.chosen.ruler.counting }
 
   if stack.second_meanings is not none {
     (seconds, ruler) = @link_second(stack, verdict)
@@ -171,58 +167,36 @@ fn add_second_meanings(edit words: List<Word>, seconds: [Word]) {
 // Links a stack as if its second meanings were its only ones, and says by which ruler. `first` is
 // the verdict on the rest of it.
 fn Surveys.link_second(self, stack: Stack, first: Verdict) -> (List<Word>, Ruler) {
-  proved require first.is_about(stack.written(), @first.rulers)
+  proved require first.chosen.grid.placement() == first.chosen.ruler.place(stack.written())
   claim @second.rulers.has(result.1)
   claim every word in result.0 { is_well_formed(word) and word.has_one_language() }
-  claim are_seconds_by(
-    stack.written(),
-    result.0,
-    @first.rulers[first.chosen],
-    result.1,
-    @second.rulers,
-  )
+  claim are_seconds_by(stack.written(), result.0, first.chosen.ruler, result.1, @second.rulers)
 
-  grids = @second.rulers.map(ruler => second_grid(stack, first.grids[first.chosen], ruler))
-  second = Verdict.of(grids, @second, @hint_of(first))
-  prove every at, grid in second.grids {
-    grid.placement()
-      == place_second(stack.written(), @first.rulers[first.chosen], @second.rulers[at])
+  trials = @second.rulers.map(ruler => Trial(ruler, second_grid(stack, first.chosen.grid, ruler)))
+  prove every at, trial in trials {
+    trial.ruler == @second.rulers[at]
+      and trial.grid.placement() == place_second(stack.written(), first.chosen.ruler, trial.ruler)
   }
 
+  second = Verdict.of(trials, @second, first.hint())
   var words = second.link(stack.in_second_language())
-  @doubt_owners(edit words, stack, first, second.fits[second.chosen])
-  proof linked_words_are_well_formed(second.grids[second.chosen].placement(), words)
-  (words, @second.rulers[second.chosen])
+  @doubt_owners(edit words, stack, first, second.chosen.fit)
+  proof linked_words_are_well_formed(second.chosen.grid.placement(), words)
+  (words, second.chosen.ruler)
 }
 
 // If a part may be another word's, so may its second meaning. `fit` is how well those fit as
 // linked.
 fn Surveys.doubt_owners(self, edit words: List<Word>, stack: Stack, first: Verdict, fit: Fit) {
-  proved require every grid in first.grids { grid.is_left_to_right() }
   claim differ_only_in_doubt(words, old words)
 
-  for at, rival in first.grids {
-    if not first.is_rival(at) { continue }
+  for rival in first.rivals {
+    if rival.grid == first.chosen.grid { continue }
     for ruler in @second.rulers {
-      grid = second_grid(stack, rival, ruler)
+      grid = second_grid(stack, rival.grid, ruler)
       if not fit.rules_out(grid.fit(), is_favored: true) { doubt_differences(edit words, grid) }
     }
   }
-}
-
-fn Surveys.hint_of(self, first: Verdict) -> Hint {
-  Hint {
-    counting: @first.rulers[first.chosen].counting,
-    rules_out_bytes: not @may_count_bytes(first),
-  }
-}
-
-fn Surveys.may_count_bytes(self, first: Verdict) -> Bool {
-  for at, ruler in @first.rulers {
-    if ruler.counting is :bytes and not first.are_ruled_out[at] { return true }
-  }
-
-  false
 }
 
 // The parts and second meanings by this ruler, with the words standing among the parts as they do

@@ -11,7 +11,7 @@ pub type Survey {
   // By counting. A stack counts once here, even if it fits both of a counting's rulers best.
   counts: [Int; 3] = [0; 3],
   // By counting, and then by whether the label is counted.
-  ruler_counts: [[Int; 2]; 3] = [[0; 2]; 3],
+  ruler_counts: [[Size; 2]; 3] = [[0; 2]; 3],
 }
 
 pub fn Survey.new(rulers: [Ruler]) -> Survey { Survey { rulers } }
@@ -20,7 +20,7 @@ pub fn Survey.new(rulers: [Ruler]) -> Survey { Survey { rulers } }
 pub fn Survey.count(self, counting: Counting) -> Int { @counts[Int(counting)] }
 
 // How many stacks fit this ruler best.
-pub fn Survey.ruler_count(self, ruler: Ruler) -> Int {
+pub fn Survey.ruler_count(self, ruler: Ruler) -> Size {
   @ruler_counts[Int(ruler.counting)][Int(ruler.counts_label)]
 }
 

@@ -1,6 +1,6 @@
 // What the reader found wrong with the notes.
 
-import ./words { Flag, Word }
+import ./words { Flag, Language, Word }
 
 pub data FlaggedWord {
   text: Text,
@@ -9,10 +9,6 @@ pub data FlaggedWord {
   flag: Flag,
   part_count: Int,
   meaning_count: Int,
-}
-
-pub fn FlaggedWord.of(word: Word, position: Int, flag: Flag, meaning_count: Int) -> FlaggedWord {
-  FlaggedWord { text: word.text, position, flag, part_count: word.part_count(), meaning_count }
 }
 
 // A label, without its backslash, and how many lines of the notes have it.
@@ -48,6 +44,20 @@ pub type Problem =
   // A line has an item that's made only of invisible characters, which is read like any other. This
   // is the first character of the first such item.
   | invisible_item(Char)
+
+// The problem to report, if the word has a flag in this language.
+pub fn Problem.of_word(word: Word, position: Int, language: Language) -> Problem? {
+  flag = try word.flag_in(language)
+  flagged = FlaggedWord {
+    text: word.text,
+    position,
+    flag,
+    part_count: word.part_count(),
+    meaning_count: word.meaning_count_in(language),
+  }
+
+  if language is :first { :flagged_word(flagged) } else { :second_flagged_word(flagged) }
+}
 
 // `line` is a line of the notes, where the first is 1.
 pub data Mismatch { line: Int, problem: Problem }

@@ -7,7 +7,7 @@ import ./first_meanings { is_read_as }
 import ./labels { Labels }
 import ./line_checks { reports_lines_after_blanks }
 import ./lines { split_lines, written_lines }
-import ./mismatches { FlaggedWord, Mismatch, is_reported }
+import ./mismatches { Mismatch, Problem, is_reported }
 import ./notes {
   Alignment, Notes, Sentence, Story, all_alignments, all_words, has_well_formed_words,
 }
@@ -18,7 +18,7 @@ import ./second_meanings { Rulers, Surveys, has_second_meanings_of }
 import ./stacking { Stacking, WrittenStack, spoken_words, stacks_hold_the_spoken_words }
 import ./typesetting { is_well_formed }
 import ./unknown_labels { is_known_or_reported }
-import ./words { Word }
+import ./words { Language, Word }
 
 pub data ReadOptions {
   labels: Labels = Labels {},
@@ -210,14 +210,9 @@ fn report_flags(words: [Word], line: Int, edit mismatches: List<Mismatch>) {
   claim (old mismatches).is_prefix_of(mismatches)
 
   for at, word in words {
-    if word.flag is some(flag) {
-      flagged = FlaggedWord.of(word, at + 1, flag, word.meaning_count())
-      mismatches.push(Mismatch { line, problem: :flagged_word(flagged) })
-    }
-
-    if word.second_flag is some(flag) {
-      flagged = FlaggedWord.of(word, at + 1, flag, word.second_meaning_count())
-      mismatches.push(Mismatch { line, problem: :second_flagged_word(flagged) })
+    for language in Language.all {
+      problem = Problem.of_word(word, at + 1, language) else continue
+      mismatches.push(Mismatch { line, problem })
     }
   }
 }

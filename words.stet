@@ -100,13 +100,15 @@ export fn Word.part_count(self) -> Int {
 export fn Word.meaning_count(self) -> Int {
   claim result == pieces_of_texts(@unlinked_meanings) + pieces_under_parts(@parts)
 
-  @unlinked_meanings.sum(piece_count) + @parts.sum(part => part.meanings.sum(piece_count))
+  @meaning_count_in(:first)
 }
 
 // How many second meanings the word has, counted in the same way.
-export fn Word.second_meaning_count(self) -> Int {
-  @unlinked_second_meanings.sum(piece_count)
-    + @parts.sum(part => part.second_meanings.sum(piece_count))
+export fn Word.second_meaning_count(self) -> Int { @meaning_count_in(:second) }
+
+pub fn Word.meaning_count_in(self, language: Language) -> Int {
+  @unlinked_in(language).sum(piece_count)
+    + @parts.sum(part => part.meanings_in(language).sum(piece_count))
 }
 
 pub spec fn Word.is_flagged_by_meanings(self) -> Bool {

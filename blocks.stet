@@ -152,9 +152,9 @@ fn Block.of(words: [Word], widths: [Size], run: Run, shown: ShownRows) -> Block 
     end_word: run.to,
     words: lines.words.text,
     parts: lines.parts.text,
-    meanings: lines.meanings.text,
+    meanings: lines.meanings.first.text,
     marks: lines.marks.text,
-    second_meanings: lines.second_meanings.text,
+    second_meanings: lines.meanings.second.text,
   }
 }
 
@@ -212,20 +212,20 @@ fn word_width(word: Word, shown: ShownRows) -> Size {
 type Lines {
   words: Row = Row {},
   parts: Row = Row {},
-  meanings: Row = Row {},
-  second_meanings: Row = Row {},
+  meanings: MeaningRows = MeaningRows {},
   marks: Row = Row {},
 }
 
 fn Lines.add(edit self, word: Word, first_column: Int, width: Int, shown: ShownRows) {
   claim @words.ink() == (old @words).ink() + without_blanks(word.text.bytes)
   claim @parts.gains(old @parts, ink_of_parts(word.parts), shown.parts)
-  claim @meanings.gains(old @meanings, ink_of_meanings(word, :first), shown.meanings)
-  claim @second_meanings.gains(
-    old @second_meanings,
-    ink_of_meanings(word, :second),
-    shown.second_meanings,
-  )
+  claim every language: Language {
+    @meanings.row(language).gains(
+      (old @meanings).row(language),
+      ink_of_meanings(word, language),
+      shown.has_meanings_in(language),
+    )
+  }
 
   spec is_ready = (old self).is_clear_at(first_column) and is_well_formed(word)
   claim if is_ready {
@@ -240,14 +240,11 @@ fn Lines.add(edit self, word: Word, first_column: Int, width: Int, shown: ShownR
     @parts.items() == (old @parts).items() + parts_of_word(word, first_column, shown)
   }
 
-  claim if is_ready and shown.meanings {
-    @meanings.items()
-      == (old @meanings).items() + meanings_of_word(word, first_column, :first, shown)
-  }
-
-  claim if is_ready and shown.second_meanings {
-    @second_meanings.items()
-      == (old @second_meanings).items() + meanings_of_word(word, first_column, :second, shown)
+  claim every language: Language {
+    if is_ready and shown.has_meanings_in(language) {
+      @meanings.items(language)
+        == (old @meanings).items(language) + meanings_of_word(word, first_column, language, shown)
+    }
   }
 
   @words.put(first_column, word.text)
@@ -255,48 +252,46 @@ fn Lines.add(edit self, word: Word, first_column: Int, width: Int, shown: ShownR
     @marks.put(first_column, "^".repeat(width))
   }
 
-  if shown.meanings { @meanings.put_all(first_column, word.unlinked_meanings) }
-  if shown.second_meanings {
-    @second_meanings.put_all(first_column, word.unlinked_second_meanings)
-  }
+  @meanings.put(first_column, word.unlinked_meanings, word.unlinked_second_meanings, shown)
 
   var column = first_column + unlinked_span(word, shown)
   spec start = column
-  spec firsts = @meanings
-  spec seconds = @second_meanings
+  spec earlier = @meanings
   for at, part in word.parts {
     invariant column == start + room_for_parts(word.parts[..at], shown)
     invariant @parts.gains(old @parts, ink_of_parts(word.parts[..at]), shown.parts)
-    invariant @meanings.gains(firsts, ink_under_parts(word.parts[..at], :first), shown.meanings)
-    invariant @second_meanings.gains(
-      seconds,
-      ink_under_parts(word.parts[..at], :second),
-      shown.second_meanings,
-    )
-    invariant if is_ready {
-      @parts.is_clear_at(column)
-        and @meanings.is_clear_at(column)
-        and @second_meanings.is_clear_at(column)
+    invariant every language: Language {
+      @meanings.row(language).gains(
+        earlier.row(language),
+        ink_under_parts(word.parts[..at], language),
+        shown.has_meanings_in(language),
+      )
     }
 
+    invariant if is_ready { @parts.is_clear_at(column) and @meanings.is_clear_at(column) }
     invariant if is_ready and shown.parts {
       @parts.items() == (old @parts).items() + parts_at(word.parts[..at], start, shown)
     }
 
-    invariant if is_ready and shown.meanings {
-      @meanings.items() == firsts.items() + meanings_at(word.parts[..at], start, :first, shown)
-    }
-
-    invariant if is_ready and shown.second_meanings {
-      @second_meanings.items()
-        == seconds.items() + meanings_at(word.parts[..at], start, :second, shown)
+    invariant every language: Language {
+      if is_ready and shown.has_meanings_in(language) {
+        @meanings.items(language)
+          == earlier.items(language) + meanings_at(word.parts[..at], start, language, shown)
+      }
     }
 
     if shown.parts { @parts.put(column, part.text) }
-    if shown.meanings { @meanings.put_all(column, part.meanings) }
-    if shown.second_meanings { @second_meanings.put_all(column, part.second_meanings) }
+    @meanings.put(column, part.meanings, part.second_meanings, shown)
     column += part_span(part, shown)
   }
+}
+
+type MeaningRows { first: Row = Row {}, second: Row = Row {} }
+
+// Starts the meanings of each language that's shown in one column.
+fn MeaningRows.put(edit self, column: Int, firsts: [Text], seconds: [Text], shown: ShownRows) {
+  if shown.meanings { @first.put_all(column, firsts) }
+  if shown.second_meanings { @second.put_all(column, seconds) }
 }
 
 type Row { text: Text = "", width: Int = 0 }

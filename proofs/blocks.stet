@@ -13,16 +13,22 @@ spec fn Row.is_clear_at(self, column: Int) -> Bool {
   @width < column and @width == end_column(@text.bytes, 0, :visible_characters)
 }
 
+spec fn MeaningRows.row(self, language: Language) -> Row {
+  if language is :first { @first } else { @second }
+}
+
+spec fn MeaningRows.items(self, language: Language) -> [Item] { @row(language).items() }
+
+spec fn MeaningRows.is_clear_at(self, column: Int) -> Bool {
+  @first.is_clear_at(column) and @second.is_clear_at(column)
+}
+
 spec fn Lines.is_clear_at(self, column: Int) -> Bool {
-  @words.is_clear_at(column)
-    and @parts.is_clear_at(column)
-    and @meanings.is_clear_at(column)
-    and @second_meanings.is_clear_at(column)
+  @words.is_clear_at(column) and @parts.is_clear_at(column) and @meanings.is_clear_at(column)
 }
 
 spec fn Lines.placement(self, language: Language) -> Placement {
-  meanings = if language is :first { @meanings.items() } else { @second_meanings.items() }
-  Placement { words: @words.items(), parts: @parts.items(), meanings }
+  Placement { words: @words.items(), parts: @parts.items(), meanings: @meanings.items(language) }
 }
 
 proof fn room_is_sum_of_widths(words: [Word], widths: [Size], shown: ShownRows) {

@@ -137,11 +137,11 @@ fn Block.of(words: [Word], widths: [Size], run: Run, shown: ShownRows) -> Block 
         and lines.placement(:second) == typeset(words[run.from..at], :second, shown)
     }
 
-    prove words[run.from..at + 1][..at - run.from] == words[run.from..at]
     lines.add(words[at], column, widths[at], shown)
     column += widths[at] + word_gap
   }
 
+  // Each language that's shown under the parts can be read back by its columns.
   proof if shown.parts {
     if shown.meanings { typeset_reads_back(words[run.from..run.to], :first, shown) }
     if shown.second_meanings { typeset_reads_back(words[run.from..run.to], :second, shown) }

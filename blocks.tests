@@ -1,8 +1,7 @@
 import unicode
-import ./helpers { SmallPage, words_of }
 import ./choices { LineKind }
-import ./columns { Counting, measure }
-import ./reading { ReadOptions, read_notes }
+import ./helpers { SmallPage, words_of }
+import ./reading { ReadOptions }
 import ./tests/samples { SampleWord, Spelling, aligned_twice, retranslated }
 
 fn lines_of(text: Str, page: PageWidth) -> List<Text> {

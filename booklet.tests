@@ -1,7 +1,6 @@
 import ./choices { parse_choice }
 import ./columns { Counting }
 import ./helpers { SmallPage, booklet_of, two_languages }
-import ./reading { read_notes }
 import ./tests/samples { SampleWord, aligned }
 
 const stories = """

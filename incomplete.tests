@@ -1,7 +1,6 @@
-import ./booklet { Booklet, Layout, write_booklet }
+import ./booklet { Layout }
 import ./choices { LineChoice }
 import ./helpers { booklet_of, reports_of, two_languages }
-import ./reading { read_notes }
 
 fn lacks_of(text: Str, choice: LineChoice?) -> List<Text> {
   booklet_of(text, Layout { choice }).incomplete_sentences

@@ -1,7 +1,7 @@
 import ./helpers { links_of, reports_of, translations_of }
-import ./reading { ReadOptions, read_notes }
 import ./lines { split_lines }
 import ./mismatches { UnknownLabel }
+import ./reading { ReadOptions, read_notes }
 
 // Each test writes its lines on one, with "|" between them and "/" for a backslash.
 fn spelled_out(text: Str) -> Text { text.replace("|", "\n").replace("/", "\\") }

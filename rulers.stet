@@ -91,6 +91,5 @@ pub fn Trial.new(ruler: Ruler, take grid: Grid) -> Trial {
   proved require grid.is_left_to_right()
 
   fit = grid.fit()
-  prove fit.misfit_count >= 0
   Trial { ruler, grid, fit }
 }

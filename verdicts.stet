@@ -26,6 +26,8 @@ pub fn Verdict.of(take trials: List<Trial>, survey: Survey, hint: Hint?) -> Verd
   }) else panic("there's always a ruler to try")
 
   chosen = trials.remove(at)
+
+  // The chosen trial is a contender, so every contender has its rough rank.
   prove every other in old trials { chosen.fit.rough_rank() <= other.fit.rough_rank() }
   trials.retain(rival => {
     is_favored = favors_ruler(chosen.ruler, rival.ruler, contenders, survey, hint)

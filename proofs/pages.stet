@@ -31,6 +31,4 @@ proof fn one_more_page(earlier: [[u8]], lines: [[u8]], number: Int, height: Page
 proof fn one_more_line(text: [u8], line: [u8]) {
   require has_whole_lines(text), not line.has('\n')
   claim lines_of(text + line + "\n") == lines_of(text) + [line]
-
-  if text.size > 0 { prove text == text[..text.size - 1] + "\n" }
 }

@@ -1,7 +1,7 @@
 // Whatever was aligned, by whichever counting, the reader gets it back or flags it.
 
-import /helpers { words_of }
 import /columns { Counting }
+import /helpers { words_of }
 import /reading { ReadOptions, read_notes }
 import /words { Word }
 import ./samples { SampleWord, aligned, telling_sample }

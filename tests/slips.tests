@@ -4,8 +4,8 @@ import random
 import /columns { Counting, measure }
 import /helpers { seconds_of, sentences_of, words_of }
 import /links { Grid }
-import /reading { ReadOptions, read_notes }
-import /words { Part, Word }
+import /reading { ReadOptions }
+import /words { Part }
 import ./samples {
   SamplePart, SampleWord, Spelling, aligned, aligned_twice, retranslated, telling_sample,
 }

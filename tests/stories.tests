@@ -1,10 +1,10 @@
 // Takes whole made-up collections from notes to booklet, for the jobs that aren't proved.
 
 import unicode
-import /helpers { SmallPage }
 import /blocks { wrap_words }
 import /booklet { Layout, write_booklet }
 import /columns { Counting, measure }
+import /helpers { SmallPage }
 import /mismatches { FlaggedWord, Mismatch }
 import /notes { Notes }
 import /reading { ReadOptions, read_notes }

@@ -1,9 +1,8 @@
 // Tabs on either side of a label, against the same notes with spaces in their place.
 
-import /helpers { words_of }
 import /columns { Counting }
-import /reading { ReadOptions, read_notes }
-import /words { Word }
+import /helpers { words_of }
+import /reading { ReadOptions }
 import ./samples { SampleWord, aligned }
 
 table Gap       | text: Str {

@@ -41,8 +41,8 @@ These add to README.md, and use its terms.
   is then reported for its `\id` too. The caller's other labels are never refused, and listing one of
   the eight changes nothing.
 - A line whose label is hidden isn't reported for following a blank line, for a label in its middle or
-  for an invisible item, and doesn't count as a line with an unknown label. It's still reported for
-  having no label, unless it's joined to a title, a translation or a field.
+  for an invisible item, and doesn't count as a line with an unknown label. But if it's read as having
+  no label and can't run on, it's reported for that too.
 
 ### Sentences and stacks
 - A sentence ends at the next `\ref` or `\id`, or at a `\tx` that follows its words and either
